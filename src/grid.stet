@@ -1,0 +1,91 @@
+// Rectangles of cells, and the heights in them.
+
+// Heights are in centimeters, and within 100 km of the datum.
+pub const max_height = 10_000_000
+pub type Height = i32 where -max_height <= it <= max_height
+
+// A level is a height, or one of two values that lie beyond every height.
+pub type Level = i32 where -max_height - 1 <= it <= max_height + 1
+pub const below_all: Level = -max_height - 1
+pub const above_all: Level = max_height + 1
+
+// Rows run from north to south, and columns from west to east. Both start at 0.
+pub data Point { row: Int, column: Int }
+pub Point is Ordered
+
+// The steps to the eight cells that share a side or a corner with a cell.
+pub const steps: [Point; 8] = [
+  Point { row: -1, column: -1 },
+  Point { row: -1, column: 0 },
+  Point { row: -1, column: 1 },
+  Point { row: 0, column: -1 },
+  Point { row: 0, column: 1 },
+  Point { row: 1, column: -1 },
+  Point { row: 1, column: 0 },
+  Point { row: 1, column: 1 },
+]
+
+pub fn Point.plus(self, step: Point) -> Point {
+  Point { row: @row + step.row, column: @column + step.column }
+}
+
+// This lets a u32 number the cells of a tile.
+pub type Side = Int where 1 <= it <= 65_535
+
+// The size of a tile. Its cells are numbered in reading order. Its rim is its outermost cells.
+pub data Shape { rows: Side, columns: Side }
+
+pub fn Shape.cell_count(self) -> Size { @rows * @columns }
+
+pub fn Shape.has(self, point: Point) -> Bool {
+  0 <= point.row < @rows and 0 <= point.column < @columns
+}
+
+pub fn Shape.cell(self, point: Point) -> Int { point.row * @columns + point.column }
+
+pub fn Shape.point(self, cell: Int) -> Point {
+  Point { row: cell / @columns, column: cell % @columns }
+}
+
+pub fn Shape.is_rim(self, cell: Int) -> Bool {
+  Point { row, column } = @point(cell)
+  row == 0 or row == @rows - 1 or column == 0 or column == @columns - 1
+}
+
+// The rim's cells, in reading order.
+pub fn Shape.rim(self) -> List<Int> {
+  var cells = List<Int>()
+  for row in 0..@rows {
+    is_whole = row == 0 or row == @rows - 1 or @columns == 1
+    stride = if is_whole { 1 } else { @columns - 1 }
+    for column in 0..@columns by stride { cells.push(@cell(Point { row, column })) }
+  }
+
+  cells
+}
+
+// The position in `rim()` of a point on the rim.
+pub fn Shape.rim_index(self, point: Point) -> Int {
+  require @has(point) and @is_rim(@cell(point))
+
+  if point.row == 0 or @columns == 1 { return @cell(point) }
+  in_rows_above = @columns + 2 * (point.row - 1)
+  in_rows_above + if point.row == @rows - 1 { point.column } else { Int(point.column > 0) }
+}
+
+pub inline fn Shape.each_neighbor(self, cell: Int, visit: fn(Int)) {
+  point = @point(cell)
+  for step in steps {
+    neighbor = point.plus(step)
+    if @has(neighbor) { visit(@cell(neighbor)) }
+  }
+}
+
+test "the rim lists each outermost cell at its rim index" {
+  shape = Shape { rows: each(1..=5), columns: each(1..=5) }
+  expect shape.rim()
+    == List.filled_by(shape.cell_count(), cell => cell).filter(cell => shape.is_rim(cell))
+  for index, cell in shape.rim() { expect shape.rim_index(shape.point(cell)) == index }
+}
+
+expect Shape { rows: 3, columns: 4 }.rim() == [0, 1, 2, 3, 4, 7, 8, 9, 10, 11]

@@ -1,0 +1,46 @@
+// A slow, plain model of a whole map, which shares no code with the program.
+import random
+
+pub type Extent = Int where 1 <= it <= 12
+pub type Relief = Int where 1 <= it <= 30
+
+// What a test generates to get a map. Little relief gives many ties, and more gives nested hollows.
+pub data Recipe { rows: Extent, columns: Extent, relief: Relief, seed: u16 }
+
+// Heights in centimeters, by row and then by column.
+pub fn Recipe.heights(self) -> List<List<Int>> {
+  var rng = random.new(@seed)
+  List.filled_by(@rows, _ => List.filled_by(@columns, _ => rng.below(@relief + 1) - 5))
+}
+
+// The places that share a side or a corner with this one.
+pub fn around(rows: Int, columns: Int, row: Int, column: Int) -> List<(Int, Int)> {
+  var places = List<(Int, Int)>()
+  for r in max(row - 1, 0)..min(row + 2, rows) {
+    for c in max(column - 1, 0)..min(column + 2, columns) {
+      if (r, c) != (row, column) { places.push((r, c)) }
+    }
+  }
+
+  places
+}
+
+// Drowns the map, and lets water run to lower neighbors or off the edge until none moves.
+pub fn water_levels(heights: [List<Int>]) -> List<List<Int>> {
+  (rows, columns) = (heights.size, heights[0].size)
+  var levels = heights.map(line => line.map(_ => 1_000_000_000)), has_moved = true
+  while has_moved {
+    has_moved = false
+    for row in 0..rows {
+      for column in 0..columns {
+        neighbors = around(rows, columns, row, column)
+        var level = if neighbors.size < 8 { heights[row][column] } else { levels[row][column] }
+        for (r, c) in neighbors { level = min(level, max(heights[row][column], levels[r][c])) }
+        if level < levels[row][column] { has_moved = true }
+        levels[row][column] = level
+      }
+    }
+  }
+
+  levels
+}
