@@ -1,0 +1,21 @@
+// What's known of a tile's ground. Raising ground never lowers water, so whatever unknown ground
+// really holds, each water level lies between those for the lowest and the highest guess at it.
+import ./grid { Height, Level, Shape, above_all, below_all }
+
+pub table Guess | height: Level {
+  lowest        | below_all
+  highest       | above_all
+}
+
+pub data Ground { shape: Shape, heights: List<Height?> } where heights.size == shape.cell_count()
+
+// The ground of a tile that never arrived.
+pub fn Ground.unknown(shape: Shape) -> Ground {
+  Ground { shape, heights: List<Height?>.filled(shape.cell_count(), none) }
+}
+
+pub fn Ground.is_all_known(self) -> Bool { @heights.all(height => height is not none) }
+
+pub fn Ground.assuming(self, guess: Guess) -> List<Level> {
+  @heights.map(height => if height is some(known) { Level(known) } else { guess.height })
+}
