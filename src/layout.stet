@@ -1,0 +1,81 @@
+// How a map is divided into tiles.
+import ./grid { Point, Shape }
+
+// This keeps the volume of any pond within an i128.
+pub type MapSide = Int where 1 <= it <= 1_000_000_000
+
+// The tiles along the south and east edges are cut short where the map ends.
+pub data Layout { rows: MapSide, columns: MapSide, tile_shape: Shape }
+
+// Tiles are numbered in reading order. `position` counts tiles, and `origin` is where the tile's
+// first cell is on the map.
+pub data Tile { number: Int, position: Point, origin: Point, shape: Shape }
+
+pub fn Tile.name(self) -> Text { "r{@position.row}c{@position.column}" }
+
+pub fn Tile.map_point(self, cell: Int) -> Point { @origin.plus(@shape.point(cell)) }
+
+fn Layout.tiles_across(self) -> Int { @columns.ceil_div(@tile_shape.columns) }
+
+pub fn Layout.tile(self, number: Int) -> Tile {
+  position = Point { row: number / @tiles_across(), column: number % @tiles_across() }
+  origin = Point {
+    row: position.row * @tile_shape.rows,
+    column: position.column * @tile_shape.columns,
+  }
+
+  shape = Shape {
+    rows: min(@tile_shape.rows, @rows - origin.row),
+    columns: min(@tile_shape.columns, @columns - origin.column),
+  }
+
+  Tile { number, position, origin, shape }
+}
+
+pub fn Layout.tiles(self) -> List<Tile> {
+  List.filled_by(@rows.ceil_div(@tile_shape.rows) * @tiles_across(), number => @tile(number))
+}
+
+// A cell on the rim of a tile, by the tile's number and the cell's rim index.
+pub data RimPlace { tile: Int, index: Int }
+
+fn Layout.rim_place(self, point: Point) -> RimPlace? {
+  if not (0 <= point.row < @rows and 0 <= point.column < @columns) { return none }
+  Shape { rows, columns } = @tile_shape
+  tile = @tile(point.row / rows * @tiles_across() + point.column / columns)
+  index = tile.shape.rim_index(Point { row: point.row % rows, column: point.column % columns })
+  RimPlace { tile: tile.number, index }
+}
+
+// Calls `visit` with each of the tile's rim indexes, once for every neighbor that the cell has
+// outside the tile. A neighbor that's off the map is none.
+pub fn Layout.each_contact(self, tile: Tile, visit: fn(Int, RimPlace?)) {
+  for index, cell in tile.shape.rim() {
+    for step in grid.steps {
+      point = tile.shape.point(cell).plus(step)
+      if not tile.shape.has(point) { visit(index, @rim_place(tile.origin.plus(point))) }
+    }
+  }
+}
+
+test "the tiles cover each cell of the map once" {
+  layout = Layout {
+    rows: 5,
+    columns: 6,
+    tile_shape: Shape { rows: each(1..=7), columns: each(1..=7) },
+  }
+
+  points = layout.tiles()
+    .flat_map(tile => List.filled_by(tile.shape.cell_count(), cell => tile.map_point(cell)))
+  expect points.sorted() == List.filled_by(30, cell => Point { row: cell / 6, column: cell % 6 })
+}
+
+test "a corner cell touches three other tiles" {
+  layout = Layout { rows: 4, columns: 4, tile_shape: Shape { rows: 2, columns: 2 } }
+  var touched = List<(Int, Int)>()
+  layout.each_contact(layout.tile(0), (index, other) => {
+    if index == 3 and other is some(place) { touched.push((place.tile, place.index)) }
+  })
+
+  expect touched.sorted() == [(1, 0), (1, 2), (2, 0), (2, 1), (3, 0)]
+}
