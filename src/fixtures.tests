@@ -1,8 +1,12 @@
 // Generated maps, cut into tiles for the program.
+import random
 import ./grid { Height, Shape }
 import ./ground { Ground }
+import ./join
 import ./layout { Layout, Tile }
 import ./model { Extent, Recipe }
+import ./summary { Summary }
+import ./water { Water }
 
 pub data Tiling { rows: Extent, columns: Extent }
 
@@ -25,4 +29,36 @@ pub fn ground_of(survey: [List<Int?>], tile: Tile) -> Ground {
     shape: tile.shape,
     heights: cut(survey, tile).map(height => height.map(cm => Height(cm))),
   }
+}
+
+pub table Losses | tile_percent: Int | cell_percent: Int {
+  nothing        | 0                 | 0
+  few_tiles      | 10                | 0
+  many_tiles     | 40                | 0
+  few_cells      | 0                 | 3
+  both           | 10                | 5
+}
+
+// The map's heights, without some whole tiles and some single cells.
+pub fn survey(recipe: Recipe, tiling: Tiling, losses: Losses) -> List<List<Int?>> {
+  var rng = random.new(Int(recipe.seed) + 1)
+  var known = recipe.heights().map(line => line.map(height => some(height)))
+  for tile in tiling.layout(recipe).tiles() {
+    is_missing = rng.below(100) < losses.tile_percent
+    for cell in 0..tile.shape.cell_count() {
+      point = tile.map_point(cell)
+      if is_missing or rng.below(100) < losses.cell_percent {
+        known[point.row][point.column] = none
+      }
+    }
+  }
+
+  known
+}
+
+// The water on each tile, as the program works it out.
+pub fn solve(survey: [List<Int?>], layout: Layout) -> List<Water> {
+  grounds = layout.tiles().map(tile => ground_of(survey, tile))
+  rims = join.rim_levels(layout, grounds.map(ground => Summary.of(ground)))
+  List.filled_by(grounds.size, tile => Water.on(grounds[tile], rims[tile]))
 }

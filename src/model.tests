@@ -44,3 +44,20 @@ pub fn water_levels(heights: [List<Int>]) -> List<List<Int>> {
 
   levels
 }
+
+pub const pit = -1_000_000
+pub const mountain = 1_000_000
+
+// The levels if all the unknown ground had this height.
+pub fn levels_if(survey: [List<Int?>], unknown: Int) -> List<List<Int>> {
+  water_levels(survey.map(line => line.map(height => height else unknown)))
+}
+
+// A depth is none if its ground is unknown, or if other unknown ground can change it.
+pub fn depths(survey: [List<Int?>]) -> List<List<Int?>> {
+  (low, high) = (levels_if(survey, pit), levels_if(survey, mountain))
+  List.filled_by(survey.size, row => List<Int?>.filled_by(survey[row].size, column => {
+    height = try survey[row][column]
+    if low[row][column] == high[row][column] { low[row][column] - height } else { none }
+  }))
+}

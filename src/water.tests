@@ -1,0 +1,83 @@
+import random
+import ./fixtures { Losses, Tiling }
+import ./grid { Shape }
+import ./layout { Layout }
+import ./model { Recipe }
+
+fn tiled_depths(survey: [List<Int?>], tile_shape: Shape) -> List<List<Int?>> {
+  layout = Layout { rows: survey.size, columns: survey[0].size, tile_shape }
+  var depths = List.filled(layout.rows, List<Int?>.filled(layout.columns, -1))
+  for number, water in fixtures.solve(survey, layout) {
+    tile = layout.tile(number)
+    for cell in 0..tile.shape.cell_count() {
+      point = tile.map_point(cell)
+      depths[point.row][point.column] = water.cell(cell).depth()
+    }
+  }
+
+  depths
+}
+
+test "the depths are the whole map's, however it's divided" (recipe: Recipe, tiling: Tiling) {
+  survey = fixtures.survey(recipe, tiling, :nothing)
+  depths = tiled_depths(survey, tiling.layout(recipe).tile_shape)
+  expect depths == model.depths(survey)
+  expect depths.flatten().all(depth => depth is not none)
+}
+
+test "just the depths that unknown ground can change are uncertain" (
+  recipe: Recipe,
+  tiling: Tiling,
+  losses: Losses,
+) {
+  survey = fixtures.survey(recipe, tiling, losses)
+  expect tiled_depths(survey, tiling.layout(recipe).tile_shape) == model.depths(survey)
+}
+
+// Generated maps lean toward the small, so this tries the largest with every size of tile.
+test "a large map gives the model's depths in every division" {
+  tiling = Tiling { rows: each(1..=12), columns: each(1..=12) }
+  recipe = Recipe {
+    rows: 12,
+    columns: 12,
+    relief: 20,
+    seed: u16(tiling.rows * 12 + tiling.columns),
+  }
+
+  survey = fixtures.survey(recipe, tiling, each(Losses.all))
+  expect tiled_depths(survey, tiling.layout(recipe).tile_shape) == model.depths(survey)
+}
+
+test "a certain depth is right whatever the unknown ground holds" (
+  recipe: Recipe,
+  tiling: Tiling,
+  losses: Losses,
+  seed: u16,
+) {
+  survey = fixtures.survey(recipe, tiling, losses)
+  var rng = random.new(seed)
+  truth = survey.map(line => line.map(height => height else (rng.below(80) - 30)))
+  levels = model.water_levels(truth)
+  for row, line in tiled_depths(survey, tiling.layout(recipe).tile_shape) {
+    for column, depth in line {
+      expect depth is none or depth == levels[row][column] - truth[row][column]
+    }
+  }
+}
+
+test "a missing tile is neither a wall nor a drain" {
+  // A wall would hold 8 cm in the western hollow, and a drain would leave none.
+  valley: List<List<Int?>> = [[9, 9, 9, 9, 9], [none, 1, 9, 2, 5], [9, 9, 9, 9, 9]]
+  expect tiled_depths(valley, Shape { rows: 1, columns: 1 })[1] == [none, none, 0, 3, 0]
+}
+
+test "a missing tile in the middle of a lake can't change the lake's level" {
+  lake: List<List<Int?>> = [
+    [9, 9, 7, 9, 9],
+    [9, 1, 1, 1, 9],
+    [9, 1, none, 2, 9],
+    [9, 1, 1, 1, 9],
+    [9, 9, 9, 9, 9],
+  ]
+  expect tiled_depths(lake, Shape { rows: 1, columns: 1 })[2] == [0, 6, none, 5, 0]
+}
