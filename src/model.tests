@@ -61,3 +61,20 @@ pub fn depths(survey: [List<Int?>]) -> List<List<Int?>> {
     if low[row][column] == high[row][column] { low[row][column] - height } else { none }
   }))
 }
+
+// The connected groups of the places that pass `is_in`. Both they and their places are in reading
+// order.
+pub fn groups(rows: Int, columns: Int, is_in: fn(Int, Int) -> Bool) -> List<List<(Int, Int)>> {
+  var found = List<List<(Int, Int)>>()
+  for row in 0..rows {
+    for column in 0..columns {
+      if not is_in(row, column) { continue }
+      neighbors = around(rows, columns, row, column)
+      touching = found.filter(group => group.any(place => neighbors.has(place)))
+      found.retain(group => not touching.has(group))
+      found.push((touching.flatten() + [(row, column)]).sorted())
+    }
+  }
+
+  found.sorted()
+}
