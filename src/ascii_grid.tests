@@ -1,0 +1,69 @@
+const frame = Frame { shape: Shape { rows: 2, columns: 2 }, west: 100, south: -20.5, cell_size: 2 }
+const usual_header = "ncols 2\nnrows 2\nxllcorner 100\nyllcorner -20.5\ncellsize 2\n"
+
+fn heights_in(text: Str) -> List<Height?> { read_heights(text, frame).heights }
+
+fn refusal(text: Str) -> Text? {
+  _ = read_heights(text, frame) catch e { return e.reason }
+  none
+}
+
+test "heights are rounded to the nearest centimeter, with halves away from zero" {
+  expect heights_in("{usual_header}1.005 -1.005\n12.340000152587890625 1.2e1")
+    == [101, -101, 1234, 1200]
+  expect heights_in("{usual_header}1.0049 -0.004 100000 -100000")
+    == [100, 0, 10_000_000, -10_000_000]
+}
+
+test "every height in millimeters is rounded exactly" (millimeters: i32) {
+  units = Int(millimeters) % 100_000_000
+  expected = units.sign() * ((units.abs() + 5) / 10)
+  expect heights_in("{usual_header}{Meters.units(units)} 0 0 0")[0] == Height(expected)
+}
+
+test "NODATA is unknown ground, however it's spelled" {
+  expect heights_in("{usual_header}-9999 -9999.00 0 1") == [none, none, 0, 100]
+  expect heights_in("{usual_header}NODATA_value 0\n-9999 0.0 0 1") == [-999_900, none, none, 100]
+  mark = each("nan", "-3.4028234663852886e+38")
+  expect heights_in("{usual_header}NODATA_value {mark}\n{mark} 1 2 3") == [none, 100, 200, 300]
+}
+
+test "a header may be in capitals, and give the center of a cell" {
+  text =
+    "NCOLS 2\r\nNROWS 2\r\nXLLCENTER 101.0000001\r\nYLLCENTER -19.5\r\nCELLSIZE 2\r\n1 2 3 4\r\n"
+  expect heights_in(text) == [100, 200, 300, 400]
+}
+
+test "a grid that's damaged or in the wrong place is refused" {
+  expect refusal("") == "it has no ncols"
+  expect refusal("ncols") == "its ncols isn't a number"
+  expect refusal("{usual_header}1 2 3") == "it has 3 values, not 4"
+  expect refusal("{usual_header}1 2 3 4 5") == "it has 5 values, not 4"
+  expect refusal("{usual_header}1 2 x 4") == "value 3 isn't a number"
+  expect refusal("{usual_header}1 100000.01 3 4") == "value 2 isn't a height within 100 km"
+  expect refusal("{usual_header}1 nan 3 4") == "value 2 isn't a height within 100 km"
+  expect refusal(usual_header.replace("100", "104")) == "its xllcorner is 104, not 100"
+}
+
+test "no damage makes the reader panic" (position: u16, new_byte: u8?) {
+  var file = concat([usual_header, "NODATA_value -1\n1.25 -1\n3e2 4\n"])
+  at = Int(position) % file.size
+  if new_byte is some(byte) { file[at] = byte } else { file.truncate(at) }
+  ground = read_heights(file, frame) catch InvalidGrid(_) { return }
+  expect ground.shape == frame.shape
+}
+
+test "a grid is written a row to a line" {
+  values: List<Int?> = [0, 12, none, 3]
+  expect write(frame, cell => values[cell]) == """
+    ncols 2
+    nrows 2
+    xllcorner 100.000
+    yllcorner -20.500
+    cellsize 2.000
+    NODATA_value -9999
+    0 12
+    -9999 3
+
+    """
+}
