@@ -1,0 +1,94 @@
+// What the store says that it holds: where the map lies, and each tile's checksum.
+import arrays
+import codec
+import json { Json }
+import sha256
+import ./ascii_grid { Frame, Meters }
+import ./grid { Shape, Side }
+import ./layout { Layout, MapSide, Tile }
+import ./store { Store, Unavailable }
+
+// These limits are far beyond any map of the Earth, and keep the arithmetic from overflowing.
+pub type CellSize = Meters where 0 < it <= 1000
+pub type Coordinate = Meters where -1_000_000_000 <= it <= 1_000_000_000
+
+// The contents of map.json.
+pub data Survey is Json {
+  rows: MapSide,
+  columns: MapSide,
+  tile_rows: Side,
+  tile_columns: Side,
+  cell_size: CellSize,
+  west: Coordinate,
+  north: Coordinate,
+}
+
+pub fn Survey.layout(self) -> Layout {
+  Layout {
+    rows: @rows,
+    columns: @columns,
+    tile_shape: Shape { rows: @tile_rows, columns: @tile_columns },
+  }
+}
+
+pub fn Survey.west_edge(self, column: Int) -> Meters { @west + @cell_size * column }
+
+pub fn Survey.north_edge(self, row: Int) -> Meters { @north - @cell_size * row }
+
+pub fn Survey.frame(self, tile: Tile) -> Frame {
+  Frame {
+    shape: tile.shape,
+    west: @west_edge(tile.origin.column),
+    south: @north_edge(tile.origin.row + tile.shape.rows),
+    cell_size: @cell_size,
+  }
+}
+
+pub type Checksum = [u8; 32]
+
+// One version of one tile.
+pub data Source { file_name: Text, checksum: Checksum, frame: Frame }
+
+pub fn Source.matches(self, file: [u8]) -> Bool { sha256.sha256(file) == @checksum }
+
+pub data Catalog { survey: Survey, checksums: Map<Text, Checksum> }
+
+pub fn Catalog.fetch(store: Store) -> Catalog {
+  Catalog {
+    survey: store.fetch("map.json", file => parse_survey(file)),
+    checksums: store.fetch("SHA256SUMS", file => parse_checksums(file)),
+  }
+}
+
+pub fn Catalog.source(self, tile: Tile) -> Source {
+  file_name = "{tile.name()}.asc"
+  checksum = @checksums.get(file_name) else fail Unavailable { reason: "it isn't in SHA256SUMS" }
+  Source { file_name, checksum, frame: @survey.frame(tile) }
+}
+
+fn parse_survey(file: [u8]) -> Survey {
+  json.decode_strict<Survey>(file) catch e { fail Unavailable { reason: "map.json: {e}" } }
+}
+
+// Reads what sha256sum prints: on each line a checksum, a space, a space or a star, and a name.
+fn parse_checksums(file: [u8]) -> Map<Text, Checksum> {
+  var checksums = Map<Text, Checksum>()
+  text = file.utf8_lossy()
+  for index, line in text.lines() {
+    if line.is_blank() { continue }
+    (name, checksum) = parse_checksum_line(line)
+      else fail Unavailable { reason: "SHA256SUMS: line {index + 1} isn't a checksum and a name" }
+    if checksums.get_or_insert(name, checksum) != checksum {
+      fail Unavailable { reason: "SHA256SUMS: line {index + 1} contradicts an earlier line" }
+    }
+  }
+
+  checksums
+}
+
+fn parse_checksum_line(line: Str) -> (Str, Checksum)? {
+  (digits, rest) = line.cut(' ')
+  name = (try rest).trim().trim_prefix("*").trim_prefix("./")
+  checksum: Checksum? = arrays.from_list(try codec.from_hex(digits))
+  (name, try checksum)
+}

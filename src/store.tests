@@ -1,0 +1,31 @@
+fn fetch_good(replies: [web.SendResult]) -> List<u8> {
+  store = Store {
+    location: :server(web.Client { site: web.site("https://tiles.example") }),
+    attempts: 3,
+  }
+
+  with Http = web.FakeHttp { replies } {
+    store.fetch("a", file => if file == "good".bytes {
+      file
+    } else {
+      fail Unavailable { reason: "garbled" }
+    })
+  }
+}
+
+fn busy_for(seconds: Int) -> web.SendResult {
+  web.reply(429, headers: [("retry-after", "{seconds}")])
+}
+
+test "an error or a garbled file is fetched again" {
+  bad = each(web.reply(500), web.reply(404), web.reply(200, "go"), :timed_out)
+  expect fetch_good([bad, bad, web.reply(200, "good")]) == "good".bytes
+  expect fetch_good([bad, bad, bad, web.reply(200, "good")]) fails Unavailable { .. }
+}
+
+test "a busy store is left alone for as long as it asks, unless that's too long" {
+  start = Clock.monotonic()
+  expect fetch_good([busy_for(30), web.reply(200, "good")]) == "good".bytes
+  expect Clock.monotonic() - start >= 30s
+  expect fetch_good([busy_for(3600), web.reply(200, "good")]) fails Unavailable { .. }
+}
