@@ -55,8 +55,14 @@ pub data Catalog { survey: Survey, checksums: Map<Text, Checksum> }
 
 pub fn Catalog.fetch(store: Store) -> Catalog {
   Catalog {
-    survey: store.fetch("map.json", file => parse_survey(file)),
-    checksums: store.fetch("SHA256SUMS", file => parse_checksums(file)),
+    survey: fetch_file(store, "map.json", file => parse_survey(file)),
+    checksums: fetch_file(store, "SHA256SUMS", file => parse_checksums(file)),
+  }
+}
+
+fn fetch_file<T: Owned>(store: Store, name: Str, parse: fn([u8]) -> T fails Unavailable) -> T {
+  store.fetch(name, file => parse(file)) catch Unavailable(e) {
+    fail Unavailable { reason: "{name}: {e.reason}" }
   }
 }
 
@@ -67,7 +73,7 @@ pub fn Catalog.source(self, tile: Tile) -> Source {
 }
 
 fn parse_survey(file: [u8]) -> Survey {
-  json.decode_strict<Survey>(file) catch e { fail Unavailable { reason: "map.json: {e}" } }
+  json.decode_strict<Survey>(file) catch e { fail Unavailable { reason: "{e}" } }
 }
 
 // Reads what sha256sum prints: on each line a checksum, a space, a space or a star, and a name.
@@ -77,9 +83,9 @@ fn parse_checksums(file: [u8]) -> Map<Text, Checksum> {
   for index, line in text.lines() {
     if line.is_blank() { continue }
     (name, checksum) = parse_checksum_line(line)
-      else fail Unavailable { reason: "SHA256SUMS: line {index + 1} isn't a checksum and a name" }
+      else fail Unavailable { reason: "line {index + 1} isn't a checksum and a name" }
     if checksums.get_or_insert(name, checksum) != checksum {
-      fail Unavailable { reason: "SHA256SUMS: line {index + 1} contradicts an earlier line" }
+      fail Unavailable { reason: "line {index + 1} contradicts an earlier line" }
     }
   }
 
