@@ -3,7 +3,7 @@ import ./grid { Height, Shape }
 import ./ground { Ground }
 
 pub type Meters = Decimal(3)
-type RoundedMeters = Decimal(2)
+pub type RoundedMeters = Decimal(2)
 
 // The format's usual mark for a cell with no value.
 const no_data = -9999

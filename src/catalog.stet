@@ -4,7 +4,7 @@ import codec
 import json { Json }
 import sha256
 import ./ascii_grid { Frame, Meters }
-import ./grid { Shape, Side }
+import ./grid { Point, Shape, Side }
 import ./layout { Layout, MapSide, Tile }
 import ./store { Store, Unavailable }
 
@@ -34,6 +34,17 @@ pub fn Survey.layout(self) -> Layout {
 pub fn Survey.west_edge(self, column: Int) -> Meters { @west + @cell_size * column }
 
 pub fn Survey.north_edge(self, row: Int) -> Meters { @north - @cell_size * row }
+
+// Half a cell can take one more decimal place than a whole one.
+pub type FineMeters = Decimal(4)
+
+// The x and y of the middle of a cell.
+pub fn Survey.center(self, point: Point) -> (FineMeters, FineMeters) {
+  half_cell = @cell_size.units * 5
+  x = FineMeters.units(@west_edge(point.column).units * 10 + half_cell)
+  y = FineMeters.units(@north_edge(point.row).units * 10 - half_cell)
+  (x, y)
+}
 
 pub fn Survey.frame(self, tile: Tile) -> Frame {
   Frame {
@@ -67,7 +78,7 @@ fn fetch_file<T: Owned>(store: Store, name: Str, parse: fn([u8]) -> T fails Unav
 }
 
 pub fn Catalog.source(self, tile: Tile) -> Source {
-  file_name = "{tile.name()}.asc"
+  file_name = tile.file_name()
   checksum = @checksums.get(file_name) else fail Unavailable { reason: "it isn't in SHA256SUMS" }
   Source { file_name, checksum, frame: @survey.frame(tile) }
 }

@@ -3,9 +3,11 @@ import cores
 import tasks
 import ./ascii_grid
 import ./catalog { Catalog, Source }
+import ./findings { Border }
 import ./ground { Ground }
 import ./join { RimLevels }
 import ./layout { Tile }
+import ./report { MissingTile, Report, Totals }
 import ./store { Canceled, Store, Unavailable }
 import ./summary { Summary }
 import ./water { Water }
@@ -14,16 +16,36 @@ import ./workspace { Workspace }
 // `jobs` is how many tiles are worked on at once, and so how many are in memory.
 pub data Run { store: Store, catalog: Catalog, workspace: Workspace, jobs: Int }
 
-pub type Arrival = arrived | missing(reason: Text)
+type Arrival = arrived | missing(reason: Text)
 
-pub fn Run.finish(self) -> List<Arrival> {
-  tiles = @catalog.survey.layout().tiles()
+// What stays in memory after a tile's revisit.
+data Revisit { arrival: Arrival, totals: Totals, border: Border }
+
+pub fn Run.finish(self) -> Report {
+  survey = @catalog.survey
+  tiles = survey.layout().tiles()
+  revisits = @write_depths(tiles)
+
+  var report = Report { survey, totals: Totals {}, missing_tiles: [] }, borders = List<Border>()
+  for number, revisit in take revisits {
+    if revisit.arrival is :missing(reason) {
+      report.missing_tiles.push(MissingTile { name: tiles[number].name(), reason })
+    }
+
+    report.totals.add(revisit.totals)
+    borders.push(revisit.border)
+  }
+
+  across_tiles = findings.across_tiles(survey, borders)
+  report.totals.add(across_tiles.totals)
+  @workspace.finish_results(tiles, across_tiles, report)
+  report
+}
+
+fn Run.write_depths(self, tiles: [Tile]) -> List<Revisit> {
   (rims, arrivals) = @find_rim_levels(tiles)
-  tasks.map(
-    tiles,
-    max_tasks: @jobs,
-    tile => @revisit(tile, rims[tile.number], arrivals[tile.number]),
-  )
+  @workspace.begin_results(tiles)
+  tasks.map_index(tiles.size, max_tasks: @jobs, i => @revisit(tiles[i], rims[i], arrivals[i]))
 }
 
 fn Run.find_rim_levels(self, tiles: [Tile]) -> (List<RimLevels>, List<Arrival>) {
@@ -48,16 +70,12 @@ fn Run.summarize(self, source: Source) -> (Summary, Arrival) {
   (compute(() => Summary.of(ground)), :arrived)
 }
 
-fn Run.revisit(self, tile: Tile, rim: RimLevels, first_arrival: Arrival) -> Arrival {
+fn Run.revisit(self, tile: Tile, rim: RimLevels, first_arrival: Arrival) -> Revisit {
   (ground, arrival) = @reload(tile, first_arrival)
-  frame = @catalog.survey.frame(tile)
-  depths = compute(() => {
-    water = Water.on(ground, rim)
-    ascii_grid.write(frame, cell => water.cell(cell).depth())
-  })
-
-  @workspace.save_depths(tile, depths)
-  arrival
+  survey = @catalog.survey
+  found = compute(() => findings.on_tile(survey, tile, Water.on(ground, rim)))
+  @workspace.save_findings(tile, found)
+  Revisit { arrival, totals: found.listing.totals, border: found.border }
 }
 
 // A tile that the join did without stays missing, even if the store has it by now.

@@ -13,6 +13,17 @@ pub data Tile { number: Int, position: Point, origin: Point, shape: Shape }
 
 pub fn Tile.name(self) -> Text { "r{@position.row}c{@position.column}" }
 
+pub fn Tile.file_name(self) -> Text { "{@name()}.asc" }
+
+pub fn is_tile_file_name(name: Str) -> Bool {
+  position = name.strip_prefix("r")?.strip_suffix(".asc") else return false
+  (row, some(column)) = position.cut('c') else return false
+  row.to_u64() is not none and column.to_u64() is not none
+}
+
+expect is_tile_file_name("r10c2.asc")
+expect ["reach.asc", "r1c2.prj", "r1c2-old.asc"].all(name => not is_tile_file_name(name))
+
 pub fn Tile.map_point(self, cell: Int) -> Point { @origin.plus(@shape.point(cell)) }
 
 fn Layout.tiles_across(self) -> Int { @columns.ceil_div(@tile_shape.columns) }
@@ -32,9 +43,9 @@ pub fn Layout.tile(self, number: Int) -> Tile {
   Tile { number, position, origin, shape }
 }
 
-pub fn Layout.tiles(self) -> List<Tile> {
-  List.filled_by(@rows.ceil_div(@tile_shape.rows) * @tiles_across(), number => @tile(number))
-}
+pub fn Layout.tile_count(self) -> Int { @rows.ceil_div(@tile_shape.rows) * @tiles_across() }
+
+pub fn Layout.tiles(self) -> List<Tile> { List.filled_by(@tile_count(), number => @tile(number)) }
 
 // A cell on the rim of a tile, by the tile's number and the cell's rim index.
 pub data RimPlace { tile: Int, index: Int }

@@ -48,8 +48,9 @@ fn run() -> u8 {
   store = Store { location: locate_store(options), attempts: options.attempts }
   catalog = Catalog.fetch(store)
   workspace = Workspace.open(options.out.path())
-  arrivals = Run { store, catalog, workspace: take workspace, jobs: options.jobs }.finish()
-  if arrivals.any(arrival => arrival is :missing(_)) { exit_tiles_missing } else { 0 }
+  report = Run { store, catalog, workspace: take workspace, jobs: options.jobs }.finish()
+  io.write_stdout(report.text())
+  if report.missing_tiles.is_empty() { 0 } else { exit_tiles_missing }
 }
 
 fn main() -> u8 {

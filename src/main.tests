@@ -31,7 +31,7 @@ FakeStore is Peers {
 
 with Peers = FakeStore {}
 
-type Centimeters = Decimal(2)
+type Hundredths = Decimal(2)
 
 // The cells are 2 m wide, and the map's north-west corner is at (1000, 5000).
 fn store_files(survey: [List<Int?>], tiling: Tiling) -> Map<Text, Text> {
@@ -41,7 +41,7 @@ fn store_files(survey: [List<Int?>], tiling: Tiling) -> Map<Text, Text> {
     text.add("xllcorner {1000 + 2 * tile.origin.column}\n")
     text.add("yllcorner {5000 - 2 * (tile.origin.row + tile.shape.rows)}\n")
     for height in fixtures.cut(survey, tile) {
-      text.add("{Centimeters.units(height else -999_900)}\n")
+      text.add("{Hundredths.units(height else -999_900)}\n")
     }
 
     checksums.add("{codec.hex(sha256.sha256(text))}  {tile.name()}.asc\n")
@@ -104,11 +104,19 @@ fn valley_without_middle() -> List<List<Int?>> {
 
 // ## Depths
 
-test "the depth files are the model's" (recipe: Recipe, tiling: Tiling, losses: Losses) {
+test "the depths and the totals are the model's" (recipe: Recipe, tiling: Tiling, losses: Losses) {
   survey = fixtures.survey(recipe, tiling, losses)
   with_store(survey, tiling, () => {
     expect run_drain().exit_code == 0
     expect_model_depths(survey, tiling)
+
+    lowest = model.levels_if(survey, model.pit).flatten()
+    var least_water = 0
+    for cell, height in survey.flatten() { least_water += lowest[cell] - (height else continue) }
+    volume = Hundredths.units(4 * least_water).text().without_trailing_zeros()
+    uncertain_cells = model.depths(survey).flatten().count(depth => depth is none)
+    expect output("report.txt")
+      .ends_with(" {volume} m3\nUncertain area: {4 * uncertain_cells} m2\n")
   })
 }
 
@@ -118,6 +126,74 @@ test "a folder can be the store" {
     expect run_command("tiles out").exit_code == 0
     expect_model_depths(valley, thirds)
     expect output("depths/r0c1.asc").contains("xllcorner 1006.000\nyllcorner 4994.000\n")
+  })
+}
+
+// ## Ponds and uncertain areas
+
+test "each pond is listed once, however the map is divided" {
+  tiling = each(
+    thirds,
+    Tiling { rows: 1, columns: 1 },
+    Tiling { rows: 2, columns: 4 },
+    Tiling { rows: 12, columns: 12 },
+  )
+  with_store(valley, tiling, () => {
+    run = run_drain()
+    expect run.stdout == output("report.txt")
+    expect run.stdout.lines()[1..]
+      == ["Ponds: 2 (0 uncertain)", "Water: 5.4 m3", "Uncertain area: 0 m2"]
+    expect output("ponds.csv").lines()[0]
+      == "row,column,x,y,certain,level_m,max_level_m,depth_cm,area_m2,volume_m3"
+    expect output("ponds.csv").lines()[1..].sorted() == [
+      "1,1,1003,4997,yes,0.50,0.50,40,16,4",
+      "1,7,1015,4997,yes,0.60,0.60,35,4,1.4",
+    ]
+    expect output("uncertain.csv").lines().size == 1
+  })
+}
+
+test "a missing tile is reported with the area that it leaves uncertain" {
+  with_store(valley, thirds, () => {
+    Peers.files.swap_remove("r0c1.asc")
+    expect run_drain().stdout.lines() == [
+      "Tiles: 3 (1 missing)",
+      "Ponds: 2 (1 uncertain)",
+      "Water: at least 1.8 m3",
+      "Uncertain area: 44 m2",
+      "Missing r0c1: the peer refused it: 404",
+    ]
+    expect output("ponds.csv").lines()[1..] == [
+      "1,1,1003,4997,no,0.20,0.90,10,4,0.4",
+      "1,7,1015,4997,yes,0.60,0.60,35,4,1.4",
+    ]
+    expect output("uncertain.csv").lines() == [
+      "west,south,east,north,area_m2,unknown_m2,min_volume_m3,max_volume_m3,tiles",
+      "1002,4994,1012,5000,44,36,0.4,6,r0c1",
+    ]
+  })
+}
+
+test "ground that's ringed by missing tiles could be under any depth" {
+  survey = List.filled(3, List<Int?>.filled(3, 7))
+  with_store(survey, Tiling { rows: 1, columns: 1 }, () => {
+    Peers.files.retain((name, _) => name == "r1c1.asc" or not name.ends_with(".asc"))
+    expect run_drain().exit_code == 3
+    expect output("uncertain.csv").lines()[1..]
+      == ["1000,4994,1006,5000,36,32,0,,r0c0 r0c1 r0c2 r1c0 r1c2 r2c0 r2c1 r2c2"]
+  })
+}
+
+test "depths from another division are removed, and other files are left alone" {
+  with_store(valley, Tiling { rows: 2, columns: 3 }, () => {
+    expect run_drain().exit_code == 0
+    write_file("out/depths/mosaic.asc", "mine")
+    Peers.files = store_files(valley, thirds)
+
+    expect run_drain().exit_code == 0
+    expect_model_depths(valley, thirds)
+    expect read_file("out/depths/r1c0.asc") is none
+    expect output("depths/mosaic.asc") == "mine"
   })
 }
 

@@ -2,7 +2,9 @@
 // in work/.
 import io
 import ./catalog { Source }
+import ./findings { Findings }
 import ./layout { Tile }
+import ./report { Listing, Report, Table }
 
 pub unique type Workspace { folder: Path, _lock: io.Lock }
 
@@ -29,6 +31,42 @@ fn Workspace.read_work(self, name: Str) -> List<u8>? {
   io.read("{@folder}/work/{name}") catch io.Error { reason: :missing, .. } { none }
 }
 
-pub fn Workspace.save_depths(self, tile: Tile, grid: Str) {
-  io.save("{@folder}/depths/{tile.name()}.asc", grid)
+// report.txt is removed first and saved last, so while it's there, all the results are from the run
+// that it describes.
+pub fn Workspace.begin_results(self, tiles: [Tile]) {
+  io.remove("{@folder}/report.txt")
+
+  // An earlier run may have divided the map into more tiles.
+  current = Set.of(tiles.map(tile => tile.file_name()))
+  for name in io.list_names("{@folder}/depths") {
+    if layout.is_tile_file_name(name) and not current.has(name) {
+      io.remove("{@folder}/depths/{name}")
+    }
+  }
+}
+
+// The tile's lines of the tables wait in work/ until all the tiles are done.
+pub fn Workspace.save_findings(self, tile: Tile, findings: Findings) {
+  io.save("{@folder}/depths/{tile.file_name()}", findings.depth_grid)
+  for table in Table.all {
+    io.save(@lines_path(tile, table), findings.listing.lines(table), durable: false)
+  }
+}
+
+pub fn Workspace.finish_results(self, tiles: [Tile], across_tiles: Listing, report: Report) {
+  for table in Table.all {
+    io.save_with("{@folder}/{table.name}.csv", add => {
+      add("{table.header}\n")
+      for tile in tiles { add(io.read(@lines_path(tile, table))) }
+      add(across_tiles.lines(table))
+    })
+
+    for tile in tiles { io.remove(@lines_path(tile, table), durable: false) }
+  }
+
+  io.save("{@folder}/report.txt", report.text())
+}
+
+fn Workspace.lines_path(self, tile: Tile, table: Table) -> Path {
+  "{@folder}/work/{tile.name()}.{table.name}"
 }

@@ -1,0 +1,130 @@
+// The text of ponds.csv, uncertain.csv and report.txt. No cell of either table can need quoting.
+import ./ascii_grid { RoundedMeters }
+import ./catalog { Survey }
+import ./grid { Level, above_all }
+import ./region { Region }
+
+pub table Table | header: Str {
+  ponds         | "row,column,x,y,certain,level_m,max_level_m,depth_cm,area_m2,volume_m3"
+  uncertain     | "west,south,east,north,area_m2,unknown_m2,min_volume_m3,max_volume_m3,tiles"
+}
+
+pub data Totals {
+  ponds: Int = 0,
+  uncertain_ponds: Int = 0,
+  least_water: i128 = 0,
+  uncertain_cells: Int = 0,
+}
+
+pub fn Totals.add(edit self, other: Totals) {
+  @ponds += other.ponds
+  @uncertain_ponds += other.uncertain_ponds
+  @least_water += other.least_water
+  @uncertain_cells += other.uncertain_cells
+}
+
+// Some lines of each table, and what they add up to. The whole tables may not fit in memory.
+pub data Listing { pond_lines: Text = "", uncertain_lines: Text = "", totals: Totals = Totals {} }
+
+pub fn Listing.lines(self, table: Table) -> Str {
+  match table {
+    :ponds => @pond_lines
+    :uncertain => @uncertain_lines
+  }
+}
+
+pub fn Listing.add_pond(edit self, survey: Survey, pond: Region) {
+  @totals.ponds += 1
+  @totals.uncertain_ponds += Int(not pond.is_certain())
+  @totals.least_water += pond.least_water
+
+  (x, y) = survey.center(pond.first)
+  @pond_lines.add(csv_line([
+    "{pond.first.row}",
+    "{pond.first.column}",
+    plain(x),
+    plain(y),
+    if pond.is_certain() { "yes" } else { "no" },
+    level_text(pond.lowest_level),
+    level_text(pond.highest_level),
+    "{pond.greatest_depth}",
+    area(survey, pond.known_cells),
+    volume(survey, pond.least_water),
+  ]))
+}
+
+pub fn Listing.add_uncertain_area(edit self, survey: Survey, region: Region) {
+  cells = region.known_cells + region.unknown_cells
+  @totals.uncertain_cells += cells
+
+  @uncertain_lines.add(csv_line([
+    plain(survey.west_edge(region.north_west.column)),
+    plain(survey.north_edge(region.south_east.row + 1)),
+    plain(survey.west_edge(region.south_east.column + 1)),
+    plain(survey.north_edge(region.north_west.row)),
+    area(survey, cells),
+    area(survey, region.unknown_cells),
+    volume(survey, region.least_water),
+    region.most_water.map(water => volume(survey, water)) else "",
+    region.gaps.map(number => survey.layout().tile(number).name()).join(" "),
+  ]))
+}
+
+fn csv_line(cells: [Text]) -> Text { cells.join(",") + "\n" }
+
+pub data MissingTile { name: Text, reason: Text }
+
+pub data Report { survey: Survey, totals: Totals, missing_tiles: List<MissingTile> }
+
+pub fn Report.text(self) -> Text {
+  at_least = if @totals.uncertain_cells > 0 { "at least " } else { "" }
+  var text = """
+    Tiles: {@survey.layout().tile_count()} ({@missing_tiles.size} missing)
+    Ponds: {@totals.ponds} ({@totals.uncertain_ponds} uncertain)
+    Water: {at_least}{volume(@survey, @totals.least_water)} m3
+    Uncertain area: {area(@survey, @totals.uncertain_cells)} m2
+
+    """
+  for tile in @missing_tiles { text.add("Missing {tile.name}: {tile.reason}\n") }
+  text
+}
+
+// Areas and volumes are exact, so that they add up. A cell's size is in millimeters, and water is
+// in centimeters.
+fn area(survey: Survey, cells: Int) -> Text { decimal_text(cell_area(survey) * cells, 6) }
+
+fn volume(survey: Survey, water: i128) -> Text { decimal_text(cell_area(survey) * water, 8) }
+
+fn cell_area(survey: Survey) -> i128 { i128(survey.cell_size.units) * survey.cell_size.units }
+
+// These amounts can be too large for a Decimal.
+fn decimal_text(units: i128, places: Int) -> Text {
+  require units >= 0
+
+  one = Int(10).pow(places)
+  "{units / one}.{Int(units % one).zero_pad(places)}".without_trailing_zeros()
+}
+
+fn level_text(level: Level) -> Text {
+  if level == above_all { "" } else { RoundedMeters.units(level).text() }
+}
+
+fn plain<D: Decimal>(number: D) -> Text { number.text().without_trailing_zeros() }
+
+test "areas and volumes are exact at both extremes" {
+  fine = Survey {
+    rows: 1,
+    columns: 1,
+    tile_rows: 1,
+    tile_columns: 1,
+    cell_size: 0.001,
+    west: 0,
+    north: 0,
+  }
+
+  expect area(fine, 1) == "0.000001" and volume(fine, 1) == "0.00000001"
+
+  // This is the largest map, under 200 km of water.
+  cells = Int(10).pow(18)
+  expect volume(Survey { ..fine, cell_size: 1000 }, i128(cells) * 20_000_000) == "2{"0".repeat(29)}"
+}
