@@ -16,7 +16,8 @@ import ./workspace { Workspace }
 // `jobs` is how many tiles are worked on at once, and so how many are in memory.
 pub data Run { store: Store, catalog: Catalog, workspace: Workspace, jobs: Int }
 
-type Arrival = arrived | missing(reason: Text)
+// `kept` means that an earlier run summarized the tile.
+type Arrival = kept | arrived | missing(reason: Text)
 
 // What stays in memory after a tile's revisit.
 data Revisit { arrival: Arrival, totals: Totals, border: Border }
@@ -56,6 +57,9 @@ fn Run.find_rim_levels(self, tiles: [Tile]) -> (List<RimLevels>, List<Arrival>) 
     arrivals.push(arrival)
   }
 
+  (kept, made) = (arrivals.count(each => each is :kept), arrivals.count(each => each is :arrived))
+  Log.line("Summaries: {kept} kept, {made} new")
+
   (join.rim_levels(@catalog.survey.layout(), summaries), arrivals)
 }
 
@@ -66,8 +70,12 @@ fn Run.visit(self, tile: Tile) -> (Summary, Arrival) {
 }
 
 fn Run.summarize(self, source: Source) -> (Summary, Arrival) {
+  if @workspace.kept_summary(source) is some(kept) { return (kept, :kept) }
+
   ground = @load(source)
-  (compute(() => Summary.of(ground)), :arrived)
+  summary = compute(() => Summary.of(ground))
+  @workspace.keep_summary(source, summary)
+  (summary, :arrived)
 }
 
 fn Run.revisit(self, tile: Tile, rim: RimLevels, first_arrival: Arrival) -> Revisit {

@@ -3,7 +3,7 @@ import codec
 import sha256
 import server/scenarios {
   CommandResult, FakeResponse, PeerRequest, Peers, peer_address, read_file, run_command, set_peer,
-  write_file,
+  check_concurrent, power_loss, remove_file, start_command, wait, write_file,
 }
 import ./fixtures { Losses, Tiling }
 import ./grid { Shape }
@@ -230,6 +230,91 @@ test "each tile is fetched once, and as many at a time as --jobs allows" {
     expect 50s <= Clock.monotonic() - start < 60s
     expect Peers.requested.size == 11
   })
+}
+
+// ## Resuming
+
+fn expect_whole_valley() {
+  expect_model_depths(valley, thirds)
+  expect output("ponds.csv").lines()[1..]
+    == ["1,7,1015,4997,yes,0.60,0.60,35,4,1.4", "1,1,1003,4997,yes,0.50,0.50,40,16,4"]
+  expect output("uncertain.csv").lines().size == 1
+  expect output("report.txt").starts_with("Tiles: 3 (0 missing)\nPonds: 2 (0 uncertain)\n")
+}
+
+test "a second run fetches only the tile that was missing" {
+  with_store(valley, thirds, () => {
+    Peers.files.swap_remove("r0c1.asc")
+    expect run_drain().stderr == "Summaries: 0 kept, 2 new\n"
+
+    Peers.files = store_files(valley, thirds)
+    Peers.requested = []
+    expect run_drain().stderr == "Summaries: 2 kept, 1 new\n"
+    expect Peers.requested == ["map.json", "SHA256SUMS", "r0c1.asc"]
+    expect_whole_valley()
+  })
+}
+
+test "finished summaries survive a power loss" {
+  with_store(valley, thirds, () => {
+    Peers.delay_ms = 10_000
+    _ = start_command(command("--jobs 1"))
+    wait(45s)  // The catalog and two tiles have come by now.
+    power_loss()
+
+    expect run_drain().stderr == "Summaries: 2 kept, 1 new\n"
+    expect_whole_valley()
+  })
+}
+
+test "a tile that has been surveyed again is summarized again" {
+  var before = copy valley
+  before[0][4] = 35
+  with_store(before, thirds, () => {
+    expect run_drain().exit_code == 0
+    Peers.files = store_files(valley, thirds)
+    expect run_drain().stderr == "Summaries: 2 kept, 1 new\n"
+    expect_whole_valley()
+  })
+}
+
+test "damaged work is done again" {
+  with_store(valley, thirds, () => {
+    expect run_drain().exit_code == 0
+    write_file("out/work/r0c0.asc.summary", "damaged")
+    write_file("out/work/r0c1.asc", output("work/r0c1.asc").replace("0.50", "0.05"))
+    expect run_drain().stderr == "Summaries: 2 kept, 1 new\n"
+    expect_whole_valley()
+  })
+}
+
+test "a tile that's lost after its summary leaves only its own depths uncertain" {
+  with_store(valley, thirds, () => {
+    expect run_drain().exit_code == 0
+    Peers.files.swap_remove("r0c1.asc")
+    remove_file("out/work/r0c1.asc")
+
+    expect run_drain().exit_code == 3
+    expect output("depths/r0c0.asc").lines()[7] == "0 40 30"
+    expect output("depths/r0c1.asc").lines()[7] == "-9999 -9999 -9999"
+    expect output("ponds.csv").lines().has("1,1,1003,4997,no,0.50,0.50,40,8,2.8")
+  })
+}
+
+test "whatever fails, a report means whole results, and the next run finishes the job" {
+  with_store(valley, thirds, () => {
+    _ = simulate(() => run_drain())
+    if read_file("out/report.txt") is some(text) and text.contains("(0 missing)") {
+      expect_whole_valley()
+    }
+
+    expect run_drain().exit_code == 0
+    expect_whole_valley()
+  })
+}
+
+test "two runs at once act as if one ran after the other" {
+  with_store(valley, thirds, () => check_concurrent(command(), command(), busy: ["another run"]))
 }
 
 // ## Refusals

@@ -5,6 +5,8 @@ import ./catalog { Source }
 import ./findings { Findings }
 import ./layout { Tile }
 import ./report { Listing, Report, Table }
+import ./summary { Summary }
+import ./summary_file
 
 pub unique type Workspace { folder: Path, _lock: io.Lock }
 
@@ -25,6 +27,14 @@ pub fn Workspace.kept_tile(self, source: Source) -> List<u8>? {
 
 pub fn Workspace.keep_tile(self, source: Source, file: [u8]) {
   io.save("{@folder}/work/{source.file_name}", file)
+}
+
+pub fn Workspace.kept_summary(self, source: Source) -> Summary? {
+  summary_file.decode(source, try @read_work("{source.file_name}.summary"))
+}
+
+pub fn Workspace.keep_summary(self, source: Source, summary: Summary) {
+  io.save("{@folder}/work/{source.file_name}.summary", summary_file.encode(source, summary))
 }
 
 fn Workspace.read_work(self, name: Str) -> List<u8>? {

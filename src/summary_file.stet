@@ -1,0 +1,28 @@
+// A saved summary: a checksum, and then the summary with the version of the tile that it's for.
+import bytes { Bytes }
+import sha256
+import ./catalog { Source }
+import ./summary { Summary }
+
+data SavedSummary { source: Source, summary: Summary }
+SavedSummary is Bytes { is_saved = true }
+
+const checksum_size = 32
+
+pub fn encode(source: Source, summary: Summary) -> List<u8> {
+  body = bytes.encode(SavedSummary { source, summary })
+  var file = List<u8>()
+  file.extend(sha256.sha256(body))
+  file.extend(body)
+  file
+}
+
+// Returns none if the file is damaged, or is for any other source.
+pub fn decode(source: Source, file: [u8]) -> Summary? {
+  if file.size < checksum_size { return none }
+  body = file[checksum_size..]
+  if file[..checksum_size] != sha256.sha256(body) { return none }
+
+  saved = try bytes.try_decode<SavedSummary>(body)
+  if saved.source == source { saved.summary } else { none }
+}
