@@ -1,10 +1,9 @@
 // The basins of a whole map, and the level at which each one finally overflows.
-import ./grid { Level, above_all }
+import ./grid { Level, above_all, is_under }
+import ./shore { Shore }
 
 // Water passes to this basin once it reaches `level`.
 data Link { basin: u32, level: Level }
-
-fn is_lower(a: Link, b: Link) -> Bool { a.level < b.level }
 
 // `outlets` has the level at which each basin spills straight off the map.
 pub type Basins { outlets: List<Level>, links: List<List<Link>> } where outlets.size == links.size
@@ -22,25 +21,59 @@ pub fn Basins.connect(edit self, a: u32, b: u32, level: Level) {
   @links[b].push(Link { basin: a, level })
 }
 
+// Whether water at these levels would stay where it is: none is above a way out to lower water.
+spec fn Basins.can_hold(self, levels: [Level]) -> Bool {
+  levels.size == @outlets.size and every basin in 0..levels.size {
+    levels[basin] <= @outlets[basin] and are_drained(@links[basin], levels[basin], levels)
+  }
+}
+
+// Whether the linked basins have lost all that they would spill into water at `level`.
+spec fn are_drained(links: [Link], level: Level, levels: [Level]) -> Bool {
+  every link in links {
+    if link.basin < levels.size { levels[link.basin] <= max(link.level, level) }
+  }
+}
+
 // A basin that has no way off the map gets `above_all`.
 pub fn Basins.overflow_levels(self) -> List<Level> {
-  var levels = copy @outlets, shore = Heap<Link>()
-  for basin, level in @outlets {
-    if level < above_all { shore.push(Link { basin: u32(basin), level }, is_lower) }
+  // The basins can hold this much water, and none can hold any more.
+  claim @can_hold(result)
+  claim every other: List<Level> {
+    if @can_hold(other) { is_under(other, result) }
   }
 
-  while shore.pop(is_lower) is some(lowest) {
-    if lowest.level > levels[lowest.basin] { continue }  // A lower way out has been found since.
-    for link in @links[lowest.basin] {
+  var levels = copy @outlets, shore = Shore.of(@outlets)
+  loop {
+    invariant is_under(levels, @outlets)
+    invariant every other: List<Level> {
+      if @can_hold(other) { is_under(other, levels) }
+    }
+
+    invariant every each, level in levels {
+      shore.has(each, level) or are_drained(@links[each], level, levels)
+    }
+
+    lowest = shore.take_lowest() else return levels
+    if lowest.level != levels[lowest.place] { continue }  // A lower way out has been found since.
+    for done, link in @links[lowest.place] {
+      invariant is_under(levels, @outlets) and levels[lowest.place] == lowest.level
+      invariant every other: List<Level> {
+        if @can_hold(other) { is_under(other, levels) }
+      }
+
+      invariant are_drained(@links[lowest.place][..done], lowest.level, levels)
+      invariant every each, level in levels {
+        each == lowest.place or shore.has(each, level) or are_drained(@links[each], level, levels)
+      }
+
       level = max(link.level, lowest.level)
       if level < levels[link.basin] {
         levels[link.basin] = level
-        shore.push(Link { basin: link.basin, level }, is_lower)
+        shore.add(link.basin, level)
       }
     }
   }
-
-  levels
 }
 
 test "a basin overflows at the highest pass on its lowest way out" {

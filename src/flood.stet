@@ -1,41 +1,115 @@
 // Fills the hollows of one tile, by Priority-Flood: the water is let out from the rim inward,
 // always at the lowest cell that has been reached.
-import ./grid { Level, Shape, above_all }
+import ./grid { Level, Shape, above_all, is_under, steps }
+import ./shore { Shore }
+
+part proofs/flood
 
 // `order` has the cells from the lowest level to the highest, without those that stay `above_all`.
 // Each cell that isn't on the rim comes after the neighbor that it drains to.
 pub data Flood { levels: List<Level>, order: List<u32> }
 
-data Reached { level: Level, cell: u32 }
+spec fn touches(shape: Shape, a: Int, b: Int) -> Bool {
+  -1 <= a / shape.columns - b / shape.columns <= 1
+    and -1 <= a % shape.columns - b % shape.columns <= 1
+}
 
-fn is_lower(a: Reached, b: Reached) -> Bool { a.level < b.level }
+// Whether water at these levels would stay where it is: there's none on the rim, and none stands
+// higher than the level on a cell that it touches.
+pub spec fn can_hold(shape: Shape, ground: [Level], levels: [Level]) -> Bool {
+  is_rim_dry(shape, ground, levels)
+    and every cell in 0..levels.size { is_drained_into(shape, ground, levels, cell) }
+}
+
+spec fn is_rim_dry(shape: Shape, ground: [Level], levels: [Level]) -> Bool {
+  levels.size == ground.size and every cell in 0..levels.size {
+    if shape.is_rim(cell) { levels[cell] <= ground[cell] }
+  }
+}
+
+spec fn is_drained_into(shape: Shape, ground: [Level], levels: [Level], cell: Int) -> Bool {
+  0 <= cell < levels.size == ground.size and every other in 0..levels.size {
+    if touches(shape, cell, other) { levels[other] <= max(ground[other], levels[cell]) }
+  }
+}
+
+// Whether these levels are at or above those of all the water that the ground can hold.
+pub spec fn is_full(shape: Shape, ground: [Level], levels: [Level]) -> Bool {
+  is_under(ground, levels) and every other: List<Level> {
+    if can_hold(shape, ground, other) { is_under(other, levels) }
+  }
+}
 
 // Finds the level at which water rests on each cell, if it can leave at any cell of the rim.
 pub fn fill(shape: Shape, ground: [Level]) -> Flood {
   require ground.size == shape.cell_count()
+  claim can_hold(shape, ground, result.levels)
+  claim is_full(shape, ground, result.levels)
 
-  var levels = List<Level>.filled(ground.size, above_all), order = List<u32>()
-  var shore = Heap<Reached>()
-  for cell, height in ground {
-    if shape.is_rim(cell) and height < above_all {
-      levels[cell] = height
-      shore.push(Reached { level: height, cell: u32(cell) }, is_lower)
+  var levels = List<Level>.filled_by(ground.size, cell => if shape.is_rim(cell) {
+    ground[cell]
+  } else {
+    above_all
+  })
+
+  var shore = Shore.of(levels), order = List<u32>()
+  loop {
+    invariant shore.is_within(levels.size)
+    invariant is_rim_dry(shape, ground, levels) and is_full(shape, ground, levels)
+    invariant every each, level in levels {
+      shore.has(each, level) or is_drained_into(shape, ground, levels, each)
+    }
+
+    lowest = shore.take_lowest() else return Flood { levels, order }
+    order.push(lowest.place)
+    drain_neighbors(shape, ground, lowest.place, edit levels, edit shore)
+  }
+}
+
+// Lowers the water around `cell` as far as it would run off into that cell.
+fn drain_neighbors(
+  shape: Shape,
+  ground: [Level],
+  cell: Int,
+  edit levels: [Level],
+  edit shore: Shore,
+) {
+  proved require 0 <= cell < ground.size == shape.cell_count() and shore.is_within(ground.size)
+  proved require is_rim_dry(shape, ground, levels) and is_full(shape, ground, levels)
+  claim is_under(levels, old levels) and is_full(shape, ground, levels)
+  claim is_drained_into(shape, ground, levels, cell) and shore.is_within(ground.size)
+  claim every each, level in levels {
+    if level != (old levels)[each] or (old shore).has(each, level) { shore.has(each, level) }
+  }
+
+  for done, step in steps {
+    invariant is_under(levels, old levels) and is_full(shape, ground, levels)
+    invariant levels[cell] == (old levels)[cell] and shore.is_within(ground.size)
+    invariant every each, level in levels {
+      if level != (old levels)[each] or (old shore).has(each, level) { shore.has(each, level) }
+    }
+
+    invariant every i in 0..done {
+      other = stepped(shape, cell, i)
+      if 0 <= other < ground.size { levels[other] <= max(ground[other], levels[cell]) }
+    }
+
+    // A step off one side lands on the other side's rim, where the water is already gone.
+    next = cell + shape.cell(step)
+    prove next == stepped(shape, cell, done)
+    if not (0 <= next < ground.size) { continue }
+    level = max(ground[next], levels[cell])
+    if level < levels[next] {
+      proof step_touches(shape, cell, done)
+      prove touches(shape, cell, next)
+      levels[next] = level
+      shore.add(u32(next), level)
     }
   }
 
-  while shore.pop(is_lower) is some(lowest) {
-    order.push(lowest.cell)
-    for step in grid.steps {
-      // A step off one side lands on the other side's rim, where the water is already gone.
-      next = Int(lowest.cell) + shape.cell(step)
-      if not (0 <= next < ground.size) { continue }
-      level = max(ground[next], lowest.level)
-      if level < levels[next] {
-        levels[next] = level
-        shore.push(Reached { level, cell: u32(next) }, is_lower)
-      }
-    }
+  prove every other in 0..levels.size {
+    if touches(shape, cell, other) { levels[other] <= max(ground[other], levels[cell]) }
+  } by {
+    touching_is_a_step(shape, cell, other)
   }
-
-  Flood { levels, order }
 }

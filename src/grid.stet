@@ -9,6 +9,10 @@ pub type Level = i32 where -max_height - 1 <= it <= max_height + 1
 pub const below_all: Level = -max_height - 1
 pub const above_all: Level = max_height + 1
 
+pub spec fn is_under(low: [Level], high: [Level]) -> Bool {
+  low.size == high.size and every i in 0..low.size { low[i] <= high[i] }
+}
+
 // Rows run from north to south, and columns from west to east. Both start at 0.
 pub data Point { row: Int, column: Int }
 pub Point is Ordered

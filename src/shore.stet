@@ -1,0 +1,48 @@
+// The places that a flood has reached but hasn't gone on from. A place is a cell or a basin.
+import ./grid { Level, above_all }
+
+pub data Reached { place: u32, level: Level }
+
+fn is_lower(a: Reached, b: Reached) -> Bool { a.level < b.level }
+
+pub type Shore { waiting: Heap<Reached> }
+
+pub spec fn Shore.has(self, place: Int, level: Level) -> Bool {
+  any item in @waiting.items() { item.place == place and item.level == level }
+}
+
+pub spec fn Shore.is_within(self, count: Int) -> Bool {
+  every item in @waiting.items() { item.place < count }
+}
+
+// Starts with every place whose level is under `above_all`.
+pub fn Shore.of(levels: [Level]) -> Shore {
+  claim every place, level in levels { level == above_all or result.has(place, level) }
+  claim result.is_within(levels.size)
+
+  var shore = Shore { waiting: Heap() }
+  for place, level in levels {
+    invariant shore.is_within(levels.size)
+    invariant every earlier in 0..place {
+      levels[earlier] == above_all or shore.has(earlier, levels[earlier])
+    }
+
+    if level < above_all { shore.add(u32(place), level) }
+  }
+
+  shore
+}
+
+pub fn Shore.add(edit self, place: u32, level: Level) {
+  claim every item in (old @waiting).items() { @waiting.items().has(item) }
+  claim @has(place, level)
+
+  @waiting.push(Reached { place, level }, is_lower)
+}
+
+pub fn Shore.take_lowest(edit self) -> Reached? {
+  claim every item in (old @waiting).items() { @waiting.items().has(item) or result == item }
+  claim if result is none { @waiting.size == 0 }
+
+  @waiting.pop(is_lower)
+}
