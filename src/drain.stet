@@ -1,5 +1,6 @@
 // A whole run: summarize each tile, join the summaries, and revisit each tile to write its depths.
 import cores
+import sha256
 import tasks
 import ./ascii_grid
 import ./catalog { Catalog, Source }
@@ -70,6 +71,12 @@ fn Run.visit(self, tile: Tile) -> (Summary, Arrival) {
 }
 
 fn Run.summarize(self, source: Source) -> (Summary, Arrival) {
+  // A finished summary is never made again, and a new one is saved before it's used.
+  claim if Workspace.kept_summary returned some(_) { Run.load never called }
+  claim if succeeds {
+    Workspace.kept_summary returned some(_) or Workspace.keep_summary returned _
+  }
+
   if @workspace.kept_summary(source) is some(kept) { return (kept, :kept) }
 
   ground = @load(source)
@@ -95,6 +102,9 @@ fn Run.reload(self, tile: Tile, arrival: Arrival) -> (Ground, Arrival) {
 }
 
 fn Run.load(self, source: Source) -> Ground {
+  // A damaged file is never taken for ground.
+  claim before ascii_grid.read_heights(contents, _) { sha256.sha256(contents) == source.checksum }
+
   file = @workspace.kept_tile(source) else @fetch(source)
   compute(() => ascii_grid.read_heights(file, source.frame)) catch ascii_grid.InvalidGrid(e) {
     fail Unavailable { reason: e.reason }
@@ -103,6 +113,8 @@ fn Run.load(self, source: Source) -> Ground {
 
 // A copy is kept, so that the revisit doesn't depend on the store.
 fn Run.fetch(self, source: Source) -> List<u8> {
+  claim if succeeds { source.matches(result) }
+
   file = @store.fetch(source.file_name, file => {
     if not source.matches(file) { fail Unavailable { reason: "it doesn't match its checksum" } }
     file

@@ -66,6 +66,20 @@ pub fn fill(shape: Shape, ground: [Level]) -> Flood {
   }
 }
 
+// This is why two guesses at unknown ground are enough: any other lies between them.
+pub proof fn raising_ground_never_lowers_water(shape: Shape, low: [Level], high: [Level]) {
+  require low.size == shape.cell_count() and is_under(low, high)
+  claim every shallow: List<Level> {
+    every deep: List<Level> {
+      if can_hold(shape, low, shallow) and is_full(shape, high, deep) { is_under(shallow, deep) }
+    }
+  }
+
+  prove every levels: List<Level> {
+    if can_hold(shape, low, levels) { can_hold(shape, high, levels) }
+  }
+}
+
 // Lowers the water around `cell` as far as it would run off into that cell.
 fn drain_neighbors(
   shape: Shape,

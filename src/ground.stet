@@ -17,5 +17,15 @@ pub fn Ground.unknown(shape: Shape) -> Ground {
 pub fn Ground.is_all_known(self) -> Bool { @heights.all(height => height is not none) }
 
 pub fn Ground.assuming(self, guess: Guess) -> List<Level> {
+  // Known ground is left as it is, and a guess lies beyond any height that the rest could have.
+  claim result.size == @heights.size
+  claim every cell, height in @heights {
+    match (height, guess) {
+      (some(known), _) => result[cell] == known
+      (none, :lowest) => every truth: Height { result[cell] < truth }
+      (none, :highest) => every truth: Height { result[cell] > truth }
+    }
+  }
+
   @heights.map(height => if height is some(known) { Level(known) } else { guess.height })
 }

@@ -10,6 +10,9 @@ SavedSummary is Bytes { is_saved = true }
 const checksum_size = 32
 
 pub fn encode(source: Source, summary: Summary) -> List<u8> {
+  claim decode(source, result) == summary
+  claim every other: Source { other == source or decode(other, result) is none }
+
   body = bytes.encode(SavedSummary { source, summary })
   var file = List<u8>()
   file.extend(sha256.sha256(body))

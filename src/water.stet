@@ -10,6 +10,13 @@ pub data Cell { height: Height?, lowest: Level, highest: Level }
 
 // The depth in centimeters, or none if it's uncertain.
 pub fn Cell.depth(self) -> Int? {
+  claim (result is none) == (@height is none or @lowest != @highest)
+
+  // Wherever the water really rests, a depth that's given is right.
+  claim if result is some(depth) and @height is some(ground) {
+    every level in Int(@lowest)..=Int(@highest) { depth == level - ground }
+  }
+
   height = try @height
   if @lowest == @highest { Int(@lowest) - height } else { none }
 }

@@ -21,6 +21,8 @@ pub fn Workspace.open(folder: Path) -> Workspace {
 
 // The copy of a tile that was fetched earlier, unless it's damaged or out of date.
 pub fn Workspace.kept_tile(self, source: Source) -> List<u8>? {
+  claim if succeeds and result is some(kept) { source.matches(kept) }
+
   file = try @read_work(source.file_name)
   if source.matches(file) { file } else { none }
 }
