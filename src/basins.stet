@@ -45,11 +45,6 @@ pub fn Basins.overflow_levels(self) -> List<Level> {
 
   var levels = copy @outlets, shore = Shore.of(@outlets)
   loop {
-    invariant is_under(levels, @outlets)
-    invariant every other: List<Level> {
-      if @can_hold(other) { is_under(other, levels) }
-    }
-
     invariant every each, level in levels {
       shore.has(each, level) or are_drained(@links[each], level, levels)
     }

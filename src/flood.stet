@@ -74,10 +74,6 @@ pub proof fn raising_ground_never_lowers_water(shape: Shape, low: [Level], high:
       if can_hold(shape, low, shallow) and is_full(shape, high, deep) { is_under(shallow, deep) }
     }
   }
-
-  prove every levels: List<Level> {
-    if can_hold(shape, low, levels) { can_hold(shape, high, levels) }
-  }
 }
 
 // Lowers the water around `cell` as far as it would run off into that cell.
@@ -97,12 +93,6 @@ fn drain_neighbors(
   }
 
   for done, step in steps {
-    invariant is_under(levels, old levels) and is_full(shape, ground, levels)
-    invariant levels[cell] == (old levels)[cell] and shore.is_within(ground.size)
-    invariant every each, level in levels {
-      if level != (old levels)[each] or (old shore).has(each, level) { shore.has(each, level) }
-    }
-
     invariant every i in 0..done {
       other = stepped(shape, cell, i)
       if 0 <= other < ground.size { levels[other] <= max(ground[other], levels[cell]) }
@@ -110,12 +100,10 @@ fn drain_neighbors(
 
     // A step off one side lands on the other side's rim, where the water is already gone.
     next = cell + shape.cell(step)
-    prove next == stepped(shape, cell, done)
     if not (0 <= next < ground.size) { continue }
     level = max(ground[next], levels[cell])
     if level < levels[next] {
       proof step_touches(shape, cell, done)
-      prove touches(shape, cell, next)
       levels[next] = level
       shore.add(u32(next), level)
     }

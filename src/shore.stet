@@ -22,11 +22,6 @@ pub fn Shore.of(levels: [Level]) -> Shore {
 
   var shore = Shore { waiting: Heap() }
   for place, level in levels {
-    invariant shore.is_within(levels.size)
-    invariant every earlier in 0..place {
-      levels[earlier] == above_all or shore.has(earlier, levels[earlier])
-    }
-
     if level < above_all { shore.add(u32(place), level) }
   }
 

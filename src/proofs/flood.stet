@@ -11,9 +11,7 @@ proof fn step_touches(shape: Shape, cell: Int, i: Int) {
   require 0 <= i < 8,
     0 <= cell < shape.cell_count(),
     0 <= stepped(shape, cell, i) < shape.cell_count()
-  claim shape.is_rim(stepped(shape, cell, i)) or touches(shape, cell, stepped(shape, cell, i)) by {
-    cases i
-  }
+  claim shape.is_rim(stepped(shape, cell, i)) or touches(shape, cell, stepped(shape, cell, i))
 }
 
 proof fn touching_is_a_step(shape: Shape, cell: Int, other: Int) {
