@@ -15,7 +15,18 @@ pub data InvalidGrid { reason: Text }
 
 type Header = Map<Field, F64>
 
-type Field = ncols | nrows | xllcorner | yllcorner | xllcenter | yllcenter | cellsize | nodata_value
+// Other tools write these numbers from floats, so they may be off by a little. An error in the cell
+// size would scale every volume.
+table Field    | tolerance: F64 {
+  ncols        | 0.0
+  nrows        | 0.0
+  xllcorner    | 0.001
+  yllcorner    | 0.001
+  xllcenter    | 0.001
+  yllcenter    | 0.001
+  cellsize     | 0.000001
+  nodata_value | 0.0
+}
 
 // Reads heights in meters, and rounds them to centimeters. It fails unless the grid fills `frame`.
 pub fn read_heights(file: [u8], frame: Frame) -> Ground {
@@ -76,10 +87,9 @@ fn check_header(header: Header, frame: Frame) {
   }
 }
 
-// Other tools write coordinates from floats, so they only have to agree to the millimeter.
 fn check_field(header: Header, field: Field, expected: F64) {
   found = header.get(field) else fail InvalidGrid { reason: "it has no {field.name}" }
-  if not ((found - expected).abs() < 0.0009) {
+  if not ((found - expected).abs() <= field.tolerance) {
     fail InvalidGrid { reason: "its {field.name} is {found}, not {expected}" }
   }
 }

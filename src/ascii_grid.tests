@@ -43,6 +43,7 @@ test "a grid that's damaged or in the wrong place is refused" {
   expect refusal("{usual_header}1 100000.01 3 4") == "value 2 isn't a height within 100 km"
   expect refusal("{usual_header}1 nan 3 4") == "value 2 isn't a height within 100 km"
   expect refusal(usual_header.replace("100", "104")) == "its xllcorner is 104, not 100"
+  expect refusal(usual_header.replace("size 2", "size 2.0005")) == "its cellsize is 2.0005, not 2"
 }
 
 test "no damage makes the reader panic" (position: u16, new_byte: u8?) {
