@@ -267,10 +267,14 @@ test "finished summaries survive a power loss" {
   })
 }
 
+fn breached_valley() -> List<List<Int?>> {
+  var survey = copy valley
+  survey[0][4] = 35
+  survey
+}
+
 test "a tile that has been surveyed again is summarized again" {
-  var before = copy valley
-  before[0][4] = 35
-  with_store(before, thirds, () => {
+  with_store(breached_valley(), thirds, () => {
     expect run_drain().exit_code == 0
     Peers.files = store_files(valley, thirds)
     expect run_drain().stderr == "Summaries: 2 kept, 1 new\n"
@@ -309,6 +313,30 @@ test "whatever fails, a report means whole results, and the next run finishes th
     }
 
     expect run_drain().exit_code == 0
+    expect_whole_valley()
+  })
+}
+
+test "whatever fails, an old report is never left beside new depths" {
+  with_store(breached_valley(), thirds, () => {
+    old_report = run_drain().stdout
+    Peers.files = store_files(valley, thirds)
+    _ = simulate(() => run_drain())
+    if read_file("out/report.txt") == old_report { expect_model_depths(breached_valley(), thirds) }
+
+    expect run_drain().exit_code == 0
+    expect_whole_valley()
+  })
+}
+
+test "a run is refused while another uses its folder" {
+  with_store(valley, thirds, () => {
+    Peers.delay_ms = 10_000
+    first = start_command(command("--jobs 1"))
+    wait(5s)
+    expect run_drain()
+      == CommandResult { exit_code: 1, stderr: "drain: another run is using OUT\n" }
+    expect first.wait_for_exit(1m) == 0
     expect_whole_valley()
   })
 }
