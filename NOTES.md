@@ -15,3 +15,14 @@ SPEC.md is a brief, so these were decided without the owner.
 5. A tile that arrives damaged is never taken for ground.
 6. Resuming keeps finished summaries, and gives the same answer as a run that was never interrupted.
 7. Only a few tiles are in memory at a time.
+
+## Other rules
+- Heights are rounded to the nearest centimeter as they're read, with halves away from zero.
+- A tile is missing if SHA256SUMS doesn't list it, if no attempt brings a copy that matches, or if it isn't a valid grid of the size and in the place that map.json gives it.
+- Any failed fetch is tried again, even "not found". A Retry-After of up to five minutes is obeyed, and a longer one ends that file's attempts. Redirects aren't followed.
+- Every run needs map.json and SHA256SUMS from the store. Without them it fails, and leaves OUT as it was.
+- If a tile has a summary but is gone from both work/ and the store, its own depths are uncertain, and the other tiles' depths still use its summary.
+- A pond beside unknown ground isn't certain even if its level is, since it may go on there. Water on both sides of unknown ground is listed as separate ponds.
+- The order of the lines in ponds.csv and uncertain.csv depends on the division: first those inside each tile, and then those that reach a tile's edge.
+- A run is refused while another uses OUT, or if the store is inside OUT. It removes depth files that are named like tiles which the map no longer has.
+- The limits come from the sizes of numbers: heights within 100 km, tiles of up to 65,535 cells a side, maps of up to a billion a side, a north-west corner within a million km of the origin, and cells of up to 1 km. The corner and the cell size are in whole millimeters.
