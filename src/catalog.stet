@@ -1,5 +1,4 @@
 // What the store says that it holds: where the map lies, and each tile's checksum.
-import arrays
 import codec
 import json { Json }
 import sha256
@@ -106,6 +105,9 @@ fn parse_checksums(file: [u8]) -> Map<Text, Checksum> {
 fn parse_checksum_line(line: Str) -> (Str, Checksum)? {
   (digits, rest) = line.cut(' ')
   name = (try rest).trim().trim_prefix("*").trim_prefix("./")
-  checksum: Checksum? = arrays.from_list(try codec.from_hex(digits))
-  (name, try checksum)
+  decoded = try codec.from_hex(digits)
+  var checksum: Checksum = [0; 32]
+  if decoded.size != checksum.size { return none }
+  checksum.copy_from(decoded)
+  (name, checksum)
 }
