@@ -57,7 +57,7 @@ Memory holds `--jobs` tiles, and data on the edges of the rest. On four cores, 2
 ## What's proved, and what's tested
 
 These are proved, for calls that return:
-- Flooding a tile gives the highest water that its ground can hold, and never less than the ground. Raising any of that ground never lowers the water.
+- Flooding a tile gives the highest water that its ground can hold, and never less than the ground. Raising any of that ground never lowers the water. Which cells count as its edge is only tested.
 - Given how the map's basins are linked, each gets the highest level that it can hold.
 - The two guesses leave known ground alone, and lie below and above every possible height. A cell gets a depth exactly when its ground is known and its two levels agree.
 - Heights are only read from a file that has the checksum which was looked up for that tile.
