@@ -39,11 +39,20 @@ pub table Losses | tile_percent: Int | cell_percent: Int {
   both           | 10                | 5
 }
 
-// The map's heights, without some whole tiles and some single cells.
 pub fn survey(recipe: Recipe, tiling: Tiling, losses: Losses) -> List<List<Int?>> {
-  var rng = random.new(Int(recipe.seed) + 1)
-  var known = recipe.heights().map(line => line.map(height => some(height)))
-  for tile in tiling.layout(recipe).tiles() {
+  with_losses(recipe.heights(), tiling.layout(recipe), losses, Int(recipe.seed) + 1)
+}
+
+// The map's heights, without some whole tiles and some single cells.
+pub fn with_losses(
+  heights: [List<Int>],
+  layout: Layout,
+  losses: Losses,
+  seed: Int,
+) -> List<List<Int?>> {
+  var rng = random.new(seed)
+  var known = heights.map(line => line.map(height => some(height)))
+  for tile in layout.tiles() {
     is_missing = rng.below(100) < losses.tile_percent
     for cell in 0..tile.shape.cell_count() {
       point = tile.map_point(cell)

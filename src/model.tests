@@ -4,13 +4,24 @@ import random
 pub type Extent = Int where 1 <= it <= 12
 pub type Relief = Int where 1 <= it <= 30
 
+// Heights are a centimeter apart, or else spread from the lowest that's allowed to the highest.
+pub type Scale = gentle | extreme
+
 // What a test generates to get a map. Little relief gives many ties, and more gives nested hollows.
-pub data Recipe { rows: Extent, columns: Extent, relief: Relief, seed: u16 }
+pub data Recipe { rows: Extent, columns: Extent, relief: Relief, seed: u16, scale: Scale = :gentle }
 
 // Heights in centimeters, by row and then by column.
 pub fn Recipe.heights(self) -> List<List<Int>> {
   var rng = random.new(@seed)
-  List.filled_by(@rows, _ => List.filled_by(@columns, _ => rng.below(@relief + 1) - 5))
+  List.filled_by(@rows, _ => List.filled_by(@columns, _ => @random_height(edit rng)))
+}
+
+fn Recipe.random_height(self, edit rng: random.Rng) -> Int {
+  step = rng.below(@relief + 1)
+  match @scale {
+    :gentle => step - 5
+    :extreme => step * 20_000_000 / @relief - 10_000_000
+  }
 }
 
 // The places that share a side or a corner with this one.
@@ -45,8 +56,8 @@ pub fn water_levels(heights: [List<Int>]) -> List<List<Int>> {
   levels
 }
 
-pub const pit = -1_000_000
-pub const mountain = 1_000_000
+pub const pit = -100_000_000
+pub const mountain = 100_000_000
 
 // The levels if all the unknown ground had this height.
 pub fn levels_if(survey: [List<Int?>], unknown: Int) -> List<List<Int>> {

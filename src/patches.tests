@@ -1,6 +1,7 @@
 import random
 import ./fixtures { Losses, Tiling }
 import ./grid { Level, Point, above_all, below_all }
+import ./landscapes { Landscape }
 import ./model { Recipe }
 
 fn tiled_regions(kind: Kind, survey: [List<Int?>], layout: Layout) -> List<Region> {
@@ -72,6 +73,20 @@ test "a large map gives the model's regions" {
   for kind in Kind.all {
     expect tiled_regions(kind, survey, layout) == model_regions(kind, survey, layout)
   }
+}
+
+test "a landscape has the model's ponds, however it's divided" {
+  survey = each(Landscape.all).heights().map(line => line.map(height => some(height)))
+  expected = model_regions(:pond, survey, landscapes.layout(5, 7))
+  expect not expected.is_empty()
+  for layout in landscapes.layouts() { expect tiled_regions(:pond, survey, layout) == expected }
+}
+
+test "a landscape with gaps has the model's regions" {
+  layout = landscapes.layout(5, 7)
+  survey = fixtures.with_losses(each(Landscape.all).heights(), layout, :both, seed: 1)
+  kind = each(Kind.all)
+  expect tiled_regions(kind, survey, layout) == model_regions(kind, survey, layout)
 }
 
 test "a certain pond is the same whatever the unknown ground holds" (

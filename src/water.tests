@@ -1,6 +1,7 @@
 import random
 import ./fixtures { Losses, Tiling }
 import ./grid { Shape }
+import ./landscapes { Landscape }
 import ./layout { Layout }
 import ./model { Recipe }
 
@@ -46,6 +47,18 @@ test "a large map gives the model's depths in every division" {
 
   survey = fixtures.survey(recipe, tiling, each(Losses.all))
   expect tiled_depths(survey, tiling.layout(recipe).tile_shape) == model.depths(survey)
+}
+
+test "a landscape has the model's depths, however it's divided" {
+  heights = each(Landscape.all).heights()
+  survey = fixtures.with_losses(
+    heights,
+    landscapes.layout(5, 7),
+    each(:nothing, :few_tiles, :both),
+    seed: 1,
+  )
+  expected = model.depths(survey)
+  for layout in landscapes.layouts() { expect tiled_depths(survey, layout.tile_shape) == expected }
 }
 
 test "a certain depth is right whatever the unknown ground holds" (
