@@ -3,8 +3,8 @@ import codec
 import random
 import sha256
 import server/scenarios {
-  CommandResult, FakeResponse, PeerRequest, Peers, peer_address, read_file, run_command, set_peer,
-  check_concurrent, power_loss, remove_file, start_command, wait, write_file,
+  CommandResult, FakeResponse, PeerRequest, Peers, main_host, peer_address, read_file, run_command,
+  set_peer, check_concurrent, power_loss, remove_file, start_command, wait, write_file,
 }
 import ./fixtures { Losses, Tiling }
 import ./grid { Shape }
@@ -17,6 +17,7 @@ with scenarios
 
 shared type FakeStore {
   files: Map<Text, Text> = Map(),
+  redirects: Map<Text, FakeResponse> = Map(),
   requested: List<Text> = [],
   delay_ms: Int = 0,
 }
@@ -25,6 +26,7 @@ FakeStore is Peers {
   fn respond(edit self, request: PeerRequest) -> FakeResponse {
     ["GET", name] = request.route else return FakeResponse { status: 400 }
     @requested.push(name)
+    if @redirects.get(name) is some(redirect) { return redirect }
     body = @files.get(name) else return FakeResponse { status: 404 }
     FakeResponse { body, delay_ms: @delay_ms }
   }
@@ -33,6 +35,8 @@ FakeStore is Peers {
 with Peers = FakeStore {}
 
 type Hundredths = Decimal(2)
+
+fn checksum_line(name: Str, text: Str) -> Text { "{codec.hex(sha256.sha256(text))}  {name}\n" }
 
 // The cells are 2 m wide, and the map's north-west corner is at (1000, 5000).
 fn store_files(survey: [List<Int?>], tiling: Tiling) -> Map<Text, Text> {
@@ -45,7 +49,7 @@ fn store_files(survey: [List<Int?>], tiling: Tiling) -> Map<Text, Text> {
       text.add("{Hundredths.units(height else -999_900)}\n")
     }
 
-    checksums.add("{codec.hex(sha256.sha256(text))}  {tile.name()}.asc\n")
+    checksums.add(checksum_line("{tile.name()}.asc", text))
     files["{tile.name()}.asc"] = text
   }
 
@@ -212,6 +216,64 @@ test "a tile that's absent, garbled or unlisted is missing" {
     Peers.files = files
 
     expect run_drain().exit_code == 3
+    expect_model_depths(valley_without_middle(), thirds)
+  })
+}
+
+fn stored(name: Str) -> Text { Peers.files.get(name) else panic("it's in the store") }
+
+// Changes a tile in the store, and its checksum to match.
+fn publish(name: Str, text: Str) {
+  checksums =
+    stored("SHA256SUMS").replace(checksum_line(name, stored(name)), checksum_line(name, text))
+  Peers.files["SHA256SUMS"] = checksums
+  Peers.files[name] = text
+}
+
+test "a tile that has its checksum but isn't a valid grid is missing until it's mended" {
+  with_store(valley, thirds, () => {
+    if each(true, false) { expect run_drain().exit_code == 0 }  // This leaves an outdated summary.
+
+    good = stored("r0c1.asc")
+    faults: List<(Text, Text)> = [
+      ("", "it has no ncols"),
+      ("<html>Sign in</html>", "it has no ncols"),
+      (stored("r0c0.asc"), "its xllcorner is 1000, not 1006"),
+      (good.replace("ncols 3\nnrows 3", "ncols 9\nnrows 1"), "its ncols is 9, not 3"),
+      (good.replace("0.50\n", ""), "it has 8 values, not 9"),
+      (good.replace("0.50", "0,50"), "value 2 isn't a number"),
+      (good.replace("0.50", "1e30"), "value 2 isn't a height within 100 km"),
+    ]
+    (text, reason) = faults[each(0..faults.size)]
+    publish("r0c1.asc", text)
+    for _ in 0..2 {  // The second run reads the copy that the first one kept.
+      run = run_drain()
+      expect run.exit_code == 3 and run.stdout.ends_with("Missing r0c1: {reason}\n")
+      expect_model_depths(valley_without_middle(), thirds)
+    }
+
+    publish("r0c1.asc", good)
+    expect run_drain().exit_code == 0
+    expect_whole_valley()
+  })
+}
+
+// Moves a file within the store, and leaves a redirect to it.
+fn move_file(name: Str, status: Int) {
+  text = stored(name)
+  Peers.files["moved"] = text
+  Peers.redirects[name] = FakeResponse { status, headers: [("location", "/moved")], body: text }
+}
+
+test "a redirect isn't followed, and its body isn't taken for the tile" {
+  with_store(valley, thirds, () => {
+    status = each(301, 302, 303, 307, 308)
+    move_file("r0c1.asc", status)
+    run = run_drain()
+    expect run.exit_code == 3
+    expect run.stdout.contains("\nMissing r0c1: the peer responded with {status}, a redirect")
+    expect Peers.requested.count(name => name == "r0c1.asc") == 5
+      and not Peers.requested.has("moved")
     expect_model_depths(valley_without_middle(), thirds)
   })
 }
@@ -516,6 +578,37 @@ test "nothing is written without the catalog" {
     }
 
     expect read_file("out/depths/r0c0.asc") is none
+  })
+}
+
+fn files_in_out() -> List<(Text, List<u8>)> {
+  main_host()
+    .edit_disk(disk => disk.files.map((path, contents) => (copy path, copy contents)))
+    .filter(file => file.0.starts_with("out/"))
+}
+
+type CatalogFault = absent | cut_short | error_page | redirected
+
+test "a run that can't get the catalog leaves earlier results as they were" {
+  with_store(breached_valley(), thirds, () => {
+    expect run_drain().exit_code == 0
+    before = files_in_out()
+    expect before.size == 12
+
+    Peers.files = store_files(valley, thirds)
+    name = each("map.json", "SHA256SUMS")
+    text = stored(name)
+    match each(CatalogFault.all) {
+      :absent => Peers.files.swap_remove(name)
+      :cut_short => Peers.files[name] = text.first_bytes(40)
+      :error_page => Peers.files[name] = "<html>Try again later</html>"
+      :redirected => move_file(name, 302)
+    }
+
+    run = run_drain()
+    expect run.exit_code == 1 and run.stdout == ""
+    expect run.stderr.starts_with("drain: can't read the store's {name}: ")
+    expect files_in_out() == before
   })
 }
 
