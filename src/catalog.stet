@@ -64,9 +64,11 @@ pub fn Source.matches(self, file: [u8]) -> Bool { sha256.sha256(file) == @checks
 pub data Catalog { survey: Survey, checksums: Map<Text, Checksum> }
 
 pub fn Catalog.fetch(store: Store) -> Catalog {
+  survey = fetch_file(store, "map.json", file => parse_survey(file))
+  tile_count = survey.layout().tile_count()
   Catalog {
-    survey: fetch_file(store, "map.json", file => parse_survey(file)),
-    checksums: fetch_file(store, "SHA256SUMS", file => parse_checksums(file)),
+    survey,
+    checksums: fetch_file(store, "SHA256SUMS", file => parse_checksums(file, tile_count)),
   }
 }
 
@@ -87,7 +89,7 @@ fn parse_survey(file: [u8]) -> Survey {
 }
 
 // Reads what sha256sum prints: on each line a checksum, a space, a space or a star, and a name.
-fn parse_checksums(file: [u8]) -> Map<Text, Checksum> {
+fn parse_checksums(file: [u8], tile_count: Int) -> Map<Text, Checksum> {
   var checksums = Map<Text, Checksum>()
   text = file.utf8_lossy()
   for index, line in text.lines() {
@@ -97,6 +99,12 @@ fn parse_checksums(file: [u8]) -> Map<Text, Checksum> {
     if checksums.get_or_insert(name, checksum) != checksum {
       fail Unavailable { reason: "line {index + 1} contradicts an earlier line" }
     }
+  }
+
+  // This file has no checksum of its own, and it still parses if it breaks off within a name.
+  is_ended = text.ends_with("\n") or text.ends_with(".asc")
+  if not is_ended and checksums.count((name, _) => layout.is_tile_file_name(name)) < tile_count {
+    fail Unavailable { reason: "it's cut short" }
   }
 
   checksums

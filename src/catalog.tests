@@ -13,10 +13,27 @@ test "a map that makes no sense is refused" {
 
 test "checksums are read as sha256sum writes them" {
   (ones, twos) = ("01".repeat(32), "02".repeat(32))
-  checksums = parse_checksums("{ones}  r0c0.asc\r\n\n{twos} *./r0c1.asc\n")
+  checksums = parse_checksums("{ones}  r0c0.asc\r\n\n{twos} *./r0c1.asc\n", tile_count: 2)
   expect checksums.keys() == ["r0c0.asc", "r0c1.asc"]
   expect checksums.values() == [[1; 32], [2; 32]]
 
-  expect parse_checksums("0102  r0c0.asc") fails Unavailable { .. }
-  expect parse_checksums("{ones}  a\n{twos}  a") fails Unavailable { .. }
+  expect parse_checksums("0102  r0c0.asc", tile_count: 1) fails Unavailable { .. }
+  expect parse_checksums("{ones}  a\n{twos}  a\n", tile_count: 1) fails Unavailable { .. }
+}
+
+test "checksums that break off within a line are refused" {
+  line = "{"01".repeat(32)}  r0c0.asc"
+  file = "{line}\n{line.replace("c0", "c1")}"
+  for size in 0..file.size {
+    if size == line.size or size == line.size + 1 {
+      expect parse_checksums(file[..size], tile_count: 2).keys() == ["r0c0.asc"]
+    } else {
+      expect parse_checksums(file[..size], tile_count: 2) fails Unavailable { .. }
+    }
+  }
+}
+
+test "checksums that list every tile may end in any way" {
+  ones = "01".repeat(32)
+  expect parse_checksums("{ones}  r0c0.asc\n{ones}  map.json", tile_count: 1).size == 2
 }

@@ -587,7 +587,7 @@ fn files_in_out() -> List<(Text, List<u8>)> {
     .filter(file => file.0.starts_with("out/"))
 }
 
-type CatalogFault = absent | cut_short | error_page | redirected
+type CatalogFault = absent | empty | cut_early | cut_late | error_page | redirected
 
 test "a run that can't get the catalog leaves earlier results as they were" {
   with_store(breached_valley(), thirds, () => {
@@ -600,7 +600,9 @@ test "a run that can't get the catalog leaves earlier results as they were" {
     text = stored(name)
     match each(CatalogFault.all) {
       :absent => Peers.files.swap_remove(name)
-      :cut_short => Peers.files[name] = text.first_bytes(40)
+      :empty => Peers.files[name] = ""
+      :cut_early => Peers.files[name] = text.first_bytes(40)
+      :cut_late => Peers.files[name] = text.first_bytes(text.size - 2)
       :error_page => Peers.files[name] = "<html>Try again later</html>"
       :redirected => move_file(name, 302)
     }
