@@ -1,6 +1,6 @@
 // Fills the hollows of one tile, by Priority-Flood: the water is let out from the rim inward,
 // always at the lowest cell that has been reached.
-import ./grid { Level, Shape, above_all, is_under, steps }
+import ./grid { Level, Shape, above_all, below_all, is_under, steps }
 import ./shore { Shore }
 
 part proofs/flood
@@ -40,11 +40,33 @@ pub spec fn is_full(shape: Shape, ground: [Level], levels: [Level]) -> Bool {
   }
 }
 
+// Whether `order` has the cells that are under `above_all`, from the lowest to the highest.
+pub spec fn is_rising_order(order: [u32], levels: [Level]) -> Bool {
+  (every cell in order { cell < levels.size and levels[cell] < above_all })
+    and (every cell, level in levels { level == above_all or is_listed(order, cell) })
+    and is_rising(order, levels)
+}
+
+spec fn is_listed(order: [u32], cell: Int) -> Bool {
+  any each in order { each == cell }
+}
+
+spec fn is_rising(order: [u32], levels: [Level]) -> Bool {
+  every later in 0..order.size {
+    every earlier in 0..later {
+      order[earlier] < levels.size
+        and order[later] < levels.size
+        and levels[order[earlier]] <= levels[order[later]]
+    }
+  }
+}
+
 // Finds the level at which water rests on each cell, if it can leave at any cell of the rim.
 pub fn fill(shape: Shape, ground: [Level]) -> Flood {
   require ground.size == shape.cell_count()
   claim can_hold(shape, ground, result.levels)
   claim is_full(shape, ground, result.levels)
+  claim is_rising_order(result.order, result.levels)
 
   var levels = List<Level>.filled_by(ground.size, cell => if shape.is_rim(cell) {
     ground[cell]
@@ -53,14 +75,22 @@ pub fn fill(shape: Shape, ground: [Level]) -> Flood {
   })
 
   var shore = Shore.of(levels), order = List<u32>()
+  spec var floor = below_all
   loop {
-    invariant shore.is_within(levels.size)
+    invariant shore.is_current(levels, floor) and is_final(ground, levels, floor)
+    invariant every each in order { each < levels.size and levels[each] <= floor }
+    invariant floor < above_all and is_rising(order, levels)
+    invariant every each, level in levels {
+      level == above_all or shore.has(each, level) or is_listed(order, each)
+    }
+
     invariant is_rim_dry(shape, ground, levels) and is_full(shape, ground, levels)
     invariant every each, level in levels {
       shore.has(each, level) or is_drained_into(shape, ground, levels, each)
     }
 
     lowest = shore.take_lowest() else return Flood { levels, order }
+    spec floor = lowest.level
     order.push(lowest.place)
     drain_neighbors(shape, ground, lowest.place, edit levels, edit shore)
   }
@@ -84,10 +114,13 @@ fn drain_neighbors(
   edit levels: [Level],
   edit shore: Shore,
 ) {
-  proved require 0 <= cell < ground.size == shape.cell_count() and shore.is_within(ground.size)
+  proved require 0 <= cell < ground.size == shape.cell_count()
   proved require is_rim_dry(shape, ground, levels) and is_full(shape, ground, levels)
+  proved require shore.is_current(levels, levels[cell]) and is_final(ground, levels, levels[cell])
   claim is_under(levels, old levels) and is_full(shape, ground, levels)
-  claim is_drained_into(shape, ground, levels, cell) and shore.is_within(ground.size)
+  claim is_drained_into(shape, ground, levels, cell)
+  claim shore.is_current(levels, levels[cell]) and is_final(ground, levels, levels[cell])
+  claim every each, level in old levels { level == above_all or levels[each] == level }
   claim every each, level in levels {
     if level != (old levels)[each] or (old shore).has(each, level) { shore.has(each, level) }
   }

@@ -18,3 +18,9 @@ proof fn touching_is_a_step(shape: Shape, cell: Int, other: Int) {
   require cell >= 0, other >= 0, touches(shape, cell, other)
   claim other == cell or any i in 0..8 { other == stepped(shape, cell, i) }
 }
+
+// Whether no cell that has been reached could be lowered by water at `floor` or above.
+spec fn is_final(ground: [Level], levels: [Level], floor: Level) -> Bool {
+  levels.size == ground.size
+    and every cell, level in levels { level == above_all or level <= max(ground[cell], floor) }
+}
