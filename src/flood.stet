@@ -9,11 +9,6 @@ part proofs/flood
 // Each cell that isn't on the rim comes after the neighbor that it drains to.
 pub data Flood { levels: List<Level>, order: List<u32> }
 
-spec fn touches(shape: Shape, a: Int, b: Int) -> Bool {
-  -1 <= a / shape.columns - b / shape.columns <= 1
-    and -1 <= a % shape.columns - b % shape.columns <= 1
-}
-
 // Whether water at these levels would stay where it is: there's none on the rim, and none stands
 // higher than the level on a cell that it touches.
 pub spec fn can_hold(shape: Shape, ground: [Level], levels: [Level]) -> Bool {
@@ -29,7 +24,7 @@ spec fn is_rim_dry(shape: Shape, ground: [Level], levels: [Level]) -> Bool {
 
 spec fn is_drained_into(shape: Shape, ground: [Level], levels: [Level], cell: Int) -> Bool {
   0 <= cell < levels.size == ground.size and every other in 0..levels.size {
-    if touches(shape, cell, other) { levels[other] <= max(ground[other], levels[cell]) }
+    if shape.touches(cell, other) { levels[other] <= max(ground[other], levels[cell]) }
   }
 }
 
@@ -143,7 +138,7 @@ fn drain_neighbors(
   }
 
   prove every other in 0..levels.size {
-    if touches(shape, cell, other) { levels[other] <= max(ground[other], levels[cell]) }
+    if shape.touches(cell, other) { levels[other] <= max(ground[other], levels[cell]) }
   } by {
     touching_is_a_step(shape, cell, other)
   }

@@ -1,4 +1,5 @@
 // Rectangles of cells, and the heights in them.
+part proofs/grid
 
 // Heights are in centimeters, and within 100 km of the datum.
 pub const max_height = 10_000_000
@@ -58,11 +59,24 @@ pub fn Shape.is_rim(self, cell: Int) -> Bool {
 
 // The rim's cells, in reading order.
 pub fn Shape.rim(self) -> List<Int> {
+  claim result.size == @rim_size()
+  claim every index, cell in result { cell == @rim_cell(index) }
+
   var cells = List<Int>()
   for row in 0..@rows {
+    invariant cells.size == @rim_above(row)
+
     is_whole = row == 0 or row == @rows - 1 or @columns == 1
     stride = if is_whole { 1 } else { @columns - 1 }
-    for column in 0..@columns by stride { cells.push(@cell(Point { row, column })) }
+    for column in 0..@columns by stride {
+      invariant cells.size == @rim_above(row) + if is_whole { column } else { min(column, 1) }
+      invariant is_whole or column == 0 or column == @columns - 1
+
+      prove @rim_row(cells.size) == row
+        and @rim_column(cells.size) == column
+        and cells.size < @rim_size()
+      cells.push(@cell(Point { row, column }))
+    }
   }
 
   cells
@@ -71,18 +85,31 @@ pub fn Shape.rim(self) -> List<Int> {
 // The position in `rim()` of a point on the rim.
 pub fn Shape.rim_index(self, point: Point) -> Int {
   require @has(point) and @is_rim(@cell(point))
+  claim result == @rim_position(@cell(point))
 
   if point.row == 0 or @columns == 1 { return @cell(point) }
   in_rows_above = @columns + 2 * (point.row - 1)
   in_rows_above + if point.row == @rows - 1 { point.column } else { Int(point.column > 0) }
 }
 
-pub inline fn Shape.each_neighbor(self, cell: Int, visit: fn(Int)) {
-  point = @point(cell)
-  for step in steps {
-    neighbor = point.plus(step)
-    if @has(neighbor) { visit(@cell(neighbor)) }
+// Whether two cells share a side or a corner, or are the same cell.
+pub spec fn Shape.touches(self, a: Int, b: Int) -> Bool {
+  opaque
+
+  -1 <= a / @columns - b / @columns <= 1 and -1 <= a % @columns - b % @columns <= 1
+}
+
+// The cell that `steps[direction]` leads to, unless that's outside.
+pub inline fn Shape.neighbor(self, cell: Int, direction: Int) -> Int? {
+  claim if result is some(other) { 0 <= other < @cell_count() and @touches(cell, other) }
+  claim every other in 0..@cell_count() {
+    if @direction(cell, other) == direction { result == other }
   }
+
+  point = @point(cell).plus(steps[direction])
+  if not @has(point) { return none }
+  proof cell_is_at(self, point.row, point.column)
+  @cell(point)
 }
 
 test "the rim lists each outermost cell at its rim index" {

@@ -1,6 +1,7 @@
 // Finds regions a tile at a time. A region that reaches its tile's rim is only a patch, until it
 // has been stitched to those of the neighboring tiles.
 import graph { UnionFind }
+import ./grid
 import ./layout { Layout, Tile }
 import ./region { Kind, Region }
 import ./water { Water }
@@ -45,15 +46,16 @@ fn spread(
   if water.cell(start).height is none { region.add_gap(tile.number) }
   while waiting.pop() is some(cell) {
     region.add_cell(tile.map_point(cell), water.cell(cell))
-    tile.shape.each_neighbor(cell, neighbor => {
-      if labels[neighbor] is not none { return }
+    for direction in 0..grid.steps.size {
+      neighbor = tile.shape.neighbor(cell, direction) else continue
+      if labels[neighbor] is not none { continue }
       found = water.cell(neighbor)
       if found.height is none { region.add_gap(tile.number) }
       if kind.includes(found) {
         labels[neighbor] = label
         waiting.push(neighbor)
       }
-    })
+    }
   }
 
   region

@@ -35,14 +35,15 @@ fn find_drainage(shape: Shape, heights: [Level]) -> Drainage {
   var spills = List<Spill>(), connected = UnionFind.new()
   for cell in filled.order {
     var own: u32? = none
-    shape.each_neighbor(cell, neighbor => {
-      other = basins[neighbor] else return
+    for direction in 0..grid.steps.size {
+      neighbor = shape.neighbor(cell, direction) else continue
+      other = basins[neighbor] else continue
       basin = own else other
       own = basin
       if basin != other and connected.union(basin, other) {
         spills.push(Spill { from: basin, to: other, level: filled.levels[cell] })
       }
-    })
+    }
 
     basins[cell] = own else basin_count
     if own is none { basin_count += 1 }

@@ -11,11 +11,11 @@ proof fn step_touches(shape: Shape, cell: Int, i: Int) {
   require 0 <= i < 8,
     0 <= cell < shape.cell_count(),
     0 <= stepped(shape, cell, i) < shape.cell_count()
-  claim shape.is_rim(stepped(shape, cell, i)) or touches(shape, cell, stepped(shape, cell, i))
+  claim shape.is_rim(stepped(shape, cell, i)) or shape.touches(cell, stepped(shape, cell, i))
 }
 
 proof fn touching_is_a_step(shape: Shape, cell: Int, other: Int) {
-  require cell >= 0, other >= 0, touches(shape, cell, other)
+  require cell >= 0, other >= 0, shape.touches(cell, other)
   claim other == cell or any i in 0..8 { other == stepped(shape, cell, i) }
 }
 
