@@ -9,10 +9,14 @@ part proofs/flood
 // Each cell that isn't on the rim comes after the neighbor that it drains to.
 pub data Flood { levels: List<Level>, order: List<u32> }
 
-// Whether water at these levels would stay where it is: there's none on the rim, and none stands
-// higher than the level on a cell that it touches.
+// Whether water at these levels would stay where it is, even if it could leave at the rim.
 pub spec fn can_hold(shape: Shape, ground: [Level], levels: [Level]) -> Bool {
-  is_rim_dry(shape, ground, levels)
+  is_rim_dry(shape, ground, levels) and is_still(shape, ground, levels)
+}
+
+// Whether no water stands higher than the level on a cell that it touches.
+pub spec fn is_still(shape: Shape, ground: [Level], levels: [Level]) -> Bool {
+  levels.size == ground.size
     and every cell in 0..levels.size { is_drained_into(shape, ground, levels, cell) }
 }
 

@@ -14,6 +14,13 @@ pub spec fn is_under(low: [Level], high: [Level]) -> Bool {
   low.size == high.size and every i in 0..low.size { low[i] <= high[i] }
 }
 
+pub spec fn level_at(levels: [Level], place: Int) -> Level {
+  if 0 <= place < levels.size { levels[place] } else { above_all }
+}
+
+// Whether no water would cross a pass between these two levels: they're equal, or both below it.
+pub spec fn are_balanced(a: Level, b: Level, pass: Level) -> Bool { max(a, pass) == max(b, pass) }
+
 // Rows run from north to south, and columns from west to east. Both start at 0.
 pub data Point { row: Int, column: Int }
 pub Point is Ordered

@@ -16,7 +16,17 @@ pub fn Ground.unknown(shape: Shape) -> Ground {
 
 pub fn Ground.is_all_known(self) -> Bool { @heights.all(height => height is not none) }
 
+pub spec fn Guess.fill_in(self, height: Height?) -> Level {
+  if height is some(known) { Level(known) } else { @height }
+}
+
+pub spec fn Ground.guessed(self, guess: Guess) -> List<Level> {
+  @heights.map(height => guess.fill_in(height))
+}
+
 pub fn Ground.assuming(self, guess: Guess) -> List<Level> {
+  claim result == @guessed(guess)
+
   // Known ground is left as it is, and a guess lies beyond any height that the rest could have.
   claim result.size == @heights.size
   claim every cell, height in @heights {

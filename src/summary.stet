@@ -2,8 +2,10 @@
 // about it. A summary grows with the tile's rim, and not with its area.
 import graph { UnionFind }
 import ./flood
-import ./grid { Level, Shape }
+import ./grid { Level, Shape, above_all, are_balanced, below_all, level_at }
 import ./ground { Ground, Guess }
+
+part proofs/summary
 
 // A basin is the cells that drain to one low point of the rim, without having to rise any higher
 // than it takes to leave the tile at all. A cell that's `above_all` is in no basin.
@@ -14,10 +16,89 @@ pub data Spill { from: u32, to: u32, level: Level }
 
 pub data Drainage { basin_count: u32, rim: List<RimCell>, spills: List<Spill> }
 
+// The level on a rim cell, if the tile's basins have these levels.
+pub spec fn RimCell.level(self, basin_levels: [Level]) -> Level {
+  level_in(@basin, @height, basin_levels)
+}
+
+pub spec fn are_still(spills: [Spill], basin_levels: [Level]) -> Bool {
+  every spill in spills {
+    are_balanced(level_at(basin_levels, spill.from), level_at(basin_levels, spill.to), spill.level)
+  }
+}
+
+pub spec fn Drainage.is_still(self, basin_levels: [Level]) -> Bool {
+  basin_levels.size == @basin_count and are_still(@spills, basin_levels)
+}
+
+// Whether the water in the basins and the water on the cells look the same from outside the tile.
+pub spec fn Drainage.agree_on_rim(
+  self,
+  shape: Shape,
+  basin_levels: [Level],
+  levels: [Level],
+) -> Bool {
+  levels.size == shape.cell_count() and every index, cell in @rim {
+    cell.level(basin_levels) == max(cell.height, levels[shape.rim_cell(index)])
+  }
+}
+
+pub spec fn Drainage.has_rim_of(self, shape: Shape, heights: [Level]) -> Bool {
+  heights.size == shape.cell_count()
+    and @rim.size == shape.rim_size()
+    and every index, cell in @rim {
+      cell.height == heights[shape.rim_cell(index)]
+        and if cell.basin is some(basin) { basin < @basin_count } else { cell.height == above_all }
+    }
+}
+
+// Whether all the water that's still on the ground is still in the basins, so no spill is made up.
+pub spec fn Drainage.invents_no_spill(self, shape: Shape, heights: [Level]) -> Bool {
+  opaque
+
+  every levels: List<Level> {
+    if flood.is_still(shape, heights, levels) {
+      any basin_levels: List<Level> {
+        @is_still(basin_levels) and @agree_on_rim(shape, basin_levels, levels)
+      }
+    }
+  }
+}
+
+// Whether all the water that's still in the basins is still on the ground, so no spill is left out.
+pub spec fn Drainage.misses_no_spill(self, shape: Shape, heights: [Level]) -> Bool {
+  opaque
+
+  every basin_levels: List<Level> {
+    if @is_still(basin_levels) {
+      any levels: List<Level> {
+        flood.is_still(shape, heights, levels) and @agree_on_rim(shape, basin_levels, levels)
+      }
+    }
+  }
+}
+
+// Whether the rest of the map couldn't tell this drainage from ground of these heights.
+pub spec fn Drainage.stands_for(self, shape: Shape, heights: [Level]) -> Bool {
+  @has_rim_of(shape, heights)
+    and (every spill in @spills { spill.from < @basin_count and spill.to < @basin_count })
+    and @invents_no_spill(shape, heights)
+    and @misses_no_spill(shape, heights)
+}
+
 // `highest` is left out if all the ground is known, since the guess then makes no difference.
 pub data Summary { lowest: Drainage, highest: Drainage? }
 
+pub spec fn Summary.stands_for(self, ground: Ground) -> Bool {
+  every guess: Guess {
+    @assuming(guess).stands_for(ground.shape, ground.guessed(guess))
+  }
+}
+
 pub fn Summary.of(ground: Ground) -> Summary {
+  // A summary lets water stand on the rim at just the levels that the tile's ground does.
+  claim result.stands_for(ground)
+
   lowest = find_drainage(ground.shape, ground.assuming(:lowest))
   if ground.is_all_known() { return Summary { lowest, highest: none } }
   Summary { lowest, highest: find_drainage(ground.shape, ground.assuming(:highest)) }
@@ -27,30 +108,110 @@ pub fn Summary.assuming(self, guess: Guess) -> read Drainage {
   if guess is :highest and @highest is some(highest) { highest } else { @lowest }
 }
 
-// Cells are taken from the lowest level up, so two basins first meet at their lowest spill. A spill
-// between basins that lower ones already connect would never matter, and is left out.
+// Cells are taken from the lowest level up, so two basins first meet at their lowest spill.
 fn find_drainage(shape: Shape, heights: [Level]) -> Drainage {
+  claim result.stands_for(shape, heights)
+
   filled = flood.fill(shape, heights)
   var basins = List<u32?>.filled(heights.size, none), basin_count: u32 = 0
   var spills = List<Spill>(), connected = UnionFind.new()
-  for cell in filled.order {
-    var own: u32? = none
-    for direction in 0..grid.steps.size {
-      neighbor = shape.neighbor(cell, direction) else continue
-      other = basins[neighbor] else continue
-      basin = own else other
-      own = basin
-      if basin != other and connected.union(basin, other) {
-        spills.push(Spill { from: basin, to: other, level: filled.levels[cell] })
+  spec var seeds = List<u32>()
+  spec var floor = below_all
+  for done, cell in filled.order {
+    invariant basins.size == heights.size and seeds.size == basin_count
+    invariant every spill in spills { spill.from < basin_count and spill.to < basin_count }
+    invariant every i in 0..done { basins[filled.order[i]] is not none }
+    invariant every i in done..filled.order.size { floor <= filled.levels[filled.order[i]] }
+    invariant are_labeled_up_to(floor, filled.levels, basins, basin_count)
+    invariant every levels: List<Level> {
+      if flood.is_still(shape, heights, levels) {
+        follow_basins(levels, at_seeds(seeds, levels), filled.levels, basins)
+          and are_still(spills, at_seeds(seeds, levels))
       }
     }
 
+    invariant every basin_levels: List<Level> {
+      if are_still(spills, basin_levels) {
+        are_sets_balanced(connected, basin_levels, floor)
+          and are_neighbors_balanced(shape, filled.levels, basins, basin_levels)
+      }
+    }
+
+    spec floor = filled.levels[cell]
+    own = meet_neighbors(shape, basins, cell, filled.levels[cell], edit spills, edit connected)
     basins[cell] = own else basin_count
-    if own is none { basin_count += 1 }
+    if own is none {
+      basin_count += 1
+      spec seeds = seeds + [cell]
+    }
   }
 
   rim = shape.rim().map(cell => RimCell { height: heights[cell], basin: basins[cell] })
-  Drainage { basin_count, rim, spills }
+  drainage = Drainage { basin_count, rim, spills }
+  proof seeds_show_the_basins(shape, heights, filled.levels, basins, seeds, drainage)
+  proof basins_show_the_cells(shape, heights, filled.levels, basins, drainage)
+  drainage
+}
+
+// Adds spills at `level` between the basins around `cell`, and returns the first of those basins. A
+// spill between basins that lower ones already connect would never matter, and is left out.
+inline fn meet_neighbors(
+  shape: Shape,
+  basins: [u32?],
+  cell: Int,
+  level: Level,
+  edit spills: List<Spill>,
+  edit connected: UnionFind,
+) -> u32? {
+  proved require 0 <= cell < basins.size == shape.cell_count()
+  claim if result is some(basin) { is_beside(shape, basins, cell, basin) }
+  claim every other, label in basins {
+    if label is some(basin) and shape.direction(cell, other) < 8 {
+      is_connected(connected, result, basin)
+    }
+  }
+
+  claim (old spills).is_prefix_of(spills)
+  claim every i in (old spills).size..spills.size {
+    is_spill_at(shape, basins, cell, level, spills[i])
+  }
+
+  claim every basin_levels: List<Level> {
+    if are_still(spills, basin_levels) and are_sets_balanced(old connected, basin_levels, level) {
+      are_sets_balanced(connected, basin_levels, level)
+    }
+  }
+
+  var own: u32? = none
+  for direction in 0..grid.steps.size {
+    invariant if own is some(basin) { is_beside(shape, basins, cell, basin) }
+    invariant every other, label in basins {
+      if label is some(basin) and shape.direction(cell, other) < direction {
+        is_connected(connected, own, basin)
+      }
+    }
+
+    invariant (old spills).is_prefix_of(spills)
+    invariant every i in (old spills).size..spills.size {
+      is_spill_at(shape, basins, cell, level, spills[i])
+    }
+
+    invariant every basin_levels: List<Level> {
+      if are_still(spills, basin_levels) and are_sets_balanced(old connected, basin_levels, level) {
+        are_sets_balanced(connected, basin_levels, level)
+      }
+    }
+
+    neighbor = shape.neighbor(cell, direction) else continue
+    other = basins[neighbor] else continue
+    basin = own else other
+    own = basin
+    if basin != other and connected.union(basin, other) {
+      spills.push(Spill { from: basin, to: other, level })
+    }
+  }
+
+  own
 }
 
 test "two valleys spill into each other at the pass between them" {
