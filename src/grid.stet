@@ -25,6 +25,14 @@ pub spec fn are_balanced(a: Level, b: Level, pass: Level) -> Bool { max(a, pass)
 pub data Point { row: Int, column: Int }
 pub Point is Ordered
 
+// A point whose numbers have no limit, for claims about the whole map.
+pub spec data Spot { row: Int, column: Int }
+
+// Whether two cells share a side or a corner, or are the same cell.
+pub spec fn Spot.touches(self, other: Spot) -> Bool {
+  -1 <= @row - other.row <= 1 and -1 <= @column - other.column <= 1
+}
+
 // The steps to the eight cells that share a side or a corner with a cell.
 pub const steps: [Point; 8] = [
   Point { row: -1, column: -1 },

@@ -1,11 +1,21 @@
 // How a map is divided into tiles.
-import ./grid { Point, Shape }
+import ./grid { Point, Shape, Spot }
+
+part proofs/layout
 
 // This keeps the volume of any pond within an i128.
 pub type MapSide = Int where 1 <= it <= 1_000_000_000
 
 // The tiles along the south and east edges are cut short where the map ends.
 pub data Layout { rows: MapSide, columns: MapSide, tile_shape: Shape }
+
+pub spec fn Layout.has(self, spot: Spot) -> Bool {
+  0 <= spot.row < @rows and 0 <= spot.column < @columns
+}
+
+pub spec fn Layout.is_edge(self, spot: Spot) -> Bool {
+  spot.row == 0 or spot.row == @rows - 1 or spot.column == 0 or spot.column == @columns - 1
+}
 
 // Tiles are numbered in reading order. `position` counts tiles, and `origin` is where the tile's
 // first cell is on the map.
@@ -29,6 +39,9 @@ pub fn Tile.map_point(self, cell: Int) -> Point { @origin.plus(@shape.point(cell
 fn Layout.tiles_across(self) -> Int { @columns.ceil_div(@tile_shape.columns) }
 
 pub fn Layout.tile(self, number: Int) -> Tile {
+  claim result.number == number and result.shape == @shape_of(number)
+  claim result.origin.row == @top(number) and result.origin.column == @left(number)
+
   position = Point { row: number / @tiles_across(), column: number % @tiles_across() }
   origin = Point {
     row: position.row * @tile_shape.rows,
