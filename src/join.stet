@@ -37,17 +37,21 @@ fn Joined.of(layout: Layout, summaries: [Summary], guess: Guess) -> Joined {
 
     // Two basins usually touch at many cells of a seam, and only the lowest of those matters.
     var crossings = Map<(u32, u32), Level>()
-    layout.each_contact(tile, (index, neighbor) => {
-      near = drainage.rim[index]
-      from = first + (near.basin else return)
-      place = neighbor else return basins.add_outlet(from, near.height)
-      if place.tile < tile.number { return }  // That tile has added this contact already.
+    for contact in layout.contacts(tile.number) {
+      near = drainage.rim[contact.index]
+      from = first + (near.basin else continue)
+      place = contact.neighbor else {
+        basins.add_outlet(from, near.height)
+        continue
+      }
+
+      if place.tile < tile.number { continue }  // That tile has added this contact already.
 
       far = summaries[place.tile].assuming(guess).rim[place.index]
-      to = first_basins[place.tile] + (far.basin else return)
+      to = first_basins[place.tile] + (far.basin else continue)
       edit level = crossings.get_or_insert((from, to), above_all)
       level = min(level, max(near.height, far.height))
-    })
+    }
 
     for (from, to), level in crossings { basins.connect(from, to, level) }
   }

@@ -70,16 +70,16 @@ pub fn stitch(layout: Layout, take tiles: List<Patches>) -> List<Region> {
   }
 
   var connected = UnionFind.new()
-  for tile in layout.tiles() {
-    layout.each_contact(tile, (index, neighbor) => {
-      patch = tiles[tile.number].rim[index].patch else return
-      place = neighbor else return
+  for tile in 0..layout.tile_count() {
+    for contact in layout.contacts(tile) {
+      patch = tiles[tile].rim[contact.index].patch else continue
+      place = contact.neighbor else continue
       far = tiles[place.tile].rim[place.index]
-      if far.is_unknown { tiles[tile.number].regions[patch].add_gap(place.tile) }
+      if far.is_unknown { tiles[tile].regions[patch].add_gap(place.tile) }
       if far.patch is some(other) {
-        _ = connected.union(first_patches[tile.number] + patch, first_patches[place.tile] + other)
+        _ = connected.union(first_patches[tile] + patch, first_patches[place.tile] + other)
       }
-    })
+    }
   }
 
   var by_root = Map<Int, Region>()

@@ -22,6 +22,12 @@ pub spec fn Layout.shape_of(self, tile: Int) -> Shape {
   }
 }
 
+spec fn Layout.is_tile(self, tile: Tile) -> Bool {
+  tile.shape == @shape_of(tile.number)
+    and tile.origin.row == @top(tile.number)
+    and tile.origin.column == @left(tile.number)
+}
+
 pub spec fn Layout.has_tile(self, tile: Int) -> Bool { 0 <= tile < @tile_count() }
 
 pub spec fn Layout.has_cell(self, tile: Int, cell: Int) -> Bool {
