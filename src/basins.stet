@@ -1,5 +1,5 @@
 // The basins of a whole map, and the level at which each one finally overflows.
-import ./grid { Level, above_all, is_under }
+import ./grid { Level, above_all, are_balanced, is_under, level_at }
 import ./shore { Shore }
 
 // Water passes to this basin once it reaches `level`.
@@ -9,20 +9,33 @@ data Link { basin: u32, level: Level }
 pub type Basins { outlets: List<Level>, links: List<List<Link>> } where outlets.size == links.size
 
 pub fn Basins.new(count: Size) -> Basins {
+  claim every levels: List<Level> { result.can_hold(levels) == (levels.size == count) }
+
   Basins { outlets: List.filled(count, above_all), links: List.filled(count, List<Link>()) }
 }
 
 pub fn Basins.add_outlet(edit self, basin: u32, level: Level) {
+  claim every levels: List<Level> {
+    @can_hold(levels) == ((old self).can_hold(levels) and level_at(levels, basin) <= level)
+  }
+
   @outlets[basin] = min(@outlets[basin], level)
 }
 
 pub fn Basins.connect(edit self, a: u32, b: u32, level: Level) {
+  claim every levels: List<Level> {
+    is_balanced = are_balanced(level_at(levels, a), level_at(levels, b), level)
+    @can_hold(levels) == ((old self).can_hold(levels) and is_balanced)
+  }
+
   @links[a].push(Link { basin: b, level })
   @links[b].push(Link { basin: a, level })
 }
 
 // Whether water at these levels would stay where it is: none is above a way out to lower water.
-spec fn Basins.can_hold(self, levels: [Level]) -> Bool {
+pub spec fn Basins.can_hold(self, levels: [Level]) -> Bool {
+  opaque
+
   levels.size == @outlets.size and every basin in 0..levels.size {
     levels[basin] <= @outlets[basin] and are_drained(@links[basin], levels[basin], levels)
   }

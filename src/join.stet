@@ -1,67 +1,153 @@
 // Joins the tiles' summaries along their edges.
 import ./basins { Basins }
-import ./grid { Level, above_all }
+import ./grid { Level, above_all, are_balanced, is_under, level_at }
 import ./ground { Guess }
-import ./layout { Layout }
-import ./summary { Summary }
+import ./layout { Contact, Layout }
+import ./summary { Drainage, RimCell, Summary }
+
+part proofs/network
 
 // The water level on each cell of a tile's rim, for each guess at the map's unknown ground.
 pub data RimLevels { lowest: List<Level>, highest: List<Level> }
 
 pub fn rim_levels(layout: Layout, summaries: [Summary]) -> List<RimLevels> {
-  lowest = Joined.of(layout, summaries, :lowest)
-  highest = Joined.of(layout, summaries, :highest)
+  require summaries.size == layout.tile_count()
+
+  (low, high) = (Network.of(layout, summaries, :lowest), Network.of(layout, summaries, :highest))
+  (lowest, highest) = (low.overflow_levels(), high.overflow_levels())
   List.filled_by(summaries.size, tile => RimLevels {
-    lowest: lowest.rim_levels(tile, summaries[tile]),
-    highest: highest.rim_levels(tile, summaries[tile]),
+    lowest: low.rim_levels(tile, lowest),
+    highest: high.rim_levels(tile, highest),
   })
 }
 
 // The map's basins are numbered a tile at a time, and `first_basins` has where each tile's begin.
-data Joined { guess: Guess, first_basins: List<u32>, overflow_levels: List<Level> }
-
-fn Joined.of(layout: Layout, summaries: [Summary], guess: Guess) -> Joined {
-  var first_basins = List<u32>(), count: u32 = 0
-  for summary in summaries {
-    first_basins.push(count)
-    count += summary.assuming(guess).basin_count
-  }
-
-  var basins = Basins.new(count)
-  for tile in layout.tiles() {
-    drainage = summaries[tile.number].assuming(guess)
-    first = first_basins[tile.number]
-    for spill in drainage.spills {
-      basins.connect(first + spill.from, first + spill.to, spill.level)
-    }
-
-    // Two basins usually touch at many cells of a seam, and only the lowest of those matters.
-    var crossings = Map<(u32, u32), Level>()
-    for contact in layout.contacts(tile.number) {
-      near = drainage.rim[contact.index]
-      from = first + (near.basin else continue)
-      place = contact.neighbor else {
-        basins.add_outlet(from, near.height)
-        continue
-      }
-
-      if place.tile < tile.number { continue }  // That tile has added this contact already.
-
-      far = summaries[place.tile].assuming(guess).rim[place.index]
-      to = first_basins[place.tile] + (far.basin else continue)
-      edit level = crossings.get_or_insert((from, to), above_all)
-      level = min(level, max(near.height, far.height))
-    }
-
-    for (from, to), level in crossings { basins.connect(from, to, level) }
-  }
-
-  Joined { guess, first_basins, overflow_levels: basins.overflow_levels() }
+data Network {
+  layout: Layout,
+  summaries: [Summary],
+  guess: Guess,
+  first_basins: List<u32>,
+  basin_count: u32,
 }
 
-fn Joined.rim_levels(self, tile: Int, summary: Summary) -> List<Level> {
-  summary.assuming(@guess).rim.map(cell => {
+fn Network.of(layout: Layout, summaries: [Summary], guess: Guess) -> Network {
+  claim result.layout == layout and result.summaries == summaries and result.guess == guess
+  claim result.is_numbered()
+
+  var first_basins = List<u32>(), basin_count: u32 = 0
+  for done, summary in summaries {
+    invariant first_basins.size == done and are_apart(summaries, guess, first_basins, basin_count)
+
+    first_basins.push(basin_count)
+    basin_count += summary.assuming(guess).basin_count
+  }
+
+  Network { layout, summaries, guess, first_basins, basin_count }
+}
+
+fn Network.overflow_levels(self) -> List<Level> {
+  claim @is_filled_by(result)
+
+  var basins = Basins.new(@basin_count)
+  for tile in 0..@summaries.size {
+    invariant every levels: List<Level> { basins.can_hold(levels) == @holds_before(levels, tile) }
+
+    @add_spills(edit basins, tile)
+    @add_seams(edit basins, tile)
+  }
+
+  basins.overflow_levels()
+}
+
+fn Network.add_spills(self, edit basins: Basins, tile: Int) {
+  claim every levels: List<Level> {
+    basins.can_hold(levels) == ((old basins).can_hold(levels) and @holds_within(levels, tile))
+  }
+
+  first = @first_basins[tile]
+  spills = @summaries[tile].assuming(@guess).spills
+  for done, spill in spills {
+    invariant every levels: List<Level> {
+      basins.can_hold(levels)
+        == ((old basins).can_hold(levels)
+          and every i in 0..done { @holds_over(levels, tile, spills[i]) })
+    }
+
+    basins.connect(first + spill.from, first + spill.to, spill.level)
+  }
+}
+
+fn Network.add_seams(self, edit basins: Basins, tile: Int) {
+  claim every levels: List<Level> {
+    basins.can_hold(levels) == ((old basins).can_hold(levels) and @holds_around(levels, tile))
+  }
+
+  // Two basins usually touch at many cells of a seam, and only the lowest of those matters.
+  var crossings = Map<(u32, u32), Level>()
+  contacts = @layout.contacts(tile)
+  for done, contact in contacts {
+    invariant every levels: List<Level> {
+      (basins.can_hold(levels) and are_uncrossed(crossings, levels))
+        == ((old basins).can_hold(levels)
+          and every i in 0..done { @holds_at(levels, tile, contacts[i]) })
+    }
+
+    @add_contact(edit basins, edit crossings, tile, contact)
+  }
+
+  connect_all(edit basins, crossings)
+}
+
+fn Network.add_contact(
+  self,
+  edit basins: Basins,
+  edit crossings: Crossings,
+  tile: Int,
+  contact: Contact,
+) {
+  claim every levels: List<Level> {
+    held = (old basins).can_hold(levels) and are_uncrossed(old crossings, levels)
+    (basins.can_hold(levels) and are_uncrossed(crossings, levels))
+      == (held and @holds_at(levels, tile, contact))
+  }
+
+  near = @summaries[tile].assuming(@guess).rim[contact.index]
+  from = @first_basins[tile] + (near.basin else return)
+  place = contact.neighbor else return basins.add_outlet(from, near.height)
+  if place.tile < tile { return }  // That tile has added this contact already.
+
+  far = @summaries[place.tile].assuming(@guess).rim[place.index]
+  to = @first_basins[place.tile] + (far.basin else return)
+  edit level = crossings.get_or_insert((from, to), above_all)
+  level = min(level, max(near.height, far.height))
+}
+
+// The level at which water crosses a seam between two basins.
+type Crossings = Map<(u32, u32), Level>
+
+fn connect_all(edit basins: Basins, crossings: Crossings) {
+  claim every levels: List<Level> {
+    basins.can_hold(levels) == ((old basins).can_hold(levels) and are_uncrossed(crossings, levels))
+  }
+
+  for (from, to), level in crossings {
+    invariant every levels: List<Level> {
+      basins.can_hold(levels)
+        == ((old basins).can_hold(levels) and every pair, pass in crossings {
+          _rest.has(pair) or are_balanced(level_at(levels, pair.0), level_at(levels, pair.1), pass)
+        })
+    }
+
+    basins.connect(from, to, level)
+  }
+}
+
+fn Network.rim_levels(self, tile: Int, levels: [Level]) -> List<Level> {
+  claim result.size == @drainage(tile).rim.size
+  claim every index, level in result { level == @rim_level(levels, tile, index) }
+
+  @summaries[tile].assuming(@guess).rim.map(cell => {
     basin = cell.basin else return above_all
-    max(cell.height, @overflow_levels[@first_basins[tile] + basin])
+    max(cell.height, levels[@first_basins[tile] + basin])
   })
 }
