@@ -27,6 +27,22 @@ pub spec fn Division.cut(self, surface: Surface, tile: Int) -> List<Level> {
 
 pub spec fn Division.heights(self, tile: Int) -> List<Level> { @cut(@ground, tile) }
 
+// Whether `rim` has the surface's levels on a tile's rim.
+pub spec fn Division.is_on_rim(self, surface: Surface, tile: Int, rim: [Level]) -> Bool {
+  rim.size == @layout.shape_of(tile).rim_size()
+    and every index, level in rim { level == surface.at(@layout.rim_spot(tile, index)) }
+}
+
+pub proof fn water_covers_tile(map: Division, water: Surface, tile: Int) {
+  require map.terrain().is_filled_by(water), map.layout.has_tile(tile)
+  claim grid.is_under(map.heights(tile), map.cut(water, tile))
+
+  terrain.water_covers_ground(map.terrain(), water)
+  prove every cell, height in map.heights(tile) { height <= map.cut(water, tile)[cell] } by {
+    cell_is_on_map(map.layout, tile, cell)
+  }
+}
+
 // The surface with other levels on one tile.
 pub spec fn Division.paste(self, surface: Surface, tile: Int, levels: [Level]) -> Surface {
   opaque

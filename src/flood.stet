@@ -20,6 +20,11 @@ pub spec fn is_still(shape: Shape, ground: [Level], levels: [Level]) -> Bool {
     and every cell in 0..levels.size { is_drained_into(shape, ground, levels, cell) }
 }
 
+// Whether the water is still, and nowhere under the ground.
+pub spec fn rests_on(shape: Shape, ground: [Level], levels: [Level]) -> Bool {
+  is_still(shape, ground, levels) and is_under(ground, levels)
+}
+
 spec fn is_rim_dry(shape: Shape, ground: [Level], levels: [Level]) -> Bool {
   levels.size == ground.size and every cell in 0..levels.size {
     if shape.is_rim(cell) { levels[cell] <= ground[cell] }

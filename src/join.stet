@@ -1,17 +1,54 @@
 // Joins the tiles' summaries along their edges.
 import ./basins { Basins }
+import ./division { Division }
+import ./flood
 import ./grid { Level, above_all, are_balanced, is_under, level_at }
 import ./ground { Guess }
-import ./layout { Contact, Layout }
+import ./layout { Contact, Layout, RimPlace, rim_place_is_on_map }
 import ./summary { Drainage, RimCell, Summary }
+import ./terrain { Surface }
 
-part proofs/network
+part proofs/join, proofs/network
 
 // The water level on each cell of a tile's rim, for each guess at the map's unknown ground.
 pub data RimLevels { lowest: List<Level>, highest: List<Level> }
 
+pub spec fn are_summaries_of(map: Division, summaries: [Summary], guess: Guess) -> Bool {
+  summaries.size == map.layout.tile_count() and every tile in 0..summaries.size {
+    drainage_of(summaries, guess, tile).stands_for(map.layout.shape_of(tile), map.heights(tile))
+  }
+}
+
+// Whether a tile's rim has these levels in the answer for any map that the summaries stand for.
+pub spec fn is_right_rim(
+  layout: Layout,
+  summaries: [Summary],
+  guess: Guess,
+  tile: Int,
+  rim: [Level],
+) -> Bool {
+  opaque
+
+  every map: Division {
+    every water: Surface {
+      if map.layout == layout
+          and are_summaries_of(map, summaries, guess)
+          and map.terrain().is_filled_by(water) {
+        map.is_on_rim(water, tile, rim)
+      }
+    }
+  }
+}
+
 pub fn rim_levels(layout: Layout, summaries: [Summary]) -> List<RimLevels> {
   require summaries.size == layout.tile_count()
+
+  // Each rim gets the levels that it would have if the map had been solved whole.
+  claim result.size == summaries.size
+  claim every tile, rim in result {
+    is_right_rim(layout, summaries, :lowest, tile, rim.lowest)
+      and is_right_rim(layout, summaries, :highest, tile, rim.highest)
+  }
 
   (low, high) = (Network.of(layout, summaries, :lowest), Network.of(layout, summaries, :highest))
   (lowest, highest) = (low.overflow_levels(), high.overflow_levels())
@@ -143,11 +180,14 @@ fn connect_all(edit basins: Basins, crossings: Crossings) {
 }
 
 fn Network.rim_levels(self, tile: Int, levels: [Level]) -> List<Level> {
-  claim result.size == @drainage(tile).rim.size
-  claim every index, level in result { level == @rim_level(levels, tile, index) }
+  proved require @is_numbered() and @is_filled_by(levels) and @layout.has_tile(tile)
+  claim is_right_rim(@layout, @summaries, @guess, tile, result)
 
-  @summaries[tile].assuming(@guess).rim.map(cell => {
+  rim: List<Level> = @summaries[tile].assuming(@guess).rim.map(cell => {
     basin = cell.basin else return above_all
     max(cell.height, levels[@first_basins[tile] + basin])
   })
+
+  proof rim_is_right(self, levels, tile, rim)
+  rim
 }

@@ -72,7 +72,7 @@ pub spec fn Drainage.misses_no_spill(self, shape: Shape, heights: [Level]) -> Bo
   every basin_levels: List<Level> {
     if @is_still(basin_levels) {
       any levels: List<Level> {
-        flood.is_still(shape, heights, levels) and @agree_on_rim(shape, basin_levels, levels)
+        flood.rests_on(shape, heights, levels) and @agree_on_rim(shape, basin_levels, levels)
       }
     }
   }

@@ -1,7 +1,7 @@
 // What it takes for the whole map's basins to hold water at some levels.
 part of join
 
-spec fn drainage_of(summaries: [Summary], guess: Guess, tile: Int) -> Drainage {
+pub spec fn drainage_of(summaries: [Summary], guess: Guess, tile: Int) -> Drainage {
   opaque
 
   if 0 <= tile < summaries.size { return summaries[tile].assuming(guess) }

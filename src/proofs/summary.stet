@@ -153,13 +153,13 @@ proof fn basins_show_the_cells(
   prove every basin_levels: List<Level> {
     if drainage.is_still(basin_levels) {
       any levels: List<Level> {
-        flood.is_still(shape, heights, levels)
+        flood.rests_on(shape, heights, levels)
           and drainage.agree_on_rim(shape, basin_levels, levels)
       }
     }
   } by {
     prove are_neighbors_balanced(shape, filled, basins, basin_levels)
-    prove flood.is_still(shape, heights, on_cells(filled, basins, basin_levels))
+    prove flood.rests_on(shape, heights, on_cells(filled, basins, basin_levels))
     prove drainage.agree_on_rim(shape, basin_levels, on_cells(filled, basins, basin_levels))
   }
 }

@@ -1,0 +1,361 @@
+// Why the basins' levels are the whole map's. Water that either one holds can be carried over to
+// the other a tile at a time, with the same levels on every rim. So neither holds more than the
+// other.
+part of join
+
+// The levels of one tile's basins.
+spec fn Network.cut(self, levels: [Level], tile: Int) -> List<Level> {
+  opaque
+
+  claim result.size == @drainage(tile).basin_count
+  claim every basin, level in result { level == @basin_level(levels, tile, basin) }
+
+  range_list(0, @drainage(tile).basin_count).map(basin => @basin_level(levels, tile, basin))
+}
+
+// The levels, with those from `first` on taken from `rest`.
+spec fn spliced(levels: [Level], first: Int, rest: [Level]) -> List<Level> {
+  opaque
+
+  claim result.size == levels.size
+  claim every i, level in result {
+    level == if i < first { levels[i] } else { level_at(rest, i - first) }
+  }
+
+  range_list(0, levels.size)
+    .map(i => if i < first { level_at(levels, i) } else { level_at(rest, i - first) })
+}
+
+spec fn Network.stands_for(self, map: Division) -> Bool {
+  @layout == map.layout and @is_numbered() and are_summaries_of(map, @summaries, @guess)
+}
+
+spec fn Network.agrees_on_rim(self, levels: [Level], water: Surface, tile: Int) -> Bool {
+  every index in 0..@layout.shape_of(tile).rim_size() {
+    @rim_level(levels, tile, index) == water.at(@layout.rim_spot(tile, index))
+  }
+}
+
+// Whether both kinds of water are still on a tile, and have the same levels on its rim.
+spec fn Network.matches_on(
+  self,
+  map: Division,
+  levels: [Level],
+  water: Surface,
+  tile: Int,
+) -> Bool {
+  opaque
+
+  @holds_within(levels, tile)
+    and map.is_still_on(water, tile)
+    and @agrees_on_rim(levels, water, tile)
+}
+
+spec fn Network.matches_before(
+  self,
+  map: Division,
+  levels: [Level],
+  water: Surface,
+  end: Int,
+) -> Bool {
+  levels.size == @basin_count and every tile in 0..end { @matches_on(map, levels, water, tile) }
+}
+
+spec fn Network.matches(self, map: Division, levels: [Level], water: Surface) -> Bool {
+  @matches_before(map, levels, water, @summaries.size)
+}
+
+proof fn tile_matches(network: Network, map: Division, levels: [Level], water: Surface, tile: Int) {
+  spec (drainage, shape) = (network.drainage(tile), map.layout.shape_of(tile))
+
+  require network.stands_for(map), map.layout.has_tile(tile)
+  require map.is_still_on(water, tile), is_under(map.heights(tile), map.cut(water, tile))
+  require drainage.is_still(network.cut(levels, tile))
+  require drainage.agree_on_rim(shape, network.cut(levels, tile), map.cut(water, tile))
+
+  claim network.matches_on(map, levels, water, tile)
+
+  prove drainage.stands_for(shape, map.heights(tile))
+  prove network.holds_within(levels, tile)
+  prove network.agrees_on_rim(levels, water, tile)
+}
+
+// A tile's match depends on its own basins and cells alone.
+proof fn tile_still_matches(
+  network: Network,
+  map: Division,
+  tile: Int,
+  levels: [Level],
+  water: Surface,
+  new_levels: [Level],
+  new_water: Surface,
+) {
+  require network.stands_for(map),
+    map.layout.has_tile(tile),
+    network.matches_on(map, levels, water, tile)
+  require every basin in 0..network.drainage(tile).basin_count {
+    network.basin_level(new_levels, tile, basin) == network.basin_level(levels, tile, basin)
+  }
+
+  require map.cut(new_water, tile) == map.cut(water, tile)
+  claim network.matches_on(map, new_levels, new_water, tile)
+
+  shape = map.layout.shape_of(tile)
+  prove network.drainage(tile).stands_for(shape, map.heights(tile))
+  prove network.holds_within(new_levels, tile)
+  prove every index in 0..shape.rim_size() {
+    network.rim_level(new_levels, tile, index) == new_water.at(map.layout.rim_spot(tile, index))
+  } by {
+    prove network.rim_level(new_levels, tile, index) == network.rim_level(levels, tile, index)
+    prove map.cut(water, tile)[shape.rim_cell(index)] == water.at(map.layout.rim_spot(tile, index))
+    prove map.cut(new_water, tile)[shape.rim_cell(index)]
+      == new_water.at(map.layout.rim_spot(tile, index))
+  }
+}
+
+proof fn carry_to_basins(network: Network, map: Division, water: Surface, end: Int) {
+  require network.stands_for(map),
+    map.terrain().is_filled_by(water),
+    0 <= end <= network.summaries.size
+  decreases end
+  claim any levels: List<Level> { network.matches_before(map, levels, water, end) }
+
+  if end == 0 {
+    prove network.matches_before(
+      map,
+      range_list(0, network.basin_count).map(_ => above_all),
+      water,
+      end,
+    )
+  } else {
+    tile = end - 1
+    (drainage, shape) = (network.drainage(tile), map.layout.shape_of(tile))
+    carry_to_basins(network, map, water, tile)
+    division.each_tile_holds(map, water, tile)
+    division.water_covers_tile(map, water, tile)
+    prove drainage.invents_no_spill(shape, map.heights(tile))
+    prove any own: List<Level> {
+      drainage.is_still(own) and drainage.agree_on_rim(shape, own, map.cut(water, tile))
+    }
+
+    prove every earlier: List<Level> {
+      every own: List<Level> {
+        if network.matches_before(map, earlier, water, tile)
+            and drainage.is_still(own)
+            and drainage.agree_on_rim(shape, own, map.cut(water, tile)) {
+          any levels: List<Level> { network.matches_before(map, levels, water, end) }
+        }
+      }
+    } by {
+      joined = spliced(earlier, network.first(tile), own)
+      prove network.cut(joined, tile) == own
+      tile_matches(network, map, joined, water, tile)
+      prove every each in 0..tile { network.matches_on(map, joined, water, each) } by {
+        tile_still_matches(network, map, each, earlier, water, joined, water)
+      }
+
+      prove network.matches_before(map, joined, water, end)
+    }
+  }
+}
+
+proof fn carry_to_map(network: Network, map: Division, levels: [Level], end: Int) {
+  require network.stands_for(map), network.can_hold(levels), 0 <= end <= network.summaries.size
+  decreases end
+  claim any water: Surface { network.matches_before(map, levels, water, end) }
+
+  if end == 0 {
+    prove network.matches_before(map, levels, map.ground, end)
+  } else {
+    tile = end - 1
+    (drainage, shape, own) =
+      (network.drainage(tile), map.layout.shape_of(tile), network.cut(levels, tile))
+    carry_to_map(network, map, levels, tile)
+    prove drainage.stands_for(shape, map.heights(tile))
+    prove network.holds_within(levels, tile)
+    prove drainage.is_still(own)
+    prove any cells: List<Level> {
+      flood.rests_on(shape, map.heights(tile), cells) and drainage.agree_on_rim(shape, own, cells)
+    }
+
+    prove every earlier: Surface {
+      every cells: List<Level> {
+        if network.matches_before(map, levels, earlier, tile)
+            and flood.rests_on(shape, map.heights(tile), cells)
+            and drainage.agree_on_rim(shape, own, cells) {
+          any water: Surface { network.matches_before(map, levels, water, end) }
+        }
+      }
+    } by {
+      joined = map.paste(earlier, tile, cells)
+      division.pasting_changes_one_tile(map, earlier, tile, cells)
+      prove map.cut(joined, tile) == cells
+      tile_matches(network, map, levels, joined, tile)
+      prove every each in 0..tile { network.matches_on(map, levels, joined, each) } by {
+        tile_still_matches(network, map, each, levels, earlier, levels, joined)
+      }
+
+      prove network.matches_before(map, levels, joined, end)
+    }
+  }
+}
+
+proof fn rim_place_matches(
+  network: Network,
+  map: Division,
+  levels: [Level],
+  water: Surface,
+  tile: Int,
+  index: Int,
+) {
+  require network.stands_for(map),
+    network.matches(map, levels, water),
+    map.layout.has_rim_place(tile, index)
+
+  spec (cell, spot) = (network.rim_cell(tile, index), map.layout.rim_spot(tile, index))
+  claim network.rim_level(levels, tile, index) == water.at(spot)
+  claim cell.height == map.ground.at(spot) and (cell.basin is not none or cell.height == above_all)
+
+  prove network.matches_on(map, levels, water, tile)
+  prove network.drainage(tile).has_rim_of(map.layout.shape_of(tile), map.heights(tile))
+}
+
+proof fn basins_hold_at_seams(
+  network: Network,
+  map: Division,
+  levels: [Level],
+  water: Surface,
+  tile: Int,
+) {
+  require network.stands_for(map), network.matches(map, levels, water), map.layout.has_tile(tile)
+  require map.terrain().can_hold(water)
+  claim network.holds_around(levels, tile)
+
+  division.each_tile_holds(map, water, tile)
+  prove every contact: Contact {
+    if map.layout.is_contact(tile, contact) { network.holds_at(levels, tile, contact) }
+  } by {
+    rim_place_matches(network, map, levels, water, tile, contact.index)
+    prove map.holds_at(water, tile, contact)
+    if contact.neighbor is some(far) {
+      rim_place_matches(network, map, levels, water, far.tile, far.index)
+      division.each_tile_holds(map, water, far.tile)
+      back = Contact { index: far.index, neighbor: RimPlace { tile, index: contact.index } }
+      prove map.layout.is_contact(far.tile, back)
+      prove map.holds_at(water, far.tile, back)
+    }
+  }
+}
+
+proof fn map_holds_at_seams(
+  network: Network,
+  map: Division,
+  levels: [Level],
+  water: Surface,
+  tile: Int,
+) {
+  require network.stands_for(map), network.matches(map, levels, water), map.layout.has_tile(tile)
+  require network.can_hold(levels)
+  claim map.holds_around(water, tile)
+
+  prove every contact: Contact {
+    if map.layout.is_contact(tile, contact) { map.holds_at(water, tile, contact) }
+  } by {
+    rim_place_matches(network, map, levels, water, tile, contact.index)
+    prove network.holds_around(levels, tile)
+    prove network.holds_at(levels, tile, contact)
+    if contact.neighbor is some(far) {
+      rim_place_matches(network, map, levels, water, far.tile, far.index)
+      back = Contact { index: far.index, neighbor: RimPlace { tile, index: contact.index } }
+      prove map.layout.is_contact(far.tile, back) and network.holds_around(levels, far.tile)
+      prove network.holds_at(levels, far.tile, back)
+    }
+  }
+}
+
+proof fn basins_hold_no_less(
+  network: Network,
+  map: Division,
+  levels: [Level],
+  water: Surface,
+  tile: Int,
+  index: Int,
+) {
+  require network.stands_for(map), map.layout.has_rim_place(tile, index)
+  require network.is_filled_by(levels), map.terrain().is_filled_by(water)
+  claim water.at(map.layout.rim_spot(tile, index)) <= network.rim_level(levels, tile, index)
+
+  carry_to_basins(network, map, water, network.summaries.size)
+  prove every carried: List<Level> {
+    if network.matches(map, carried, water) {
+      water.at(map.layout.rim_spot(tile, index)) <= network.rim_level(levels, tile, index)
+    }
+  } by {
+    prove every each in 0..network.summaries.size {
+      network.holds_within(carried, each) and network.holds_around(carried, each)
+    } by {
+      prove network.matches_on(map, carried, water, each)
+      basins_hold_at_seams(network, map, carried, water, each)
+    }
+
+    prove network.can_hold(carried)
+    prove is_under(carried, levels)
+    rim_place_matches(network, map, carried, water, tile, index)
+  }
+}
+
+proof fn basins_hold_no_more(
+  network: Network,
+  map: Division,
+  levels: [Level],
+  water: Surface,
+  tile: Int,
+  index: Int,
+) {
+  require network.stands_for(map), map.layout.has_rim_place(tile, index)
+  require network.can_hold(levels), map.terrain().is_filled_by(water)
+  claim network.rim_level(levels, tile, index) <= water.at(map.layout.rim_spot(tile, index))
+
+  carry_to_map(network, map, levels, network.summaries.size)
+  spot = map.layout.rim_spot(tile, index)
+  rim_place_is_on_map(map.layout, tile, index)
+  prove map.terrain().is_limit(spot, water.at(spot))
+  prove every carried: Surface {
+    if network.matches(map, levels, carried) {
+      network.rim_level(levels, tile, index) <= water.at(spot)
+    }
+  } by {
+    prove every each in 0..network.summaries.size {
+      map.is_still_on(carried, each) and map.holds_around(carried, each)
+    } by {
+      prove network.matches_on(map, levels, carried, each)
+      map_holds_at_seams(network, map, levels, carried, each)
+    }
+
+    division.the_whole_map_holds(map, carried)
+    rim_place_matches(network, map, levels, carried, tile, index)
+  }
+}
+
+proof fn rim_is_right(network: Network, levels: [Level], tile: Int, rim: [Level]) {
+  require network.is_numbered(), network.is_filled_by(levels), network.layout.has_tile(tile)
+  require rim.size == network.drainage(tile).rim.size
+  require every index, level in rim { level == network.rim_level(levels, tile, index) }
+  claim is_right_rim(network.layout, network.summaries, network.guess, tile, rim)
+
+  prove every map: Division {
+    every water: Surface {
+      if map.layout == network.layout
+          and are_summaries_of(map, network.summaries, network.guess)
+          and map.terrain().is_filled_by(water) {
+        map.is_on_rim(water, tile, rim)
+      }
+    }
+  } by {
+    prove network.drainage(tile).has_rim_of(map.layout.shape_of(tile), map.heights(tile))
+    prove every index, level in rim { level == water.at(map.layout.rim_spot(tile, index)) } by {
+      basins_hold_no_less(network, map, levels, water, tile, index)
+      basins_hold_no_more(network, map, levels, water, tile, index)
+    }
+  }
+}
