@@ -1,8 +1,10 @@
 // The water on one tile, once the levels on its rim are known.
 import ./flood
-import ./grid { Height, Level }
+import ./grid { Height, Level, Shape, is_under, level_at }
 import ./ground { Ground, Guess }
 import ./join { RimLevels }
+
+part proofs/water
 
 // The water on a cell rests somewhere from `lowest` to `highest`, depending on the unknown ground.
 // `highest` is `above_all` if unknown ground could dam it to any height.
@@ -21,9 +23,84 @@ pub fn Cell.depth(self) -> Int? {
   if @lowest == @highest { Int(@lowest) - height } else { none }
 }
 
-pub type Water { ground: Ground, lowest: List<Level>, highest: List<Level> }
+// A tile's true ground, and the water on it.
+pub spec data Truth { heights: List<Level>, levels: List<Level> }
+
+pub spec fn Truth.rim(self, shape: Shape) -> List<Level> {
+  opaque
+
+  claim result.size == shape.rim_size()
+  claim every index, level in result { level == level_at(@levels, shape.rim_cell(index)) }
+
+  range_list(0, shape.rim_size()).map(index => level_at(@levels, shape.rim_cell(index)))
+}
+
+// The ground, with its rim raised to the water there.
+pub spec fn Truth.walls(self, shape: Shape) -> List<Level> {
+  opaque
+
+  claim result.size == shape.cell_count()
+  claim every cell, height in result { height == @wall(shape, cell) }
+
+  range_list(0, shape.cell_count()).map(cell => @wall(shape, cell))
+}
+
+spec fn Truth.wall(self, shape: Shape, cell: Int) -> Level {
+  level_at(
+    if 0 <= cell < shape.cell_count() and shape.is_rim(cell) { @levels } else { @heights },
+    cell,
+  )
+}
+
+// Whether this is the most water that the ground can hold behind the water on its rim.
+pub spec fn Truth.is_settled(self, shape: Shape) -> Bool {
+  flood.can_hold(shape, @walls(shape), @levels) and flood.is_full(shape, @walls(shape), @levels)
+}
+
+// Whether water settles at `bound` or above, if the ground and the rim's water are at least these.
+pub spec fn is_lower_bound(shape: Shape, heights: [Level], rim: [Level], bound: [Level]) -> Bool {
+  opaque
+
+  every truth: Truth {
+    if truth.is_settled(shape)
+        and is_under(heights, truth.heights)
+        and is_under(rim, truth.rim(shape)) {
+      is_under(bound, truth.levels)
+    }
+  }
+}
+
+pub spec fn is_upper_bound(shape: Shape, heights: [Level], rim: [Level], bound: [Level]) -> Bool {
+  opaque
+
+  every truth: Truth {
+    if truth.is_settled(shape)
+        and is_under(truth.heights, heights)
+        and is_under(truth.rim(shape), rim) {
+      is_under(truth.levels, bound)
+    }
+  }
+}
+
+pub type Water {
+  pub readonly ground: Ground,
+  pub readonly lowest: List<Level>,
+  pub readonly highest: List<Level>,
+}
+
+// Whether these are the levels for just this guess and this rim.
+pub spec fn is_exact(ground: Ground, guess: Guess, rim: [Level], levels: [Level]) -> Bool {
+  is_lower_bound(ground.shape, ground.guessed(guess), rim, levels)
+    and is_upper_bound(ground.shape, ground.guessed(guess), rim, levels)
+}
 
 pub fn Water.on(take ground: Ground, rim: RimLevels) -> Water {
+  // If the true water is within its bounds on the rim, it's within them on every cell, and no
+  // closer bounds would do.
+  claim result.ground == old ground
+  claim is_exact(result.ground, :lowest, rim.lowest, result.lowest)
+  claim is_exact(result.ground, :highest, rim.highest, result.highest)
+
   lowest = find_levels(ground, :lowest, rim.lowest)
   is_certain = ground.is_all_known() and rim.lowest == rim.highest
   highest = if is_certain { copy lowest } else { find_levels(ground, :highest, rim.highest) }
@@ -36,7 +113,27 @@ pub fn Water.cell(self, cell: Int) -> Cell {
 
 // Water that stands on the rim holds back the rest just as ground of that height would.
 fn find_levels(ground: Ground, guess: Guess, rim_levels: [Level]) -> List<Level> {
+  claim is_exact(ground, guess, rim_levels, result)
+
+  shape = ground.shape
   var heights = ground.assuming(guess)
-  for index, cell in ground.shape.rim() { heights[cell] = rim_levels[index] }
-  flood.fill(ground.shape, heights).levels
+  spec guessed = heights
+  for index, cell in shape.rim() {
+    invariant heights.size == guessed.size and every each, height in heights {
+      position = shape.rim_position(each)
+      height
+        == if shape.is_rim(each) and position < index {
+          level_at(rim_levels, position)
+        } else {
+          guessed[each]
+        }
+    }
+
+    proof grid.rim_has_no_repeats(shape, index)
+    heights[cell] = rim_levels[index]
+  }
+
+  filled = flood.fill(shape, heights)
+  proof flood_is_a_bound(shape, guessed, rim_levels, heights, filled.levels)
+  filled.levels
 }
