@@ -1,0 +1,201 @@
+// Why the summaries, the join and the revisit give the whole map's answer for each guess.
+part of promises
+
+spec fn TiledMap.guessed(self, guess: Guess) -> Division {
+  opaque
+
+  claim result.layout == @layout
+  claim every spot: Spot {
+    if @layout.has(spot) { result.ground.at(spot) == guess.fill_in(@height(spot)) }
+  }
+
+  ground = Surface.filled_by(@layout.rows, @layout.columns, spot => guess.fill_in(@height(spot)))
+  Division { layout: @layout, ground }
+}
+
+spec fn has_level(land: Terrain, spot: Spot, level: Level) -> Bool {
+  opaque
+
+  every answer: Surface {
+    if land.is_filled_by(answer) { answer.at(spot) == level }
+  }
+}
+
+spec fn TiledMap.has_answer(self, spot: Spot, cell: Cell) -> Bool {
+  cell.height == @height(spot)
+    and has_level(@guessed(:lowest).terrain(), spot, cell.lowest)
+    and has_level(@guessed(:highest).terrain(), spot, cell.highest)
+}
+
+proof fn levels_rise(low: Terrain, high: Terrain, spot: Spot) {
+  require low.rows == high.rows, low.columns == high.columns, low.has(spot)
+  require every each: Spot {
+    if low.has(each) { low.ground.at(each) <= high.ground.at(each) }
+  }
+
+  claim every shallow: Level {
+    every deep: Level {
+      if has_level(low, spot, shallow) and has_level(high, spot, deep) { shallow <= deep }
+    }
+  }
+
+  terrain.has_an_answer(low)
+  terrain.has_an_answer(high)
+  prove every shallow: Surface {
+    every deep: Surface {
+      if low.is_filled_by(shallow) and high.is_filled_by(deep) { shallow.at(spot) <= deep.at(spot) }
+    }
+  } by {
+    terrain.raising_ground_never_lowers_water(low, shallow, high, deep)
+  }
+}
+
+proof fn guesses_bound_the_truth(map: TiledMap, spot: Spot, truth: Terrain, answer: Surface) {
+  require map.could_be(truth), truth.is_filled_by(answer), truth.has(spot)
+  claim every cell: Cell {
+    if map.has_answer(spot, cell) { cell.lowest <= answer.at(spot) <= cell.highest }
+  }
+
+  prove has_level(truth, spot, answer.at(spot))
+
+  levels_rise(map.guessed(:lowest).terrain(), truth, spot)
+  levels_rise(truth, map.guessed(:highest).terrain(), spot)
+}
+
+proof fn same_heights_hold_the_same(a: TiledMap, b: TiledMap, guess: Guess, spot: Spot) {
+  require a.layout.rows == b.layout.rows, a.layout.columns == b.layout.columns, a.layout.has(spot)
+  require every each: Spot {
+    if a.layout.has(each) { a.height(each) == b.height(each) }
+  }
+
+  claim every x: Level {
+    every y: Level {
+      if has_level(a.guessed(guess).terrain(), spot, x)
+          and has_level(b.guessed(guess).terrain(), spot, y) {
+        x == y
+      }
+    }
+  }
+
+  levels_rise(a.guessed(guess).terrain(), b.guessed(guess).terrain(), spot)
+  levels_rise(b.guessed(guess).terrain(), a.guessed(guess).terrain(), spot)
+}
+
+spec fn truth_on(map: Division, answer: Surface, tile: Int) -> Truth {
+  Truth { heights: map.heights(tile), levels: map.cut(answer, tile) }
+}
+
+spec fn higher_of(a: [Level], b: [Level]) -> List<Level> {
+  opaque
+
+  claim result.size == a.size
+  claim every i, level in result { level == max(a[i], level_at(b, i)) }
+
+  range_list(0, a.size).map(i => max(level_at(a, i), level_at(b, i)))
+}
+
+// A tile's water can be swapped for any other that's still and has the same rim.
+proof fn inside_can_change(map: Division, before: Surface, tile: Int, levels: [Level]) {
+  spec shape = map.layout.shape_of(tile)
+
+  require map.terrain().can_hold(before), map.layout.has_tile(tile)
+  require flood.is_still(shape, map.heights(tile), levels)
+  require every cell in 0..shape.cell_count() {
+    if shape.is_rim(cell) { levels[cell] == map.cut(before, tile)[cell] }
+  }
+
+  claim map.terrain().can_hold(map.paste(before, tile, levels))
+
+  after = map.paste(before, tile, levels)
+  division.pasting_changes_one_tile(map, before, tile, levels)
+  prove every each in 0..map.layout.tile_count() {
+    every index in 0..map.layout.shape_of(each).rim_size() {
+      after.at(map.layout.rim_spot(each, index)) == before.at(map.layout.rim_spot(each, index))
+    }
+  } by {
+    cell_is_on_map(map.layout, each, map.layout.shape_of(each).rim_cell(index))
+  }
+
+  prove every each in 0..map.layout.tile_count() {
+    map.is_still_on(after, each) and map.holds_around(after, each)
+  } by {
+    division.each_tile_holds(map, before, each)
+    prove map.cut(after, each) == if each == tile { levels } else { map.cut(before, each) }
+  }
+
+  division.the_whole_map_holds(map, after)
+}
+
+proof fn answer_is_settled(map: Division, answer: Surface, tile: Int) {
+  require map.terrain().is_filled_by(answer), map.layout.has_tile(tile)
+  claim truth_on(map, answer, tile).is_settled(map.layout.shape_of(tile))
+
+  (shape, levels) = (map.layout.shape_of(tile), map.cut(answer, tile))
+  walls = truth_on(map, answer, tile).walls(shape)
+  division.each_tile_holds(map, answer, tile)
+  division.water_covers_tile(map, answer, tile)
+  prove flood.can_hold(shape, walls, levels)
+  prove every other: List<Level> {
+    if flood.can_hold(shape, walls, other) { is_under(other, levels) }
+  } by {
+    raised = higher_of(levels, other)
+    prove flood.is_still(shape, map.heights(tile), raised)
+    inside_can_change(map, answer, tile, raised)
+    prove every cell, level in levels { other[cell] <= level } by {
+      spot = map.layout.spot(tile, cell)
+      cell_is_on_map(map.layout, tile, cell)
+      prove map.terrain().is_limit(spot, answer.at(spot))
+      prove map.paste(answer, tile, raised).at(spot) == raised[cell]
+    }
+  }
+}
+
+proof fn guess_is_cut(map: TiledMap, guess: Guess, tile: Int) {
+  require map.is_valid(), map.layout.has_tile(tile)
+  claim map.guessed(guess).heights(tile) == map.grounds[tile].guessed(guess)
+
+  prove every cell, height in map.guessed(guess).heights(tile) {
+    height == map.grounds[tile].guessed(guess)[cell]
+  } by {
+    cell_is_on_map(map.layout, tile, cell)
+  }
+}
+
+proof fn level_is_right(
+  map: TiledMap,
+  summaries: [Summary],
+  guess: Guess,
+  tile: Int,
+  cell: Int,
+  rim: [Level],
+  levels: [Level],
+) {
+  require map.is_valid(), map.layout.has_cell(tile, cell), summaries.size == map.grounds.size
+  require every each, summary in summaries { summary.stands_for(map.grounds[each]) }
+  require join.is_right_rim(map.layout, summaries, guess, tile, rim)
+  require is_exact(map.grounds[tile], guess, rim, levels)
+  claim has_level(map.guessed(guess).terrain(), map.layout.spot(tile, cell), level_at(levels, cell))
+
+  guessed = map.guessed(guess)
+  prove every each in 0..summaries.size {
+    join.drainage_of(summaries, guess, each)
+      .stands_for(map.layout.shape_of(each), guessed.heights(each))
+  } by {
+    guess_is_cut(map, guess, each)
+    prove join.drainage_of(summaries, guess, each) == summaries[each].assuming(guess)
+  }
+
+  prove join.are_summaries_of(guessed, summaries, guess)
+  guess_is_cut(map, guess, tile)
+  prove every answer: Surface {
+    if guessed.terrain().is_filled_by(answer) {
+      answer.at(map.layout.spot(tile, cell)) == level_at(levels, cell)
+    }
+  } by {
+    truth = truth_on(guessed, answer, tile)
+    answer_is_settled(guessed, answer, tile)
+    prove guessed.is_on_rim(answer, tile, rim)
+    prove truth.rim(map.layout.shape_of(tile)) == rim
+    prove is_under(levels, truth.levels) and is_under(truth.levels, levels)
+  }
+}
