@@ -30,6 +30,42 @@ pub data Region {
   most_water: i128? = 0,  // none if there's no limit
 }
 
+// The totals that are sums over a region's cells.
+pub type Amount = known_cells | unknown_cells | least_water
+
+pub spec fn Amount.on_cell(self, cell: Cell) -> Int {
+  match self {
+    :known_cells => Int(cell.height is not none)
+    :unknown_cells => Int(cell.height is none)
+    :least_water => if cell.height is some(height) { cell.lowest - height } else { 0 }
+  }
+}
+
+pub spec fn Amount.in_region(self, region: Region) -> Int {
+  match self {
+    :known_cells => region.known_cells
+    :unknown_cells => region.unknown_cells
+    :least_water => region.least_water
+  }
+}
+
+// Whether the region's levels and its greatest depth allow for this cell.
+pub spec fn Region.spans_cell(self, cell: Cell) -> Bool {
+  if cell.height is some(height) {
+    @lowest_level <= cell.lowest
+      and cell.highest <= @highest_level
+      and cell.lowest - height <= @greatest_depth
+  }
+}
+
+// Whether the region's levels, its greatest depth and its gaps allow for this part.
+pub spec fn Region.spans(self, other: Region) -> Bool {
+  @lowest_level <= other.lowest_level
+    and other.highest_level <= @highest_level
+    and other.greatest_depth <= @greatest_depth
+    and every gap in other.gaps { @gaps.has(gap) }
+}
+
 // A region with no cells yet, whose first will be at `point`.
 pub fn Region.starting_at(point: Point) -> Region {
   Region { first: point, north_west: point, south_east: point }
@@ -38,6 +74,12 @@ pub fn Region.starting_at(point: Point) -> Region {
 pub fn Region.is_certain(self) -> Bool { @lowest_level == @highest_level and @gaps.is_empty() }
 
 pub fn Region.add_cell(edit self, point: Point, cell: Cell) {
+  claim every amount: Amount {
+    amount.in_region(self) == amount.in_region(old self) + amount.on_cell(cell)
+  }
+
+  claim @spans(old self) and @spans_cell(cell) and @gaps.is_empty() == (old @gaps).is_empty()
+
   var single = Region.starting_at(point)
   if cell.height is some(height) {
     single.known_cells = 1
@@ -54,6 +96,17 @@ pub fn Region.add_cell(edit self, point: Point, cell: Cell) {
 }
 
 pub fn Region.merge(edit self, other: Region) {
+  claim every amount: Amount {
+    amount.in_region(self) == amount.in_region(old self) + amount.in_region(other)
+  }
+
+  claim @lowest_level == min(old @lowest_level, other.lowest_level)
+  claim @highest_level == max(old @highest_level, other.highest_level)
+  claim @greatest_depth == max(old @greatest_depth, other.greatest_depth)
+  claim every gap: Int {
+    @gaps.has(gap) == ((old @gaps).has(gap) or other.gaps.has(gap))
+  }
+
   if other.first < @first { @first = other.first }
   @north_west.row = min(@north_west.row, other.north_west.row)
   @north_west.column = min(@north_west.column, other.north_west.column)
@@ -72,6 +125,8 @@ pub fn Region.merge(edit self, other: Region) {
 
 // Keeps the gaps in order, with each listed once.
 pub fn Region.add_gap(edit self, tile: Int) {
+  claim every gap: Int { @gaps.has(gap) == ((old @gaps).has(gap) or gap == tile) }
+
   at = @gaps.partition_point(gap => gap < tile)
   if @gaps.get(at) != tile { @gaps.insert(at, tile) }
 }

@@ -107,7 +107,16 @@ pub fn Water.on(take ground: Ground, rim: RimLevels) -> Water {
   Water { ground, lowest, highest }
 }
 
+pub spec fn Water.at(self, cell: Int) -> Cell {
+  opaque
+
+  height = if 0 <= cell < @ground.heights.size { @ground.heights[cell] } else { none }
+  Cell { height, lowest: level_at(@lowest, cell), highest: level_at(@highest, cell) }
+}
+
 pub fn Water.cell(self, cell: Int) -> Cell {
+  claim result == @at(cell)
+
   Cell { height: @ground.heights[cell], lowest: @lowest[cell], highest: @highest[cell] }
 }
 

@@ -1,0 +1,94 @@
+// What has been labeled and counted while a region spreads.
+part of patches
+
+spec fn is_taken(before: [u32?], labels: [u32?], cell: Int) -> Bool {
+  0 <= cell < labels.size == before.size and labels[cell] != before[cell]
+}
+
+spec fn takes_free_cells(
+  kind: Kind,
+  water: Water,
+  before: [u32?],
+  labels: [u32?],
+  label: u32,
+) -> Bool {
+  labels.size == before.size and every cell in 0..labels.size {
+    if is_taken(before, labels, cell) {
+      before[cell] is none and labels[cell] == label and kind.includes(water.at(cell))
+    }
+  }
+}
+
+// Whether the free cells in the first directions from `cell` are of another kind, and are known
+// unless a gap has been noted.
+spec fn is_surrounded(
+  kind: Kind,
+  shape: Shape,
+  water: Water,
+  labels: [u32?],
+  has_gap: Bool,
+  cell: Int,
+  directions: Int,
+) -> Bool {
+  every other, label in labels {
+    if label is none and shape.direction(cell, other) < directions {
+      not kind.includes(water.at(other)) and (has_gap or water.at(other).height is not none)
+    }
+  }
+}
+
+spec fn labeled_total(amount: Amount, water: Water, labels: [u32?]) -> Int {
+  opaque
+
+  range_list(0, labels.size)
+    .sum(cell => if labels.get(cell) is some(some(_)) { amount.on_cell(water.at(cell)) } else { 0 })
+}
+
+// A cell is labeled when it's reached, and counted when it has stopped waiting.
+spec fn counted(amount: Amount, water: Water, labels: [u32?], waiting: [Int]) -> Int {
+  labeled_total(amount, water, labels) - waiting.sum(cell => amount.on_cell(water.at(cell)))
+}
+
+spec fn has_reached(
+  kind: Kind,
+  water: Water,
+  before: [u32?],
+  waited: [Int],
+  labels: [u32?],
+  waiting: [Int],
+  label: u32,
+) -> Bool {
+  takes_free_cells(kind, water, before, labels, label)
+    and (every cell: Int {
+      waiting.has(cell) == (waited.has(cell) or is_taken(before, labels, cell))
+    })
+    and every amount: Amount {
+      counted(amount, water, labels, waiting) == counted(amount, water, before, waited)
+    }
+}
+
+proof fn labeling_adds_a_cell(water: Water, labels: [u32?], cell: Int, label: u32) {
+  require 0 <= cell < labels.size, labels[cell] is none
+  claim every amount: Amount {
+    labeled_total(amount, water, labels.with_item_at(cell, label))
+      == labeled_total(amount, water, labels) + amount.on_cell(water.at(cell))
+  }
+}
+
+spec fn are_labeled_before(end: Int, kind: Kind, water: Water, labels: [u32?]) -> Bool {
+  every cell, label in labels {
+    if kind.includes(water.at(cell)) { label is not none or cell >= end } else { label is none }
+  }
+}
+
+proof fn no_labels_have_no_total(water: Water, labels: [u32?]) {
+  require every label in labels { label is none }
+  claim every amount: Amount { labeled_total(amount, water, labels) == 0 }
+}
+
+proof fn all_labels_have_the_tile_total(kind: Kind, shape: Shape, water: Water, labels: [u32?]) {
+  require labels.size == shape.cell_count(), are_labeled_before(labels.size, kind, water, labels)
+  claim every amount: Amount {
+    labeled_total(amount, water, labels) == tile_total(amount, kind, shape, water)
+  }
+}
