@@ -2,7 +2,7 @@
 // has been stitched to those of the neighboring tiles.
 import graph { UnionFind }
 import ./grid { Shape }
-import ./layout { Layout, Tile }
+import ./layout { Contact, Layout, Tile }
 import ./region { Amount, Kind, Region }
 import ./water { Cell, Water }
 
@@ -201,32 +201,124 @@ inline fn reach_neighbors(
 
 // Given every tile's patches, returns the regions that they make up, in reading order.
 pub fn stitch(layout: Layout, take tiles: List<Patches>) -> List<Region> {
-  var first_patches = List<Int>(), count = 0
-  for patches in tiles {
-    first_patches.push(count)
-    count += patches.regions.size
+  // No cell and no water is lost, or counted twice.
+  claim every amount: Amount {
+    total(amount, result) == (old tiles).sum(patches => total(amount, patches.regions))
+  }
+
+  var regions = List<Region>(), rims = List<Rim>()
+  regions.reserve(tiles.sum(patches => patches.regions.size))
+  for done, patches in take tiles {
+    invariant every amount: Amount {
+      total(amount, regions) == (old tiles)[..done].sum(each => total(amount, each.regions))
+    }
+
+    rims.push(Rim { first_patch: regions.size, marks: patches.rim })
+    regions.append(patches.regions)
   }
 
   var connected = UnionFind.new()
+  link_patches(layout, rims, edit regions, edit connected)
+  merge_connected(regions, connected).values().sorted_by(region => region.first)
+}
+
+// The map's patches are numbered a tile at a time, and this tile's begin at `first_patch`.
+data Rim { first_patch: Size, marks: List<RimMark> }
+
+// Whether a patch at this contact is connected to any patch beyond it, and knows of any gap there.
+spec fn is_linked(
+  rims: [Rim],
+  regions: [Region],
+  connected: UnionFind,
+  tile: Int,
+  contact: Contact,
+) -> Bool {
+  opaque
+
+  patch = patch_at(rims, tile, contact.index) else return true
+  far = contact.neighbor else return true
+  other = patch_at(rims, far.tile, far.index) else patch
+  connected.smallest_in_set(patch) == connected.smallest_in_set(other)
+    and if mark_at(rims, far.tile, far.index).is_unknown {
+      0 <= patch < regions.size and regions[patch].gaps.has(far.tile)
+    }
+}
+
+fn link_patches(layout: Layout, rims: [Rim], edit regions: [Region], edit connected: UnionFind) {
+  claim only_gain_gaps(old regions, regions)
+  claim every tile in 0..layout.tile_count() {
+    every contact: Contact {
+      if layout.is_contact(tile, contact) { is_linked(rims, regions, connected, tile, contact) }
+    }
+  }
+
   for tile in 0..layout.tile_count() {
-    for contact in layout.contacts(tile) {
-      patch = tiles[tile].rim[contact.index].patch else continue
-      place = contact.neighbor else continue
-      far = tiles[place.tile].rim[place.index]
-      if far.is_unknown { tiles[tile].regions[patch].add_gap(place.tile) }
-      if far.patch is some(other) {
-        _ = connected.union(first_patches[tile] + patch, first_patches[place.tile] + other)
+    invariant only_gain_gaps(old regions, regions)
+      and are_linked_before(tile, layout, rims, regions, connected)
+
+    contacts = layout.contacts(tile)
+    for done, contact in contacts {
+      invariant only_gain_gaps(old regions, regions)
+        and are_linked_before(tile, layout, rims, regions, connected)
+      invariant every i in 0..done { is_linked(rims, regions, connected, tile, contacts[i]) }
+
+      link_at(rims, tile, contact, edit regions, edit connected)
+    }
+  }
+}
+
+fn link_at(
+  rims: [Rim],
+  tile: Int,
+  contact: Contact,
+  edit regions: [Region],
+  edit connected: UnionFind,
+) {
+  claim is_linked(rims, regions, connected, tile, contact) and only_gain_gaps(old regions, regions)
+  claim every each: Int {
+    every other: Contact {
+      if is_linked(rims, old regions, old connected, each, other) {
+        is_linked(rims, regions, connected, each, other)
       }
     }
   }
 
-  var by_root = Map<Int, Region>()
-  for tile, patches in tiles {
-    for patch, region in patches.regions {
-      root = connected.find(first_patches[tile] + patch)
-      by_root.get_or_insert(root, Region.starting_at(region.first)).merge(region)
-    }
+  patch = rims[tile].first_patch + (rims[tile].marks[contact.index].patch else return)
+  place = contact.neighbor else return
+  far = rims[place.tile].marks[place.index]
+  if far.is_unknown { regions[patch].add_gap(place.tile) }
+  if far.patch is some(other) {
+    _ = connected.union(patch, rims[place.tile].first_patch + other)
+  }
+}
+
+// Returns a region for each set of connected patches, by the set's smallest number.
+fn merge_connected(patches: [Region], take connected: UnionFind) -> Map<Int, Region> {
+  spec sets = old connected
+  claim every amount: Amount { total(amount, result.values()) == total(amount, patches) }
+
+  // A region is only certain if none of its patches is beside a gap, or could have another level.
+  claim every number, patch in patches {
+    result.get(sets.smallest_in_set(number)) is some(region)
+      and region.spans(patch)
+      and if region.is_certain() {
+        patch.gaps.is_empty() and patch.highest_level <= patch.lowest_level
+      }
   }
 
-  by_root.values().sorted_by(region => region.first)
+  var by_root = Map<Int, Region>()
+  for number, patch in patches {
+    invariant connected.has_same_roots(sets)
+    invariant every amount: Amount {
+      total(amount, by_root.values()) == total(amount, patches[..number])
+    }
+
+    invariant every each in 0..number {
+      by_root.get(sets.smallest_in_set(each)) is some(region) and region.spans(patches[each])
+    }
+
+    by_root.get_or_insert(connected.find(number), Region.starting_at(patch.first)).merge(patch)
+  }
+
+  by_root
 }

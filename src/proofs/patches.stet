@@ -1,4 +1,4 @@
-// What has been labeled and counted while a region spreads.
+// What has been labeled and counted while a region spreads, and linked while patches are stitched.
 part of patches
 
 spec fn is_taken(before: [u32?], labels: [u32?], cell: Int) -> Bool {
@@ -90,5 +90,35 @@ proof fn all_labels_have_the_tile_total(kind: Kind, shape: Shape, water: Water, 
   require labels.size == shape.cell_count(), are_labeled_before(labels.size, kind, water, labels)
   claim every amount: Amount {
     labeled_total(amount, water, labels) == tile_total(amount, kind, shape, water)
+  }
+}
+
+spec fn mark_at(rims: [Rim], tile: Int, index: Int) -> RimMark {
+  if 0 <= tile < rims.size and 0 <= index < rims[tile].marks.size { return rims[tile].marks[index] }
+  RimMark { patch: none, is_unknown: false }
+}
+
+spec fn patch_at(rims: [Rim], tile: Int, index: Int) -> Int? {
+  patch = mark_at(rims, tile, index).patch else return none
+  rims[tile].first_patch + patch
+}
+
+spec fn only_gain_gaps(before: [Region], after: [Region]) -> Bool {
+  before.size == after.size
+    and (every i, region in after { region.spans(before[i]) })
+    and every amount: Amount { total(amount, after) == total(amount, before) }
+}
+
+spec fn are_linked_before(
+  end: Int,
+  layout: Layout,
+  rims: [Rim],
+  regions: [Region],
+  connected: UnionFind,
+) -> Bool {
+  every tile in 0..end {
+    every contact: Contact {
+      if layout.is_contact(tile, contact) { is_linked(rims, regions, connected, tile, contact) }
+    }
   }
 }
