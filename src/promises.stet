@@ -117,3 +117,18 @@ pub proof fn a_whole_map_is_certain(map: TiledMap, tile: Int, cell: Int) {
     map.layout.spot(tile, cell),
   )
 }
+
+// Known ground beside water of a certain depth has a certain depth too. So a pond whose own depths
+// are certain can't spread, unless it's beside unknown ground.
+pub proof fn a_certain_pond_has_a_certain_shore(map: TiledMap, spot: Spot, beside: Spot) {
+  require map.is_valid(), map.layout.has(spot), map.layout.has(beside), spot.touches(beside)
+  claim if map.solve(map.layout.tile_at(spot), map.layout.cell_at(spot)) returns pond
+      and map.solve(map.layout.tile_at(beside), map.layout.cell_at(beside)) returns shore {
+    if (pond.depth() else 0) > 0 and shore.height is not none { shore.depth() is not none }
+  }
+
+  spot_is_a_cell(map.layout, spot)
+  spot_is_a_cell(map.layout, beside)
+  water_reaches_its_shore(map.guessed(:lowest).terrain(), spot, beside)
+  water_reaches_its_shore(map.guessed(:highest).terrain(), spot, beside)
+}

@@ -199,3 +199,26 @@ proof fn level_is_right(
     prove is_under(levels, truth.levels) and is_under(truth.levels, levels)
   }
 }
+
+proof fn water_reaches_its_shore(land: Terrain, spot: Spot, beside: Spot) {
+  require land.has(spot), land.has(beside), spot.touches(beside)
+  claim every pond: Level {
+    every shore: Level {
+      if has_level(land, spot, pond)
+          and has_level(land, beside, shore)
+          and pond > land.ground.at(spot) {
+        shore == max(pond, land.ground.at(beside))
+      }
+    }
+  }
+
+  terrain.has_an_answer(land)
+  prove every answer: Surface {
+    if land.is_filled_by(answer) and answer.at(spot) > land.ground.at(spot) {
+      answer.at(beside) == max(answer.at(spot), land.ground.at(beside))
+    }
+  } by {
+    terrain.water_covers_ground(land, answer)
+    prove land.holds_between(answer, spot, beside) and land.holds_between(answer, beside, spot)
+  }
+}
