@@ -45,6 +45,9 @@ pub fn Run.finish(self) -> Report {
 }
 
 fn Run.write_depths(self, tiles: [Tile]) -> List<Revisit> {
+  // No new depths are saved while an earlier run's report is there.
+  claim before Workspace.save_findings(_, _, _) { Workspace.begin_results returned _ }
+
   (rims, arrivals) = @find_rim_levels(tiles)
   @workspace.begin_results(tiles)
   tasks.map_index(tiles.size, max_tasks: @jobs, i => @revisit(tiles[i], rims[i], arrivals[i]))
@@ -65,6 +68,9 @@ fn Run.find_rim_levels(self, tiles: [Tile]) -> (List<RimLevels>, List<Arrival>) 
 }
 
 fn Run.visit(self, tile: Tile) -> (Summary, Arrival) {
+  // A missing tile is joined as unknown ground, and so neither as a wall nor as a drain.
+  claim if succeeds and result.1 is :missing(_) { result.0.stands_for(Ground.unknown(tile.shape)) }
+
   @summarize(@catalog.source(tile)) catch Unavailable(e) {
     (compute(() => Summary.of(Ground.unknown(tile.shape))), :missing(e.reason))
   }
@@ -77,10 +83,16 @@ fn Run.summarize(self, source: Source) -> (Summary, Arrival) {
     Workspace.kept_summary returned some(_) or Workspace.keep_summary returned _
   }
 
+  // What's saved stands for the ground that was read.
+  claim before Workspace.keep_summary(_, version, saved) {
+    version == source and last Run.load(_, source) returned loaded and saved.stands_for(loaded)
+  }
+
   if @workspace.kept_summary(source) is some(kept) { return (kept, :kept) }
 
   ground = @load(source)
   summary = compute(() => Summary.of(ground))
+  prove summary.stands_for(ground)
   @workspace.keep_summary(source, summary)
   (summary, :arrived)
 }

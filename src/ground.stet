@@ -11,6 +11,8 @@ pub data Ground { shape: Shape, heights: List<Height?> } where heights.size == s
 
 // The ground of a tile that never arrived.
 pub fn Ground.unknown(shape: Shape) -> Ground {
+  claim result.shape == shape and every height in result.heights { height is none }
+
   Ground { shape, heights: List<Height?>.filled(shape.cell_count(), none) }
 }
 

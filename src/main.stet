@@ -44,6 +44,9 @@ fn locate_store(options: Options) -> Location {
 }
 
 fn run() -> u8 {
+  // Without the catalog, OUT isn't opened.
+  claim before Workspace.open(_) { Catalog.fetch returned _ }
+
   options = cli.read<Options>("drain")
   store = Store { location: locate_store(options), attempts: options.attempts }
   catalog = Catalog.fetch(store)

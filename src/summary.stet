@@ -80,6 +80,8 @@ pub spec fn Drainage.misses_no_spill(self, shape: Shape, heights: [Level]) -> Bo
 
 // Whether the rest of the map couldn't tell this drainage from ground of these heights.
 pub spec fn Drainage.stands_for(self, shape: Shape, heights: [Level]) -> Bool {
+  opaque
+
   @has_rim_of(shape, heights)
     and (every spill in @spills { spill.from < @basin_count and spill.to < @basin_count })
     and @invents_no_spill(shape, heights)
