@@ -115,13 +115,20 @@ pub spec fn Shape.touches(self, a: Int, b: Int) -> Bool {
 }
 
 // The cell that `steps[direction]` leads to, unless that's outside.
-pub inline fn Shape.neighbor(self, cell: Int, direction: Int) -> Int? {
-  claim if result is some(other) { 0 <= other < @cell_count() and @touches(cell, other) }
-  claim every other in 0..@cell_count() {
-    if @direction(cell, other) == direction { result == other }
+pub inline fn Shape.neighbor(self, start: Point, direction: Int) -> Int? {
+  claim every cell: Int {
+    if @point(cell) == start and result is some(other) {
+      0 <= other < @cell_count() and @touches(cell, other)
+    }
   }
 
-  point = @point(cell).plus(steps[direction])
+  claim every cell: Int {
+    every other in 0..@cell_count() {
+      if @point(cell) == start and @direction(cell, other) == direction { result == other }
+    }
+  }
+
+  point = start.plus(steps[direction])
   if not @has(point) { return none }
   proof cell_is_at(self, point.row, point.column)
   @cell(point)

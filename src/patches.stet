@@ -180,12 +180,13 @@ inline fn reach_neighbors(
   claim has_reached(kind, water, old labels, old waiting, labels, waiting, label)
   claim is_surrounded(kind, shape, water, labels, result, cell, 8)
 
+  point = shape.point(cell)
   var is_beside_gap = false
   for direction in 0..grid.steps.size {
     invariant has_reached(kind, water, old labels, old waiting, labels, waiting, label)
     invariant is_surrounded(kind, shape, water, labels, is_beside_gap, cell, direction)
 
-    neighbor = shape.neighbor(cell, direction) else continue
+    neighbor = shape.neighbor(point, direction) else continue
     if labels[neighbor] is not none { continue }
     found = water.cell(neighbor)
     if found.height is none { is_beside_gap = true }

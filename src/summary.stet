@@ -184,6 +184,7 @@ inline fn meet_neighbors(
     }
   }
 
+  point = shape.point(cell)
   var own: u32? = none
   for direction in 0..grid.steps.size {
     invariant if own is some(basin) { is_beside(shape, basins, cell, basin) }
@@ -204,7 +205,7 @@ inline fn meet_neighbors(
       }
     }
 
-    neighbor = shape.neighbor(cell, direction) else continue
+    neighbor = shape.neighbor(point, direction) else continue
     other = basins[neighbor] else continue
     basin = own else other
     own = basin
