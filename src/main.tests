@@ -192,6 +192,21 @@ test "ground that's ringed by missing tiles could be under any depth" {
   })
 }
 
+test "a pond that's ringed by missing tiles has no highest level" {
+  var survey = List.filled(5, List<Int?>.filled(5, 90))
+  survey[2][2] = 40
+  tiling = Tiling { rows: 1, columns: 1 }
+  with_store(survey, tiling, () => {
+    for name, text in store_files(survey, tiling) {
+      is_on_edge = name.contains("0") or name.contains("4")
+      if not is_on_edge { write_file("tiles/{name}", text) }
+    }
+
+    expect run_command("tiles out").exit_code == 3
+    expect output("ponds.csv").lines()[1..] == ["2,2,1005,4995,no,0.90,,50,4,2"]
+  })
+}
+
 test "depths from another division are removed, and other files are left alone" {
   with_store(valley, Tiling { rows: 2, columns: 3 }, () => {
     expect run_drain().exit_code == 0

@@ -52,6 +52,19 @@ pub fn TiledMap.solve(self, tile: Int, cell: Int) -> Cell {
   found.cell(cell)
 }
 
+test "a hollow fills to a pass on the next tile" {
+  shape = grid.Shape { rows: 3, columns: 2 }
+  map = TiledMap {
+    layout: Layout { rows: 3, columns: 4, tile_shape: shape },
+    grounds: [
+      Ground { shape, heights: [9, 9, 9, 1, 9, 9] },
+      Ground { shape, heights: [9, 9, 2, 5, 9, 9] },
+    ],
+  }
+
+  expect map.solve(tile: 0, cell: 3).depth() == 4
+}
+
 // Whatever the unknown ground holds, the true level is within its bounds, and a depth that's given
 // is the true depth.
 pub proof fn a_given_depth_is_true(
