@@ -36,11 +36,6 @@ pub spec fn Division.is_on_rim(self, surface: Surface, tile: Int, rim: [Level]) 
 pub proof fn water_covers_tile(map: Division, water: Surface, tile: Int) {
   require map.terrain().is_filled_by(water), map.layout.has_tile(tile)
   claim grid.is_under(map.heights(tile), map.cut(water, tile))
-
-  terrain.water_covers_ground(map.terrain(), water)
-  prove every cell, height in map.heights(tile) { height <= map.cut(water, tile)[cell] } by {
-    cell_is_on_map(map.layout, tile, cell)
-  }
 }
 
 // The surface with other levels on one tile.
@@ -118,10 +113,6 @@ pub proof fn each_tile_holds(map: Division, water: Surface, tile: Int) {
         map.terrain().holds_between(water, layout.spot(tile, b), layout.spot(tile, a))
       }
     }
-  } by {
-    cell_is_on_map(layout, tile, a)
-    cell_is_on_map(layout, tile, b)
-    cells_touch_as_on_map(layout, tile, a, b)
   }
 
   prove every contact: Contact {
@@ -130,10 +121,7 @@ pub proof fn each_tile_holds(map: Division, water: Surface, tile: Int) {
     near = layout.rim_spot(tile, contact.index)
     rim_place_is_on_map(layout, tile, contact.index)
     prove map.terrain().holds_between(water, near, near)
-    if contact.neighbor is some(far) {
-      rim_place_is_on_map(layout, far.tile, far.index)
-      prove map.terrain().holds_between(water, near, layout.rim_spot(far.tile, far.index))
-    }
+    if contact.neighbor is some(far) { rim_place_is_on_map(layout, far.tile, far.index) }
   }
 }
 
@@ -151,7 +139,6 @@ pub proof fn the_whole_map_holds(map: Division, water: Surface) {
       }
     }
   } by {
-    spot_is_a_cell(map.layout, spot)
     neighbors_hold(map, water, map.layout.tile_at(spot), spot, other)
   }
 }
@@ -171,8 +158,6 @@ proof fn neighbors_hold(map: Division, water: Surface, tile: Int, spot: Spot, ot
     prove map.holds_at(water, tile, Contact { index: layout.rim_index_at(spot), neighbor: none })
   } else if layout.tile_at(other) == tile {
     cells_touch_as_on_map(layout, tile, layout.cell_at(other), layout.cell_at(spot))
-    (levels, cell) = (map.cut(water, tile), layout.cell_at(spot))
-    prove levels[cell] <= max(map.heights(tile)[cell], levels[layout.cell_at(other)])
   } else {
     seam_is_on_rim(layout, spot, other)
     seam_is_on_rim(layout, other, spot)

@@ -45,7 +45,8 @@ pub fn Run.finish(self) -> Report {
 }
 
 fn Run.write_depths(self, tiles: [Tile]) -> List<Revisit> {
-  // No new depths are saved while an earlier run's report is there.
+  // No depths are saved until `begin_results`, which removes an earlier run's report, has
+  // succeeded.
   claim before Workspace.save_findings(_, _, _) { Workspace.begin_results returned _ }
 
   (rims, arrivals) = @find_rim_levels(tiles)

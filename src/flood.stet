@@ -148,7 +148,5 @@ fn drain_neighbors(
 
   prove every other in 0..levels.size {
     if shape.touches(cell, other) { levels[other] <= max(ground[other], levels[cell]) }
-  } by {
-    touching_is_a_step(shape, cell, other)
   }
 }

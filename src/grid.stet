@@ -87,9 +87,6 @@ pub fn Shape.rim(self) -> List<Int> {
       invariant cells.size == @rim_above(row) + if is_whole { column } else { min(column, 1) }
       invariant is_whole or column == 0 or column == @columns - 1
 
-      prove @rim_row(cells.size) == row
-        and @rim_column(cells.size) == column
-        and cells.size < @rim_size()
       cells.push(@cell(Point { row, column }))
     }
   }
@@ -130,7 +127,6 @@ pub inline fn Shape.neighbor(self, start: Point, direction: Int) -> Int? {
 
   point = start.plus(steps[direction])
   if not @has(point) { return none }
-  proof cell_is_at(self, point.row, point.column)
   @cell(point)
 }
 

@@ -72,9 +72,7 @@ fn Network.of(layout: Layout, summaries: [Summary], guess: Guess) -> Network {
   claim result.is_numbered()
 
   var first_basins = List<u32>(), basin_count: u32 = 0
-  for done, summary in summaries {
-    invariant first_basins.size == done and are_apart(summaries, guess, first_basins, basin_count)
-
+  for summary in summaries {
     first_basins.push(basin_count)
     basin_count += summary.assuming(guess).basin_count
   }
@@ -167,16 +165,7 @@ fn connect_all(edit basins: Basins, crossings: Crossings) {
     basins.can_hold(levels) == ((old basins).can_hold(levels) and are_uncrossed(crossings, levels))
   }
 
-  for (from, to), level in crossings {
-    invariant every levels: List<Level> {
-      basins.can_hold(levels)
-        == ((old basins).can_hold(levels) and every pair, pass in crossings {
-          _rest.has(pair) or are_balanced(level_at(levels, pair.0), level_at(levels, pair.1), pass)
-        })
-    }
-
-    basins.connect(from, to, level)
-  }
+  for (from, to), level in crossings { basins.connect(from, to, level) }
 }
 
 fn Network.rim_levels(self, tile: Int, levels: [Level]) -> List<Level> {

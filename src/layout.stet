@@ -88,10 +88,8 @@ pub fn Layout.contacts(self, number: Int) -> List<Contact> {
   var contacts = List<Contact>()
   for index, cell in tile.shape.rim() {
     invariant every contact in contacts { @is_contact(number, contact) }
-    invariant @are_listed_before(number, index, 0, contacts)
 
     for direction in 0..grid.steps.size {
-      invariant every contact in contacts { @is_contact(number, contact) }
       invariant @are_listed_before(number, index, direction, contacts)
 
       if @contact(tile, index, cell, direction) is some(contact) { contacts.push(contact) }

@@ -10,7 +10,8 @@ part proofs/patches
 
 data RimMark { patch: u32?, is_unknown: Bool }
 
-// All that has to be kept of a tile's regions until the whole map has been seen.
+// All that has to be kept of a tile's regions until the whole map has been seen. `passed_on`
+// lets a claim count the regions that weren't kept.
 pub type Patches { regions: List<Region>, rim: List<RimMark>, passed_on: ProofOnly<List<Region>> }
 
 spec fn total(amount: Amount, regions: [Region]) -> Int {
@@ -143,8 +144,6 @@ fn spread(
   labels[start] = label
   if water.cell(start).height is none { region.add_gap(tile.number) }
   while waiting.pop() is some(cell) {
-    invariant labels[start] == label and takes_free_cells(kind, water, before, labels, label)
-    invariant every each in waiting { 0 <= each < labels.size }
     invariant every each in 0..labels.size {
       if is_taken(before, labels, each) and not waiting.has(each) {
         region.spans_cell(water.at(each))
@@ -183,9 +182,6 @@ inline fn reach_neighbors(
   point = shape.point(cell)
   var is_beside_gap = false
   for direction in 0..grid.steps.size {
-    invariant has_reached(kind, water, old labels, old waiting, labels, waiting, label)
-    invariant is_surrounded(kind, shape, water, labels, is_beside_gap, cell, direction)
-
     neighbor = shape.neighbor(point, direction) else continue
     if labels[neighbor] is not none { continue }
     found = water.cell(neighbor)
@@ -209,11 +205,7 @@ pub fn stitch(layout: Layout, take tiles: List<Patches>) -> List<Region> {
 
   var regions = List<Region>(), rims = List<Rim>()
   regions.reserve(tiles.sum(patches => patches.regions.size))
-  for done, patches in take tiles {
-    invariant every amount: Amount {
-      total(amount, regions) == (old tiles)[..done].sum(each => total(amount, each.regions))
-    }
-
+  for patches in take tiles {
     rims.push(Rim { first_patch: regions.size, marks: patches.rim })
     regions.append(patches.regions)
   }
@@ -259,8 +251,6 @@ fn link_patches(layout: Layout, rims: [Rim], edit regions: [Region], edit connec
 
     contacts = layout.contacts(tile)
     for done, contact in contacts {
-      invariant only_gain_gaps(old regions, regions)
-        and are_linked_before(tile, layout, rims, regions, connected)
       invariant every i in 0..done { is_linked(rims, regions, connected, tile, contacts[i]) }
 
       link_at(rims, tile, contact, edit regions, edit connected)

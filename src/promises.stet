@@ -5,7 +5,7 @@ import ./flood
 import ./grid { Height, Level, Spot, is_under, level_at }
 import ./ground { Ground, Guess }
 import ./join
-import ./layout { Contact, Layout, cell_is_on_map, spot_is_a_cell }
+import ./layout { Layout, cell_is_on_map, spot_is_a_cell }
 import ./summary { Summary }
 import ./terrain { Surface, Terrain }
 import ./water { Cell, Truth, Water, is_exact }
@@ -85,8 +85,7 @@ pub proof fn a_given_depth_is_true(
       }
   }
 
-  cell_is_on_map(map.layout, tile, cell)
-  terrain.water_covers_ground(truth, answer)
+  terrain.water_covers_ground(truth, answer)  // This is why no depth is negative.
   guesses_bound_the_truth(map, spot, truth, answer)
 }
 
@@ -118,7 +117,6 @@ pub proof fn a_whole_map_is_certain(map: TiledMap, tile: Int, cell: Int) {
 
   claim if map.solve(tile, cell) returns found { found.depth() is not none }
 
-  cell_is_on_map(map.layout, tile, cell)
   levels_rise(
     map.guessed(:lowest).terrain(),
     map.guessed(:highest).terrain(),

@@ -122,7 +122,6 @@ fn find_drainage(shape: Shape, heights: [Level]) -> Drainage {
   for done, cell in filled.order {
     invariant basins.size == heights.size and seeds.size == basin_count
     invariant every spill in spills { spill.from < basin_count and spill.to < basin_count }
-    invariant every i in 0..done { basins[filled.order[i]] is not none }
     invariant every i in done..filled.order.size { floor <= filled.levels[filled.order[i]] }
     invariant are_labeled_up_to(floor, filled.levels, basins, basin_count)
     invariant every levels: List<Level> {
@@ -187,21 +186,9 @@ inline fn meet_neighbors(
   point = shape.point(cell)
   var own: u32? = none
   for direction in 0..grid.steps.size {
-    invariant if own is some(basin) { is_beside(shape, basins, cell, basin) }
     invariant every other, label in basins {
       if label is some(basin) and shape.direction(cell, other) < direction {
         is_connected(connected, own, basin)
-      }
-    }
-
-    invariant (old spills).is_prefix_of(spills)
-    invariant every i in (old spills).size..spills.size {
-      is_spill_at(shape, basins, cell, level, spills[i])
-    }
-
-    invariant every basin_levels: List<Level> {
-      if are_still(spills, basin_levels) and are_sets_balanced(old connected, basin_levels, level) {
-        are_sets_balanced(connected, basin_levels, level)
       }
     }
 

@@ -76,8 +76,6 @@ pub proof fn raising_ground_never_lowers_water(
   claim every spot: Spot {
     if low.has(spot) { shallow.at(spot) <= deep.at(spot) }
   }
-
-  prove high.can_hold(shallow)
 }
 
 // No depth is negative.
@@ -86,6 +84,4 @@ pub proof fn water_covers_ground(terrain: Terrain, water: Surface) {
   claim every spot: Spot {
     if terrain.has(spot) { terrain.ground.at(spot) <= water.at(spot) }
   }
-
-  prove terrain.can_hold(terrain.ground)
 }

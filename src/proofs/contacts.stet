@@ -82,7 +82,6 @@ pub proof fn rim_place_is_on_map(layout: Layout, tile: Int, index: Int) {
   claim layout.rim_index_at(layout.rim_spot(tile, index)) == index
 
   cell_is_on_map(layout, tile, layout.shape_of(tile).rim_cell(index))
-  grid.rim_has_no_repeats(layout.shape_of(tile), index)
 }
 
 pub proof fn seam_is_on_rim(layout: Layout, spot: Spot, other: Spot) {
@@ -105,10 +104,7 @@ proof fn contacts_are_steps(layout: Layout, tile: Int, index: Int, direction: In
       is_outside and layout.is_place_of(contact.neighbor, beyond)
     }
   } by {
-    if contact.neighbor is some(far) {
-      rim_place_is_on_map(layout, far.tile, far.index)
-      prove beyond == layout.rim_spot(far.tile, far.index)
-    }
+    if contact.neighbor is some(far) { rim_place_is_on_map(layout, far.tile, far.index) }
   }
 
   claim every contact: Contact {

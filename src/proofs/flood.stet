@@ -14,11 +14,6 @@ proof fn step_touches(shape: Shape, cell: Int, i: Int) {
   claim shape.is_rim(stepped(shape, cell, i)) or shape.touches(cell, stepped(shape, cell, i))
 }
 
-proof fn touching_is_a_step(shape: Shape, cell: Int, other: Int) {
-  require cell >= 0, other >= 0, shape.touches(cell, other)
-  claim other == cell or any i in 0..8 { other == stepped(shape, cell, i) }
-}
-
 // Whether no cell that has been reached could be lowered by water at `floor` or above.
 spec fn is_final(ground: [Level], levels: [Level], floor: Level) -> Bool {
   levels.size == ground.size

@@ -76,8 +76,6 @@ proof fn tile_matches(network: Network, map: Division, levels: [Level], water: S
   claim network.matches_on(map, levels, water, tile)
 
   prove drainage.stands_for(shape, map.heights(tile))
-  prove network.holds_within(levels, tile)
-  prove network.agrees_on_rim(levels, water, tile)
 }
 
 // A tile's match depends on its own basins and cells alone.
@@ -99,18 +97,6 @@ proof fn tile_still_matches(
 
   require map.cut(new_water, tile) == map.cut(water, tile)
   claim network.matches_on(map, new_levels, new_water, tile)
-
-  shape = map.layout.shape_of(tile)
-  prove network.drainage(tile).stands_for(shape, map.heights(tile))
-  prove network.holds_within(new_levels, tile)
-  prove every index in 0..shape.rim_size() {
-    network.rim_level(new_levels, tile, index) == new_water.at(map.layout.rim_spot(tile, index))
-  } by {
-    prove network.rim_level(new_levels, tile, index) == network.rim_level(levels, tile, index)
-    prove map.cut(water, tile)[shape.rim_cell(index)] == water.at(map.layout.rim_spot(tile, index))
-    prove map.cut(new_water, tile)[shape.rim_cell(index)]
-      == new_water.at(map.layout.rim_spot(tile, index))
-  }
 }
 
 proof fn carry_to_basins(network: Network, map: Division, water: Surface, end: Int) {
@@ -133,10 +119,6 @@ proof fn carry_to_basins(network: Network, map: Division, water: Surface, end: I
     carry_to_basins(network, map, water, tile)
     division.each_tile_holds(map, water, tile)
     division.water_covers_tile(map, water, tile)
-    prove drainage.invents_no_spill(shape, map.heights(tile))
-    prove any own: List<Level> {
-      drainage.is_still(own) and drainage.agree_on_rim(shape, own, map.cut(water, tile))
-    }
 
     prove every earlier: List<Level> {
       every own: List<Level> {
@@ -148,13 +130,10 @@ proof fn carry_to_basins(network: Network, map: Division, water: Surface, end: I
       }
     } by {
       joined = spliced(earlier, network.first(tile), own)
-      prove network.cut(joined, tile) == own
       tile_matches(network, map, joined, water, tile)
       prove every each in 0..tile { network.matches_on(map, joined, water, each) } by {
         tile_still_matches(network, map, each, earlier, water, joined, water)
       }
-
-      prove network.matches_before(map, joined, water, end)
     }
   }
 }
@@ -164,19 +143,13 @@ proof fn carry_to_map(network: Network, map: Division, levels: [Level], end: Int
   decreases end
   claim any water: Surface { network.matches_before(map, levels, water, end) }
 
-  if end == 0 {
-    prove network.matches_before(map, levels, map.ground, end)
-  } else {
+  if end > 0 {
     tile = end - 1
     (drainage, shape, own) =
       (network.drainage(tile), map.layout.shape_of(tile), network.cut(levels, tile))
     carry_to_map(network, map, levels, tile)
     prove drainage.stands_for(shape, map.heights(tile))
-    prove network.holds_within(levels, tile)
     prove drainage.is_still(own)
-    prove any cells: List<Level> {
-      flood.rests_on(shape, map.heights(tile), cells) and drainage.agree_on_rim(shape, own, cells)
-    }
 
     prove every earlier: Surface {
       every cells: List<Level> {
@@ -189,13 +162,10 @@ proof fn carry_to_map(network: Network, map: Division, levels: [Level], end: Int
     } by {
       joined = map.paste(earlier, tile, cells)
       division.pasting_changes_one_tile(map, earlier, tile, cells)
-      prove map.cut(joined, tile) == cells
       tile_matches(network, map, levels, joined, tile)
       prove every each in 0..tile { network.matches_on(map, levels, joined, each) } by {
         tile_still_matches(network, map, each, levels, earlier, levels, joined)
       }
-
-      prove network.matches_before(map, levels, joined, end)
     }
   }
 }
@@ -215,9 +185,6 @@ proof fn rim_place_matches(
   spec (cell, spot) = (network.rim_cell(tile, index), map.layout.rim_spot(tile, index))
   claim network.rim_level(levels, tile, index) == water.at(spot)
   claim cell.height == map.ground.at(spot) and (cell.basin is not none or cell.height == above_all)
-
-  prove network.matches_on(map, levels, water, tile)
-  prove network.drainage(tile).has_rim_of(map.layout.shape_of(tile), map.heights(tile))
 }
 
 proof fn basins_hold_at_seams(
@@ -236,12 +203,12 @@ proof fn basins_hold_at_seams(
     if map.layout.is_contact(tile, contact) { network.holds_at(levels, tile, contact) }
   } by {
     rim_place_matches(network, map, levels, water, tile, contact.index)
-    prove map.holds_at(water, tile, contact)
     if contact.neighbor is some(far) {
       rim_place_matches(network, map, levels, water, far.tile, far.index)
       division.each_tile_holds(map, water, far.tile)
+
+      // The two sides are balanced because no water crosses the other way either.
       back = Contact { index: far.index, neighbor: RimPlace { tile, index: contact.index } }
-      prove map.layout.is_contact(far.tile, back)
       prove map.holds_at(water, far.tile, back)
     }
   }
@@ -262,12 +229,10 @@ proof fn map_holds_at_seams(
     if map.layout.is_contact(tile, contact) { map.holds_at(water, tile, contact) }
   } by {
     rim_place_matches(network, map, levels, water, tile, contact.index)
-    prove network.holds_around(levels, tile)
     prove network.holds_at(levels, tile, contact)
     if contact.neighbor is some(far) {
       rim_place_matches(network, map, levels, water, far.tile, far.index)
       back = Contact { index: far.index, neighbor: RimPlace { tile, index: contact.index } }
-      prove map.layout.is_contact(far.tile, back) and network.holds_around(levels, far.tile)
       prove network.holds_at(levels, far.tile, back)
     }
   }
@@ -294,12 +259,9 @@ proof fn basins_hold_no_less(
     prove every each in 0..network.summaries.size {
       network.holds_within(carried, each) and network.holds_around(carried, each)
     } by {
-      prove network.matches_on(map, carried, water, each)
       basins_hold_at_seams(network, map, carried, water, each)
     }
 
-    prove network.can_hold(carried)
-    prove is_under(carried, levels)
     rim_place_matches(network, map, carried, water, tile, index)
   }
 }
@@ -328,12 +290,10 @@ proof fn basins_hold_no_more(
     prove every each in 0..network.summaries.size {
       map.is_still_on(carried, each) and map.holds_around(carried, each)
     } by {
-      prove network.matches_on(map, levels, carried, each)
       map_holds_at_seams(network, map, levels, carried, each)
     }
 
     division.the_whole_map_holds(map, carried)
-    rim_place_matches(network, map, levels, carried, tile, index)
   }
 }
 
@@ -352,7 +312,6 @@ proof fn rim_is_right(network: Network, levels: [Level], tile: Int, rim: [Level]
       }
     }
   } by {
-    prove network.drainage(tile).has_rim_of(map.layout.shape_of(tile), map.heights(tile))
     prove every index, level in rim { level == water.at(map.layout.rim_spot(tile, index)) } by {
       basins_hold_no_less(network, map, levels, water, tile, index)
       basins_hold_no_more(network, map, levels, water, tile, index)

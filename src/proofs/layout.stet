@@ -59,51 +59,17 @@ spec fn Layout.is_in_tile(self, tile: Int, spot: Spot) -> Bool {
     and 0 <= spot.column - @left(tile) < @shape_of(tile).columns
 }
 
-proof fn divides(quotient: Int, divisor: Int, remainder: Int) {
-  require quotient >= 0, 0 <= remainder < divisor
-  claim (quotient * divisor + remainder) / divisor == quotient
-  claim (quotient * divisor + remainder) % divisor == remainder
-}
-
-proof fn tile_is_on_map(layout: Layout, tile: Int) {
-  require layout.has_tile(tile)
-  claim 0 <= layout.top(tile) <= layout.rows - layout.shape_of(tile).rows
-  claim 0 <= layout.left(tile) <= layout.columns - layout.shape_of(tile).columns
-
-  prove tile / layout.tiles_across() < layout.rows.ceil_div(layout.tile_shape.rows)
-  prove layout.top(tile) < layout.rows and layout.left(tile) < layout.columns
-}
-
 proof fn spot_is_in_its_tile(layout: Layout, spot: Spot) {
   require layout.has(spot)
   claim layout.has_tile(layout.tile_at(spot))
   claim layout.top(layout.tile_at(spot)) == spot.row - spot.row % layout.tile_shape.rows
   claim layout.left(layout.tile_at(spot)) == spot.column - spot.column % layout.tile_shape.columns
   claim layout.is_in_tile(layout.tile_at(spot), spot)
-
-  prove spot.row / layout.tile_shape.rows < layout.rows.ceil_div(layout.tile_shape.rows)
-
-  divides(
-    spot.row / layout.tile_shape.rows,
-    layout.tiles_across(),
-    spot.column / layout.tile_shape.columns,
-  )
 }
 
 proof fn tiles_never_overlap(layout: Layout, tile: Int, spot: Spot) {
   require layout.has_tile(tile)
   claim layout.is_in_tile(tile, spot) == (layout.has(spot) and layout.tile_at(spot) == tile)
-
-  tile_is_on_map(layout, tile)
-  if layout.has(spot) { spot_is_in_its_tile(layout, spot) }
-  if layout.is_in_tile(tile, spot) {
-    divides(tile / layout.tiles_across(), layout.tile_shape.rows, spot.row - layout.top(tile))
-    divides(
-      tile % layout.tiles_across(),
-      layout.tile_shape.columns,
-      spot.column - layout.left(tile),
-    )
-  }
 }
 
 // Each cell of each tile is a different cell of the map.
@@ -112,10 +78,6 @@ pub proof fn cell_is_on_map(layout: Layout, tile: Int, cell: Int) {
   claim layout.has(layout.spot(tile, cell))
   claim layout.tile_at(layout.spot(tile, cell)) == tile
   claim layout.cell_at(layout.spot(tile, cell)) == cell
-
-  prove layout.is_in_tile(tile, layout.spot(tile, cell))
-
-  tiles_never_overlap(layout, tile, layout.spot(tile, cell))
 }
 
 // Each cell of the map is in a tile.
@@ -124,7 +86,6 @@ pub proof fn spot_is_a_cell(layout: Layout, spot: Spot) {
   claim layout.has_cell(layout.tile_at(spot), layout.cell_at(spot))
   claim layout.spot(layout.tile_at(spot), layout.cell_at(spot)) == spot
 
-  spot_is_in_its_tile(layout, spot)
   tile = layout.tile_at(spot)
   grid.cell_is_at(
     layout.shape_of(tile),
@@ -141,9 +102,4 @@ pub proof fn only_the_rim_touches_outside(layout: Layout, tile: Int, cell: Int, 
   require layout.has_cell(tile, cell), layout.spot(tile, cell).touches(other)
   claim layout.shape_of(tile).is_rim(cell) or (layout.has(other) and layout.tile_at(other) == tile)
   claim layout.shape_of(tile).is_rim(cell) or not layout.is_edge(layout.spot(tile, cell))
-
-  prove layout.is_in_tile(tile, layout.spot(tile, cell))
-
-  tile_is_on_map(layout, tile)
-  tiles_never_overlap(layout, tile, other)
 }

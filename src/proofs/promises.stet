@@ -41,6 +41,8 @@ proof fn levels_rise(low: Terrain, high: Terrain, spot: Spot) {
 
   terrain.has_an_answer(low)
   terrain.has_an_answer(high)
+
+  // Water that stays on the lower ground would stay on the higher ground too.
   prove every shallow: Surface {
     every deep: Surface {
       if low.is_filled_by(shallow) and high.is_filled_by(deep) { shallow.at(spot) <= deep.at(spot) }
@@ -55,8 +57,6 @@ proof fn guesses_bound_the_truth(map: TiledMap, spot: Spot, truth: Terrain, answ
   claim every cell: Cell {
     if map.has_answer(spot, cell) { cell.lowest <= answer.at(spot) <= cell.highest }
   }
-
-  prove has_level(truth, spot, answer.at(spot))
 
   levels_rise(map.guessed(:lowest).terrain(), truth, spot)
   levels_rise(truth, map.guessed(:highest).terrain(), spot)
@@ -120,7 +120,6 @@ proof fn inside_can_change(map: Division, before: Surface, tile: Int, levels: [L
     map.is_still_on(after, each) and map.holds_around(after, each)
   } by {
     division.each_tile_holds(map, before, each)
-    prove map.cut(after, each) == if each == tile { levels } else { map.cut(before, each) }
   }
 
   division.the_whole_map_holds(map, after)
@@ -134,7 +133,6 @@ proof fn answer_is_settled(map: Division, answer: Surface, tile: Int) {
   walls = truth_on(map, answer, tile).walls(shape)
   division.each_tile_holds(map, answer, tile)
   division.water_covers_tile(map, answer, tile)
-  prove flood.can_hold(shape, walls, levels)
   prove every other: List<Level> {
     if flood.can_hold(shape, walls, other) { is_under(other, levels) }
   } by {
@@ -142,10 +140,7 @@ proof fn answer_is_settled(map: Division, answer: Surface, tile: Int) {
     prove flood.is_still(shape, map.heights(tile), raised)
     inside_can_change(map, answer, tile, raised)
     prove every cell, level in levels { other[cell] <= level } by {
-      spot = map.layout.spot(tile, cell)
       cell_is_on_map(map.layout, tile, cell)
-      prove map.terrain().is_limit(spot, answer.at(spot))
-      prove map.paste(answer, tile, raised).at(spot) == raised[cell]
     }
   }
 }
@@ -182,10 +177,8 @@ proof fn level_is_right(
       .stands_for(map.layout.shape_of(each), guessed.heights(each))
   } by {
     guess_is_cut(map, guess, each)
-    prove join.drainage_of(summaries, guess, each) == summaries[each].assuming(guess)
   }
 
-  prove join.are_summaries_of(guessed, summaries, guess)
   guess_is_cut(map, guess, tile)
   prove every answer: Surface {
     if guessed.terrain().is_filled_by(answer) {
@@ -213,12 +206,4 @@ proof fn water_reaches_its_shore(land: Terrain, spot: Spot, beside: Spot) {
   }
 
   terrain.has_an_answer(land)
-  prove every answer: Surface {
-    if land.is_filled_by(answer) and answer.at(spot) > land.ground.at(spot) {
-      answer.at(beside) == max(answer.at(spot), land.ground.at(beside))
-    }
-  } by {
-    terrain.water_covers_ground(land, answer)
-    prove land.holds_between(answer, spot, beside) and land.holds_between(answer, beside, spot)
-  }
 }

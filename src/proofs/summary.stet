@@ -121,17 +121,6 @@ proof fn seeds_show_the_basins(
   }
 
   claim drainage.invents_no_spill(shape, heights)
-
-  prove every levels: List<Level> {
-    if flood.is_still(shape, heights, levels) {
-      any basin_levels: List<Level> {
-        drainage.is_still(basin_levels) and drainage.agree_on_rim(shape, basin_levels, levels)
-      }
-    }
-  } by {
-    prove drainage.is_still(at_seeds(seeds, levels))
-    prove drainage.agree_on_rim(shape, at_seeds(seeds, levels), levels)
-  }
 }
 
 proof fn basins_show_the_cells(
@@ -160,6 +149,5 @@ proof fn basins_show_the_cells(
   } by {
     prove are_neighbors_balanced(shape, filled, basins, basin_levels)
     prove flood.rests_on(shape, heights, on_cells(filled, basins, basin_levels))
-    prove drainage.agree_on_rim(shape, basin_levels, on_cells(filled, basins, basin_levels))
   }
 }

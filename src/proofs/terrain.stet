@@ -62,7 +62,6 @@ proof fn can_be_filled_before(terrain: Terrain, row: Int, column: Int) {
       }
     } by {
       prove terrain.can_hold(terrain.higher_of(a, b))
-      prove terrain.is_filled_before(terrain.higher_of(a, b), row, column)
     }
   } else if row > 0 {
     can_be_filled_before(terrain, row - 1, terrain.columns)

@@ -25,7 +25,6 @@ proof fn flood_is_a_bound(
       is_under(found, truth.levels)
     }
   } by {
-    prove is_under(walls, truth.walls(shape))
     flood.raising_ground_never_lowers_water(shape, walls, truth.walls(shape))
   }
 
@@ -36,7 +35,6 @@ proof fn flood_is_a_bound(
       is_under(truth.levels, found)
     }
   } by {
-    prove is_under(truth.walls(shape), walls)
     flood.raising_ground_never_lowers_water(shape, truth.walls(shape), walls)
   }
 }
