@@ -56,14 +56,32 @@ Memory holds `--jobs` tiles, and data on the edges of the rest. On four cores, 2
 
 ## What's proved, and what's tested
 
-These are proved, for calls that return:
-- Flooding a tile gives the highest water that its ground can hold, and never less than the ground. Raising any of that ground never lowers the water. Which cells count as its edge is only tested.
-- Given how the map's basins are linked, each gets the highest level that it can hold.
-- The two guesses leave known ground alone, and lie below and above every possible height. A cell gets a depth exactly when its ground is known and its two levels agree.
-- Heights are only read from a file that has the checksum which was looked up for that tile.
-- A saved summary reads back unchanged, and only for the same version of the same tile. A tile whose summary is found isn't summarized again, and a new summary of a tile that arrived is saved before it's used.
+The proofs are about calls that return. They don't show that a run ends, or that it never panics.
 
-The rest is only tested, including that summaries and seams link the right basins, and so that the division makes no difference:
-- Depths, uncertainty, ponds and volumes are compared with a plain whole-map model, on generated maps, divisions and missing tiles. What's called certain is also tried against random ground in the gaps.
-- The whole command runs against a simulated store with lost replies, kills, power cuts, a failing disk and a second run at once.
-- Scripts in test/ kill and resume the built program against a real flaky HTTP server, and measure its memory. https isn't tested.
+**Depths.** src/terrain.stet defines the right answer without tiles: the highest water that stays on the whole map. src/promises.stet proves these of summarizing, joining and revisiting, for any map, heights and division:
+- Two divisions of the same known heights give every cell the same depth, or both mark it uncertain.
+- Whatever the unknown ground holds, a depth that's given is the right one, and the true level lies between the two that were worked out.
+- If all the ground is known, every cell gets a depth. Otherwise a cell gets one exactly when its ground is known and its two levels agree.
+
+That proof calls the program's own three steps, on tiles that are all in memory. It's only tested that a run hands each step the right tile, summary and rim, and that grids are read and written correctly.
+
+**Ponds.** These are proved, each of its own step:
+- On a tile, each cell where water is sure to stand is counted once, and a pond's part there has the area and the water of just its cells.
+- A part is only certain if each of its depths is, and none of the tile's ground beside it is unknown. Known ground beside water of a certain depth is certain too, so the shore can't move.
+- Stitching loses no area or water, and counts none twice. It connects parts that touch across a seam, and notes unknown ground across one. A stitched pond isn't certain if any part is beside unknown ground, or could have a higher level.
+
+It's only tested that every part reaches the list, that the list is the same in every division, that separate ponds are never merged, and that none is called uncertain without cause. The same goes for a pond's position, levels and greatest depth, the uncertain areas, and the text of the tables and the report.
+
+**Fetching and resuming.** These are proved:
+- Heights are only read from a file that has the checksum which was looked up for that tile.
+- A saved summary reads back unchanged, and only for the same version of the same tile. A tile whose summary is found isn't summarized again.
+- A new summary of a tile that arrived is saved before it's used, and holds water just as the ground that was read does. A tile that's missing at the join gets the summary of unknown ground.
+- OUT isn't opened until map.json and SHA256SUMS have been fetched.
+
+It's only tested that a resumed run gives the same answer as a first one, and that few tiles are in memory. Checksums are checked at run time, and a saved summary that has the right ones is trusted.
+
+**The tests:**
+- Depths, uncertainty, ponds and volumes are compared with a plain whole-map model, on generated maps, divisions and missing tiles, and on four landscapes of 41 by 53 cells in ten divisions. Heights span the whole range that's allowed. What's called certain is also tried against random ground in the gaps.
+- The whole command runs against a simulated store with lost replies, redirects, invalid grids, a damaged catalog, kills, power cuts, a failing disk and a second run at once.
+- It's resumed after generated histories in which tiles change, vanish and come back, and kept work is damaged or lost. Each run is compared with the model, and with a first run that gets every tile.
+- Scripts in test/ kill and resume the built program against a real flaky HTTP server. They measure its memory on first and resumed runs, from a folder and from a server that lacks half the tiles. https isn't tested.
