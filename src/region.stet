@@ -7,6 +7,9 @@ pub type Kind = pond | uncertain_area
 
 // A pond is where water is sure to stand, even if its depth is uncertain.
 pub fn Kind.includes(self, cell: Cell) -> Bool {
+  // No sure water is left out of the ponds, and no cell that may be dry is in one.
+  claim if self is :pond { result == (Amount.least_water.on_cell(cell) > 0) }
+
   match self {
     :pond => cell.height is some(height) and cell.lowest > height
     :uncertain_area => cell.depth() is none
