@@ -28,6 +28,11 @@ test "NODATA is unknown ground, however it's spelled" {
   expect heights_in("{usual_header}NODATA_value {mark}\n{mark} 1 2 3") == [none, 100, 200, 300]
 }
 
+test "NODATA is unknown ground in a grid of 32-bit floats" {
+  expect heights_in("{usual_header}NODATA_value -9999.9\n-9999.900390625 1 2 3")
+    == [none, 100, 200, 300]
+}
+
 test "a header may be in capitals, and give the center of a cell" {
   text =
     "NCOLS 2\r\nNROWS 2\r\nXLLCENTER 101.0000001\r\nYLLCENTER -19.5\r\nCELLSIZE 2\r\n1 2 3 4\r\n"
