@@ -33,6 +33,44 @@ test "NODATA is unknown ground in a grid of 32-bit floats" {
     == [none, 100, 200, 300]
 }
 
+// How a number may be printed by a tool that holds it in 64 bits, or in 32.
+type Spelling = short_64 | long_64 | short_32 | long_32
+
+fn Spelling.spell(self, number: F64) -> Text {
+  match self {
+    :short_64 => "{number}"
+    :long_64 => number.to_fixed(20)
+    :short_32 => "{F32(number)}"
+    :long_32 => F64(F32(number)).to_fixed(20)
+  }
+}
+
+type Centimeters = Int where -9_999_999 <= it <= 9_999_999
+
+test "however NODATA is printed it's unknown, and ground a centimeter off is known" (
+  mark: Centimeters,
+) {
+  (in_header, in_cell) = (each(Spelling.all), each(Spelling.all))
+  meters = F64(mark) / 100.0
+  header = "{usual_header}NODATA_value {in_header.spell(meters)}\n"
+  (below, above) = (RoundedMeters.units(mark - 1), RoundedMeters.units(mark + 1))
+  expect heights_in("{header}{in_cell.spell(meters)} {below} {above} {in_header.spell(meters)}")
+    == [none, Height(mark - 1), Height(mark + 1), none]
+}
+
+test "NODATA may lie beyond every height, but no other value may" {
+  (in_header, in_cell) = each(
+    ("-3.4028234663852886e+38", "-3.402823466e+38"),
+    ("-1.7976931348623157e+308", "-1.7976931348623157e+308"),
+    ("nan", "-nan"),
+    ("-inf", "-Infinity"),
+  )
+  header = "{usual_header}NODATA_value {in_header}\n"
+  expect heights_in("{header}{in_cell} 1 2 3") == [none, 100, 200, 300]
+  expect refusal("{header}{in_cell} {each("1e30", "inf")} 2 3")
+    == "value 2 isn't a height within 100 km"
+}
+
 test "a header may be in capitals, and give the center of a cell" {
   text =
     "NCOLS 2\r\nNROWS 2\r\nXLLCENTER 101.0000001\r\nYLLCENTER -19.5\r\nCELLSIZE 2\r\n1 2 3 4\r\n"
