@@ -18,6 +18,7 @@ SPEC.md is a brief, so these were decided without the owner.
 
 ## Other rules
 - Heights are rounded to the nearest centimeter as they're read, with halves away from zero.
+- A value is NODATA if it's the same 32-bit float as the header's mark, which is -9999 if there's none.
 - A tile is missing if SHA256SUMS doesn't list it, if no attempt brings a copy that matches, or if it isn't a valid grid of the size and in the place that map.json gives it.
 - Any failed fetch is tried again, even "not found". A Retry-After of up to five minutes is obeyed, and a longer one ends that file's attempts. Redirects aren't followed.
 - Every run needs map.json and SHA256SUMS from the store. Without them it fails, and leaves OUT as it was.

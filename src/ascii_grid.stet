@@ -40,12 +40,12 @@ pub fn read_heights(file: [u8], frame: Frame) -> Ground {
 
   check_header(header, frame)
 
-  unknown = header.get(:nodata_value) else F64(no_data)
+  mark = header.get(:nodata_value) else F64(no_data)
   var heights = List<Height?>()
   while next is some(word) {
     number = parse_number(word)
       else fail InvalidGrid { reason: "value {heights.size + 1} isn't a number" }
-    if number == unknown or (number.is_nan() and unknown.is_nan()) {
+    if is_no_data(number, mark) {
       heights.push(none)
     } else {
       height = to_height(number)
@@ -64,8 +64,12 @@ pub fn read_heights(file: [u8], frame: Frame) -> Ground {
 }
 
 // GDAL writes "nan" where a grid of floats has no data.
-fn parse_number(word: Str) -> F64? {
-  if word.equals_no_case_ascii("nan") { F64.nan() } else { word.to_float() }
+fn parse_number(word: Str) -> F64? { word.to_float() else word.to_inf_or_nan() }
+
+// A grid of 32-bit floats may have -9999.9 in its header and -9999.900390625 in its cells. That
+// precision still tells apart any two heights that differ by a centimeter.
+fn is_no_data(number: F64, mark: F64) -> Bool {
+  F32(number) == F32(mark) or (number.is_nan() and mark.is_nan())
 }
 
 fn to_height(meters: F64) -> Height? {
