@@ -18,6 +18,7 @@ with scenarios
 shared type FakeStore {
   files: Map<Text, Text> = Map(),
   redirects: Map<Text, FakeResponse> = Map(),
+  first_replies: List<(Text, FakeResponse)> = [],  // Each is sent once, in place of the named file.
   requested: List<Text> = [],
   delay_ms: Int = 0,
 }
@@ -26,6 +27,10 @@ FakeStore is Peers {
   fn respond(edit self, request: PeerRequest) -> FakeResponse {
     ["GET", name] = request.route else return FakeResponse { status: 400 }
     @requested.push(name)
+    if @first_replies.find_where(reply => reply.0 == name) is some(at) {
+      return @first_replies.remove(at).1
+    }
+
     if @redirects.get(name) is some(redirect) { return redirect }
     body = @files.get(name) else return FakeResponse { status: 404 }
     FakeResponse { body, delay_ms: @delay_ms }
@@ -310,6 +315,24 @@ test "each tile is fetched once, and as many at a time as --jobs allows" {
     // The catalog takes two turns, and the nine tiles take three.
     expect 50s <= Clock.monotonic() - start < 60s
     expect Peers.requested.size == 11
+  })
+}
+
+// ## A damaged catalog
+
+fn reply_once(name: Str, body: Str) { Peers.first_replies.push((name, FakeResponse { body })) }
+
+fn list_map_checksum() {
+  Peers.files["SHA256SUMS"] = checksum_line("map.json", stored("map.json")) + stored("SHA256SUMS")
+}
+
+test "a map.json that doesn't have its listed checksum is fetched again" {
+  with_store(valley, thirds, () => {
+    list_map_checksum()
+    reply_once("map.json", stored("map.json").replace(`"columns": 9`, `"columns": 3`))
+    expect run_drain().exit_code == 0
+    expect output("report.txt").starts_with("Tiles: 3 (0 missing)")
+    expect_whole_valley()
   })
 }
 
