@@ -336,6 +336,30 @@ test "a map.json that doesn't have its listed checksum is fetched again" {
   })
 }
 
+test "no change to a number in a listed map.json reaches the results" {
+  with_store(valley, thirds, () => {
+    list_map_checksum()
+    text = stored("map.json")
+    at = each(0..text.size)
+    if not text[at].is_digit() { return }
+    changed = "{text[..at]}{each(1, 2, 6)}{text[at + 1..]}"
+    if changed == text { return }
+
+    reply_once("map.json", changed)
+    expect run_drain().exit_code == 0
+    expect_whole_valley()
+
+    before = files_in_out()
+    Peers.files["map.json"] = changed
+    expect run_drain() == CommandResult {
+      exit_code: 1,
+      stderr: "drain: can't read the store's map.json: it doesn't match its checksum\n",
+    }
+
+    expect files_in_out() == before
+  })
+}
+
 // ## Resuming
 
 fn expect_whole_valley() {
