@@ -18,7 +18,7 @@ echo '{"rows": 3, "columns": 4, "tile_rows": 3, "tile_columns": 2,
   "cell_size": 1, "west": 0, "north": 3}' > map.json
 printf 'ncols 2\nnrows 3\nxllcorner 0\nyllcorner 0\ncellsize 1\n9 9\n9 1\n9 9\n' > r0c0.asc
 printf 'ncols 2\nnrows 3\nxllcorner 2\nyllcorner 0\ncellsize 1\n9 9\n2 5\n9 9\n' > r0c1.asc
-sha256sum *.asc > SHA256SUMS
+sha256sum map.json *.asc > SHA256SUMS
 cd ../..
 tmp/main tmp/tiles tmp/result
 ```
@@ -38,7 +38,7 @@ It exits with 0 if every tile arrived, 3 if it wrote its results without some, 1
 |-|-|
 | `map.json` | The size of the map and of a tile in cells, and the cell size and north-west corner in meters. The last row and column of tiles end where the map does. |
 | `r0c0.asc`, `r0c1.asc`, … | Esri ASCII grids of heights in meters, named by row and column from the north-west. NODATA is unknown ground. |
-| `SHA256SUMS` | The tiles' checksums. Write it again when a tile changes, and the next run fetches just that tile. |
+| `SHA256SUMS` | The tiles' checksums. Write it again when a tile changes, and the next run fetches just that tile. List map.json too, or a wrong copy of it may be believed. |
 
 ## The results
 

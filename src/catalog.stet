@@ -64,12 +64,28 @@ pub fn Source.matches(self, file: [u8]) -> Bool { sha256.sha256(file) == @checks
 pub data Catalog { survey: Survey, checksums: Map<Text, Checksum> }
 
 pub fn Catalog.fetch(store: Store) -> Catalog {
-  survey = fetch_file(store, "map.json", file => parse_survey(file))
+  (survey, checksum) = fetch_survey(store, expected: none)
   tile_count = survey.layout().tile_count()
-  Catalog {
-    survey,
-    checksums: fetch_file(store, "SHA256SUMS", file => parse_checksums(file, tile_count)),
+  checksums = fetch_file(store, "SHA256SUMS", file => parse_checksums(file, tile_count))
+
+  // SHA256SUMS can't be judged without the map, so the map can only be checked afterward.
+  if checksums.get("map.json") is some(listed) and listed != checksum {
+    return Catalog { survey: fetch_survey(store, expected: listed).0, checksums }
   }
+
+  Catalog { survey, checksums }
+}
+
+// Returns the survey, and the checksum of its file.
+fn fetch_survey(store: Store, expected: Checksum?) -> (Survey, Checksum) {
+  fetch_file(store, "map.json", file => {
+    checksum = sha256.sha256(file)
+    if expected is some(listed) and listed != checksum {
+      fail Unavailable { reason: "it doesn't match its checksum" }
+    }
+
+    (parse_survey(file), checksum)
+  })
 }
 
 fn fetch_file<T: Owned>(store: Store, name: Str, parse: fn([u8]) -> T fails Unavailable) -> T {
