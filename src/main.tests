@@ -360,6 +360,26 @@ test "no change to a number in a listed map.json reaches the results" {
   })
 }
 
+test "a SHA256SUMS that breaks off between lines is fetched again" {
+  with_store(valley, thirds, () => {
+    expect run_drain().exit_code == 0
+    reply_once("SHA256SUMS", checksum_line("r0c0.asc", stored("r0c0.asc")))
+    expect run_drain().exit_code == 0
+    expect_whole_valley()
+  })
+}
+
+test "tiles of another division don't make up for one that's cut off" {
+  with_store(valley, thirds, () => {
+    text = checksum_line("r9c9.asc", "") + stored("SHA256SUMS")
+    Peers.files["SHA256SUMS"] = text.first_bytes(text.size - 4)
+    expect run_drain() == CommandResult {
+      exit_code: 1,
+      stderr: "drain: can't read the store's SHA256SUMS: it's cut short\n",
+    }
+  })
+}
+
 // ## Resuming
 
 fn expect_whole_valley() {
