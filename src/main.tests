@@ -380,6 +380,36 @@ test "tiles of another division don't make up for one that's cut off" {
   })
 }
 
+type Cuts = List<u16> where it.size <= 4
+
+test "if any attempt brings all of SHA256SUMS, the others make no difference" (
+  cuts: Cuts,
+  whole_at: u8,
+  has_other_tiles: Bool,
+  lacks_middle: Bool,
+) {
+  with_store(valley, thirds, () => {
+    var whole = stored("SHA256SUMS")
+    if has_other_tiles { whole = checksum_line("r9c9.asc", "") + whole }
+    if lacks_middle {
+      whole = whole.replace(checksum_line("r0c1.asc", stored("r0c1.asc")), "")
+    }
+
+    // Half the cuts are moved back to the end of a line.
+    var replies = cuts.map(cut => {
+      text = whole.first_bytes(Int(cut) / 2 % whole.size)
+      copy if cut % 2 == 0 { text[..(text.find_last('\n') else -1) + 1] } else { text }
+    })
+
+    replies.insert(Int(whole_at) % (replies.size + 1), whole)
+    for reply in replies { reply_once("SHA256SUMS", reply) }
+    Peers.files.swap_remove("SHA256SUMS")
+
+    expect run_drain().exit_code == if lacks_middle { 3 } else { 0 }
+    expect_model_depths(if lacks_middle { valley_without_middle() } else { copy valley }, thirds)
+  })
+}
+
 // ## Resuming
 
 fn expect_whole_valley() {
