@@ -23,7 +23,7 @@ SPEC.md is a brief, so these were decided without the owner.
 - Any failed fetch is tried again, even "not found". A Retry-After of up to five minutes is obeyed, and a longer one ends that file's attempts. Redirects aren't followed.
 - Every run needs map.json and SHA256SUMS from the store. Without them it fails, and leaves OUT as it was.
 - If SHA256SUMS lists map.json and the copy that arrived doesn't match, map.json gets a new set of attempts to bring one that does.
-- A SHA256SUMS that lacks a tile, and is empty or breaks off within a line, counts as a failed fetch. One that breaks off between lines can't be told from a shorter list.
+- A SHA256SUMS that lacks a tile is fetched again, and if no attempt brings every tile, the longest copy is used. A copy that lacks a tile is never used if it's empty or breaks off within a line.
 - If a tile has a summary but is gone from both work/ and the store, its own depths are uncertain, and the other tiles' depths still use its summary.
 - A pond beside unknown ground isn't certain even if its level is, since it may go on there. Water on both sides of unknown ground is listed as separate ponds.
 - The order of the lines in ponds.csv and uncertain.csv depends on the division: first those inside each tile, and then those that reach a tile's edge.

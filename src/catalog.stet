@@ -61,12 +61,13 @@ pub data Source { file_name: Text, checksum: Checksum, frame: Frame }
 
 pub fn Source.matches(self, file: [u8]) -> Bool { sha256.sha256(file) == @checksum }
 
-pub data Catalog { survey: Survey, checksums: Map<Text, Checksum> }
+type Checksums = Map<Text, Checksum>
+
+pub data Catalog { survey: Survey, checksums: Checksums }
 
 pub fn Catalog.fetch(store: Store) -> Catalog {
   (survey, checksum) = fetch_survey(store, expected: none)
-  tile_count = survey.layout().tile_count()
-  checksums = fetch_file(store, "SHA256SUMS", file => parse_checksums(file, tile_count))
+  checksums = fetch_checksums(store, survey.layout())
 
   // SHA256SUMS can't be judged without the map, so the map can only be checked afterward.
   if checksums.get("map.json") is some(listed) and listed != checksum {
@@ -88,6 +89,28 @@ fn fetch_survey(store: Store, expected: Checksum?) -> (Survey, Checksum) {
   })
 }
 
+// A list that lacks a tile may have broken off between lines. So it's only believed once no attempt
+// has brought a longer one.
+fn fetch_checksums(store: Store, layout: Layout) -> Checksums {
+  var longest: Checksums? = none
+  fetch_file(store, "SHA256SUMS", file => {
+    checksums = parse_checksums(file, layout)
+    if has_every_tile(checksums, layout) { return checksums }
+    if checksums.size >= (longest?.size else 0) { longest = checksums }
+    fail Unavailable { reason: "it lacks a tile" }
+  }) catch Unavailable(e) {
+    longest else fail e
+  }
+}
+
+fn has_every_tile(checksums: Checksums, layout: Layout) -> Bool {
+  for number in 0..layout.tile_count() {
+    if not checksums.has(layout.tile(number).file_name()) { return false }
+  }
+
+  true
+}
+
 fn fetch_file<T: Owned>(store: Store, name: Str, parse: fn([u8]) -> T fails Unavailable) -> T {
   store.fetch(name, file => parse(file)) catch Unavailable(e) {
     fail Unavailable { reason: "{name}: {e.reason}" }
@@ -105,8 +128,8 @@ fn parse_survey(file: [u8]) -> Survey {
 }
 
 // Reads what sha256sum prints: on each line a checksum, a space, a space or a star, and a name.
-fn parse_checksums(file: [u8], tile_count: Int) -> Map<Text, Checksum> {
-  var checksums = Map<Text, Checksum>()
+fn parse_checksums(file: [u8], layout: Layout) -> Checksums {
+  var checksums: Checksums = Map()
   text = file.utf8_lossy()
   for index, line in text.lines() {
     if line.is_blank() { continue }
@@ -119,7 +142,7 @@ fn parse_checksums(file: [u8], tile_count: Int) -> Map<Text, Checksum> {
 
   // This file has no checksum of its own, and it still parses if it breaks off within a name.
   is_ended = text.ends_with("\n") or text.ends_with(".asc")
-  if not is_ended and checksums.count((name, _) => layout.is_tile_file_name(name)) < tile_count {
+  if not is_ended and not has_every_tile(checksums, layout) {
     fail Unavailable { reason: "it's cut short" }
   }
 

@@ -11,14 +11,18 @@ test "a map that makes no sense is refused" {
   expect parse_survey(map_json.replace(good, bad)) fails Unavailable { .. }
 }
 
+fn row_of_tiles(count: MapSide) -> Layout {
+  Layout { rows: 1, columns: count, tile_shape: Shape { rows: 1, columns: 1 } }
+}
+
 test "checksums are read as sha256sum writes them" {
   (ones, twos) = ("01".repeat(32), "02".repeat(32))
-  checksums = parse_checksums("{ones}  r0c0.asc\r\n\n{twos} *./r0c1.asc\n", tile_count: 2)
+  checksums = parse_checksums("{ones}  r0c0.asc\r\n\n{twos} *./r0c1.asc\n", row_of_tiles(2))
   expect checksums.keys() == ["r0c0.asc", "r0c1.asc"]
   expect checksums.values() == [[1; 32], [2; 32]]
 
-  expect parse_checksums("0102  r0c0.asc", tile_count: 1) fails Unavailable { .. }
-  expect parse_checksums("{ones}  a\n{twos}  a\n", tile_count: 1) fails Unavailable { .. }
+  expect parse_checksums("0102  r0c0.asc", row_of_tiles(1)) fails Unavailable { .. }
+  expect parse_checksums("{ones}  a\n{twos}  a\n", row_of_tiles(1)) fails Unavailable { .. }
 }
 
 test "checksums that break off within a line are refused" {
@@ -26,14 +30,14 @@ test "checksums that break off within a line are refused" {
   file = "{line}\n{line.replace("c0", "c1")}"
   for size in 0..file.size {
     if size == line.size or size == line.size + 1 {
-      expect parse_checksums(file[..size], tile_count: 2).keys() == ["r0c0.asc"]
+      expect parse_checksums(file[..size], row_of_tiles(2)).keys() == ["r0c0.asc"]
     } else {
-      expect parse_checksums(file[..size], tile_count: 2) fails Unavailable { .. }
+      expect parse_checksums(file[..size], row_of_tiles(2)) fails Unavailable { .. }
     }
   }
 }
 
 test "checksums that list every tile may end in any way" {
   ones = "01".repeat(32)
-  expect parse_checksums("{ones}  r0c0.asc\n{ones}  map.json", tile_count: 1).size == 2
+  expect parse_checksums("{ones}  r0c0.asc\n{ones}  map.json", row_of_tiles(1)).size == 2
 }
