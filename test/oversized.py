@@ -1,0 +1,66 @@
+#!/usr/bin/env python3
+"""Checks that a reply of absurd size is only a failed attempt, and doesn't fill memory."""
+import hashlib
+import http.server
+import json
+import os
+import pathlib
+import subprocess
+import sys
+import threading
+
+MB = 1 << 20
+ABSURD_SIZE, MAX_PEAK = 400 * MB, 150 * MB
+
+tile = b"ncols 3\nnrows 3\nxllcorner 0\nyllcorner 0\ncellsize 1\n9 9 9\n9 1 9\n9 9 9\n"
+survey = dict(rows=3, columns=3, tile_rows=3, tile_columns=3, cell_size=1, west=0, north=3)
+FILES = {
+    "map.json": json.dumps(survey).encode(),
+    "SHA256SUMS": f"{hashlib.sha256(tile).hexdigest()}  r0c0.asc\n".encode(),
+    "r0c0.asc": tile,
+}
+
+
+class Server(http.server.BaseHTTPRequestHandler):
+    """The first request for a file in `faults` gets that status and length, and a flood of bytes."""
+
+    faults = {}
+
+    def do_GET(self):
+        name = self.path.removeprefix("/")
+        is_faulty = name in self.faults
+        status, length = self.faults.pop(name, (200, None))
+        self.send_response(status)
+        if length:
+            self.send_header("Content-Length", length)
+        self.end_headers()
+        try:
+            for piece in [b"x" * MB] * (ABSURD_SIZE // MB) if is_faulty else [FILES[name]]:
+                self.wfile.write(piece)
+        except ConnectionError:
+            pass
+
+    def log_message(self, *_):
+        pass
+
+
+def run(title, location, exit_code):
+    """Checks the exit code and the peak memory of a first run, and returns what it printed."""
+    with open("printed", "w") as printed:
+        command = [os.environ["PROGRAM"], location, title, "--attempts", "2"]
+        child = subprocess.Popen(command, stdout=printed, stderr=printed)
+        _, status, usage = os.wait4(child.pid, 0)
+    output = pathlib.Path("printed").read_text()
+    assert os.waitstatus_to_exitcode(status) == exit_code, f"{title}: {output}"
+
+    peak_bytes = usage.ru_maxrss if sys.platform == "darwin" else usage.ru_maxrss * 1024
+    assert peak_bytes < MAX_PEAK, f"{title}: {peak_bytes // MB} MB at the peak"
+    return output
+
+
+server = http.server.ThreadingHTTPServer(("127.0.0.1", 0), Server)
+threading.Thread(target=server.serve_forever, daemon=True).start()
+url = f"http://127.0.0.1:{server.server_port}"
+
+Server.faults = {"r0c0.asc": (200, 10**15)}
+assert "Water: 8 m3\n" in run("a false length", url, 0)
