@@ -1,5 +1,5 @@
 #!/usr/bin/env python3
-"""Checks that a reply of absurd size is only a failed attempt, and doesn't fill memory."""
+"""Checks that a file of absurd size is only a failed attempt, and doesn't fill memory."""
 import hashlib
 import http.server
 import json
@@ -62,5 +62,17 @@ server = http.server.ThreadingHTTPServer(("127.0.0.1", 0), Server)
 threading.Thread(target=server.serve_forever, daemon=True).start()
 url = f"http://127.0.0.1:{server.server_port}"
 
-Server.faults = {"r0c0.asc": (200, 10**15)}
-assert "Water: 8 m3\n" in run("a false length", url, 0)
+for name in FILES:
+    for status in (200, 500):
+        for length in (None, ABSURD_SIZE, 10**15):
+            Server.faults = {name: (status, length)}
+            assert "Water: 8 m3\n" in run(f"{name} {status} {length}", url, 0)
+            assert not Server.faults
+
+for name in FILES:
+    store = pathlib.Path(f"store with a huge {name}")
+    store.mkdir()
+    for each, contents in FILES.items():
+        (store / each).write_bytes(contents)
+    os.truncate(store / name, ABSURD_SIZE)
+    assert "it's too large" in run(f"huge {name}", store, 3 if name == "r0c0.asc" else 1)
