@@ -56,10 +56,21 @@ pub fn Survey.frame(self, tile: Tile) -> Frame {
 
 pub type Checksum = [u8; 32]
 
+// No file is read beyond a size that's ample for what it has to hold. The lowest 32-bit float, a
+// common NODATA, takes 47 bytes when it's written out in full. SHA256SUMS may list other files too.
+const max_header_bytes = 1 << 20
+const max_bytes_per_cell = 64
+const max_other_checksum_bytes = 16 << 20
+const max_checksum_bytes_per_tile = 1024
+
 // One version of one tile.
 pub data Source { file_name: Text, checksum: Checksum, frame: Frame }
 
 pub fn Source.matches(self, file: [u8]) -> Bool { sha256.sha256(file) == @checksum }
+
+pub fn Source.max_bytes(self) -> Int {
+  max_header_bytes + max_bytes_per_cell * @frame.shape.cell_count()
+}
 
 type Checksums = Map<Text, Checksum>
 
@@ -79,7 +90,7 @@ pub fn Catalog.fetch(store: Store) -> Catalog {
 
 // Returns the survey, and the checksum of its file.
 fn fetch_survey(store: Store, expected: Checksum?) -> (Survey, Checksum) {
-  fetch_file(store, "map.json", file => {
+  fetch_file(store, "map.json", max_header_bytes, file => {
     checksum = sha256.sha256(file)
     if expected is some(listed) and listed != checksum {
       fail Unavailable { reason: "it doesn't match its checksum" }
@@ -92,8 +103,11 @@ fn fetch_survey(store: Store, expected: Checksum?) -> (Survey, Checksum) {
 // A list that lacks a tile may have broken off between lines. So it's only believed once no attempt
 // has brought a longer one.
 fn fetch_checksums(store: Store, layout: Layout) -> Checksums {
+  max_bytes = layout.tile_count()
+    .saturating_mul(max_checksum_bytes_per_tile)
+    .saturating_add(max_other_checksum_bytes)
   var longest: Checksums? = none
-  fetch_file(store, "SHA256SUMS", file => {
+  fetch_file(store, "SHA256SUMS", max_bytes, file => {
     checksums = parse_checksums(file, layout)
     if has_every_tile(checksums, layout) { return checksums }
     if checksums.size >= (longest?.size else 0) { longest = checksums }
@@ -111,8 +125,13 @@ fn has_every_tile(checksums: Checksums, layout: Layout) -> Bool {
   true
 }
 
-fn fetch_file<T: Owned>(store: Store, name: Str, parse: fn([u8]) -> T fails Unavailable) -> T {
-  store.fetch(name, file => parse(file)) catch Unavailable(e) {
+fn fetch_file<T: Owned>(
+  store: Store,
+  name: Str,
+  max_bytes: Int,
+  parse: fn([u8]) -> T fails Unavailable,
+) -> T {
+  store.fetch(name, max_bytes, file => parse(file)) catch Unavailable(e) {
     fail Unavailable { reason: "{name}: {e.reason}" }
   }
 }

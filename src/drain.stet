@@ -128,7 +128,7 @@ fn Run.load(self, source: Source) -> Ground {
 fn Run.fetch(self, source: Source) -> List<u8> {
   claim if succeeds { source.matches(result) }
 
-  file = @store.fetch(source.file_name, file => {
+  file = @store.fetch(source.file_name, source.max_bytes(), file => {
     if not source.matches(file) { fail Unavailable { reason: "it doesn't match its checksum" } }
     file
   })

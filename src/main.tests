@@ -278,6 +278,18 @@ test "a tile that has its checksum but isn't a valid grid is missing until it's 
   })
 }
 
+test "a tile may take 1 MiB and 64 bytes a cell, and no more" {
+  with_store(valley, thirds, () => {
+    excess = each(0, 1)
+    publish("r0c1.asc", stored("r0c1.asc").pad_end(1_048_576 + 64 * 9 + excess))
+    for name, text in copy Peers.files { write_file("tiles/{name}", text) }
+
+    run = run_command("{each(peer_address("store"), "tiles")} out --attempts 1")
+    expect run.exit_code == if excess == 0 { 0 } else { 3 }
+    expect_model_depths(if excess == 0 { copy valley } else { valley_without_middle() }, thirds)
+  })
+}
+
 // Moves a file within the store, and leaves a redirect to it.
 fn move_file(name: Str, status: Int) {
   text = stored(name)

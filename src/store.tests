@@ -5,7 +5,7 @@ fn fetch_good(replies: [web.SendResult]) -> List<u8> {
   }
 
   with Http = web.FakeHttp { replies } {
-    store.fetch("a", file => if file == "good".bytes {
+    store.fetch("a", 100, file => if file == "good".bytes {
       file
     } else {
       fail Unavailable { reason: "garbled" }
