@@ -29,3 +29,13 @@ test "a busy store is left alone for as long as it asks, unless that's too long"
   expect Clock.monotonic() - start >= 30s
   expect fetch_good([busy_for(3600), web.reply(200, "good")]) fails Unavailable { .. }
 }
+
+fn reason_for(reply: web.SendResult) -> Text {
+  _ = fetch_good([reply, reply, reply]) catch Unavailable(e) { return e.reason }
+  panic("the fetch has to fail")
+}
+
+test "the reason for a redirect says what the user can do" {
+  expect reason_for(web.reply(302, headers: [("location", "/moved")]))
+    == "the peer responded with 302, a redirect, which isn't followed: give its address as STORE"
+}
