@@ -39,3 +39,19 @@ test "the reason for a redirect says what the user can do" {
   expect reason_for(web.reply(302, headers: [("location", "/moved")]))
     == "the peer responded with 302, a redirect, which isn't followed: give its address as STORE"
 }
+
+// A name from the code has an underscore in it, as in max_body.
+test "no reason names a setting that's only in the code" {
+  status = u16(each(200..600))
+  reply = each(
+    web.reply(status),
+    web.reply(status, headers: [("location", "/moved")]),
+    :too_large(status, :body),
+    :too_large(status, :headers),
+  )
+  expect not reason_for(reply).contains("_")
+}
+
+test "a body that comes too slowly is put down to --timeout" {
+  expect reason_for(:truncated(200, :timed_out)) == "it didn't all arrive within --timeout"
+}
