@@ -40,12 +40,28 @@ fn Location.read(self, name: Str, max_bytes: Int) -> List<u8> {
     :folder(folder) => io.read("{folder}/{name}", max_bytes) catch e {
       fail Unavailable { reason: e.unquoted() }
     }
-    :server(client) => download(client, name, max_bytes) catch e {
-      fail Unavailable { reason: e.operator_message(), retry_after: e.wait() }
-    }
+    :server(client) => download(client, name, max_bytes)
   }
 }
 
 fn download(client: web.Client, name: Str, max_bytes: Int) -> List<u8> {
-  client.request("/{name}", web.Request { max_body: max_bytes }).full_body()
+  request = web.Request { max_body: max_bytes }
+  reply = client.send("/{name}", request)
+  reason = own_reason(reply)
+  reply.require_success(request).full_body() catch e {
+    fail Unavailable { reason: reason else e.operator_message(), retry_after: e.wait() }
+  }
+}
+
+// The library explains these failures by its own settings, which a user can't reach.
+fn own_reason(reply: web.SendResult) -> Text? {
+  if reply.status() is some(status) and status is 301 | 302 | 303 | 307 | 308 {
+    return "the peer responded with {status}, a redirect, which isn't followed: give its address as STORE"
+  }
+
+  match reply {
+    :too_large(200..=299, _) | :too_large(_, :headers) => "it's too large"
+    :truncated(200..=299, :timed_out) => "it didn't all arrive within --timeout"
+    else => none
+  }
 }
