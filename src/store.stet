@@ -45,7 +45,8 @@ fn Location.read(self, name: Str, max_bytes: Int) -> List<u8> {
 }
 
 fn download(client: web.Client, name: Str, max_bytes: Int) -> List<u8> {
-  request = web.Request { max_body: max_bytes }
+  // A body with no length may have broken off, which `accept` has to notice in any case.
+  request = web.Request { max_body: max_bytes, allow_close_delimited: true }
   reply = client.send("/{name}", request)
   reason = own_reason(reply)
   reply.require_success(request).full_body() catch e {

@@ -21,14 +21,16 @@ class Server(http.server.BaseHTTPRequestHandler):
     """Like many servers, this closes its connections without TLS's own closing message."""
 
     gives_length = True
+    cuts = {}  # The first reply for each of these files stops after so many bytes.
 
     def do_GET(self):
-        body = FILES[self.path.removeprefix("/")]
+        name = self.path.removeprefix("/")
+        body = FILES[name]
         self.send_response(200)
         if self.gives_length:
             self.send_header("Content-Length", len(body))
         self.end_headers()
-        self.wfile.write(body)
+        self.wfile.write(body[: self.cuts.pop(name, None)])
 
     def log_message(self, *_):
         pass
@@ -65,3 +67,7 @@ expect_pond(run("with a length"))
 
 Server.gives_length = False
 expect_pond(run("without a length"))
+
+Server.cuts = {name: -2 for name in FILES}
+expect_pond(run("cut short"))
+assert not Server.cuts
