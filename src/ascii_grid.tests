@@ -77,6 +77,10 @@ test "a header may be in capitals, and give the center of a cell" {
   expect heights_in(text) == [100, 200, 300, 400]
 }
 
+test "a grid may begin with a byte-order mark" {
+  expect heights_in("\u{feff}{usual_header}1 2 3 4") == [100, 200, 300, 400]
+}
+
 test "a grid that's damaged or in the wrong place is refused" {
   expect refusal("") == "it has no ncols"
   expect refusal("ncols") == "its ncols isn't a number"
