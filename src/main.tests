@@ -142,6 +142,17 @@ test "a folder can be the store" {
   })
 }
 
+fn as_on_windows(text: Str) -> Text { "\u{feff}{text.replace("\n", "\r\n")}" }
+
+test "any file of the store may have a byte-order mark, and CR LF" {
+  with_store(valley, thirds, () => {
+    name = each("map.json", "SHA256SUMS", "r0c1.asc")
+    publish(name, as_on_windows(stored(name)))
+    expect run_drain().exit_code == 0
+    expect_whole_valley()
+  })
+}
+
 // ## Ponds and uncertain areas
 
 test "each pond is listed once, however the map is divided" {
