@@ -8,6 +8,8 @@ pub type RoundedMeters = Decimal(2)
 // The format's usual mark for a cell with no value.
 const no_data = -9999
 
+const byte_order_mark = "\u{feff}"
+
 // Where a grid lies. `west` and `south` are the outer edges of its cells.
 pub data Frame { shape: Shape, west: Meters, south: Meters, cell_size: Meters }
 
@@ -31,7 +33,9 @@ table Field    | tolerance: F64 {
 // Reads heights in meters, and rounds them to centimeters. It fails unless the grid fills `frame`.
 pub fn read_heights(file: [u8], frame: Frame) -> Ground {
   text = file.utf8() else fail InvalidGrid { reason: "it isn't text" }
-  var words = text.words(), header = Map<Field, F64>(), next = words.next()
+  var words = text.trim_prefix(byte_order_mark).words()
+  var header = Map<Field, F64>()
+  var next = words.next()
   while next is some(word) and Field.from_name(word.lower_ascii()) is some(field) {
     header[field] = parse_number(words.next() else "")
       else fail InvalidGrid { reason: "its {field.name} isn't a number" }
