@@ -25,6 +25,7 @@ SPEC.md is a brief, so these were decided without the owner.
 - Every run needs map.json and SHA256SUMS from the store. Without them it fails, and leaves OUT as it was.
 - If SHA256SUMS lists map.json and the copy that arrived doesn't match, map.json gets a new set of attempts to bring one that does.
 - A SHA256SUMS that lacks a tile is fetched again, and if no attempt brings every tile, the longest copy is used. A copy that lacks a tile is never used if it's empty or breaks off within a line.
+- A summary is made again if it was saved by a version of the program that read tiles differently.
 - If a tile has a summary but is gone from both work/ and the store, its own depths are uncertain, and the other tiles' depths still use its summary.
 - A pond beside unknown ground isn't certain even if its level is, since it may go on there. Water on both sides of unknown ground is listed as separate ponds.
 - The order of the lines in ponds.csv and uncertain.csv depends on the division: first those inside each tile, and then those that reach a tile's edge.

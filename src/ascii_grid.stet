@@ -30,6 +30,10 @@ table Field    | tolerance: F64 {
   nodata_value | 0.0
 }
 
+// Raise this whenever a file that used to be read would now give other heights, or be refused.
+// Saved summaries are then made again.
+pub const reader_version = 2
+
 // Reads heights in meters, and rounds them to centimeters. It fails unless the grid fills `frame`.
 pub fn read_heights(file: [u8], frame: Frame) -> Ground {
   text = file.utf8() else fail InvalidGrid { reason: "it isn't text" }
