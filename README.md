@@ -30,7 +30,7 @@ Water: 7 m3
 Uncertain area: 0 m2
 ```
 
-It exits with 0 if every tile arrived, 3 if it wrote its results without some, 1 if it couldn't finish, and 2 for a wrong command line. **To resume,** or to try the missing tiles again, repeat the command.
+It exits with 0 if every tile arrived, 3 if it wrote its results without some, 1 if it couldn't finish (102 if memory ran out), and 2 for a wrong command line. **To resume,** or to try the missing tiles again, repeat the command.
 
 ## The store
 
@@ -68,9 +68,10 @@ That proof calls the program's own three steps, on tiles that are all in memory.
 **Ponds.** These are proved, each of its own step:
 - On a tile, each cell where water is sure to stand is counted once, and a pond's part there has the area and the water of just its cells.
 - A part is only certain if each of its depths is, and none of the tile's ground beside it is unknown. Known ground beside water of a certain depth is certain too, so the shore can't move.
-- Stitching loses no area or water, and counts none twice. It connects parts that touch across a seam, and notes unknown ground across one. A stitched pond isn't certain if any part is beside unknown ground, or could have a higher level.
+- Stitching loses no area or water, and counts none twice.
+- Linking connects parts that touch across a seam, and notes unknown ground across one. Merging then leaves a pond uncertain if any of its parts has such a note, or could have a higher level.
 
-It's only tested that every part reaches the list, that the list is the same in every division, that separate ponds are never merged, and that none is called uncertain without cause. The same goes for a pond's position, levels and greatest depth, the uncertain areas, and the text of the tables and the report.
+So it isn't proved that a pond which ponds.csv calls certain is certain: it's only tested that these steps are all taken, each on what the last one found. It's also only tested that every part reaches the list, that the list is the same in every division, that separate ponds are never merged, and that none is called uncertain without cause. The same goes for a pond's position, levels and greatest depth, the uncertain areas, the conversion of cells and centimeters to m2 and m3, and the text of the tables and the report.
 
 **Fetching and resuming.** These are proved:
 - Heights are only read from a file that has the checksum which was looked up for that tile.
@@ -78,7 +79,7 @@ It's only tested that every part reaches the list, that the list is the same in 
 - A new summary of a tile that arrived is saved before it's used, and holds water just as the ground that was read does. A tile that's missing at the join gets the summary of unknown ground.
 - OUT isn't opened until map.json and SHA256SUMS have been fetched.
 
-It's only tested that a resumed run gives the same answer as a first one, and that few tiles are in memory. Checksums are checked at run time, and a saved summary that has the right ones is trusted.
+It's only tested that map.json and SHA256SUMS are read and checked correctly, that a resumed run finds its summaries and gives the same answer as a first one, and that few tiles are in memory. Checksums are checked at run time, and a saved summary that has the right ones is trusted.
 
 **The tests:**
 - Depths, uncertainty, ponds and volumes are compared with a plain whole-map model, on generated maps, divisions and missing tiles, and on four landscapes of 41 by 53 cells in ten divisions. Heights span the whole range that's allowed. What's called certain is also tried against random ground in the gaps.
