@@ -6,6 +6,9 @@ SPEC.md is a brief, so these were decided without the owner.
 - **What does the store look like?** It's taken to be a folder or an HTTP address with no sign-in, holding Esri ASCII grids, a `map.json` and a `SHA256SUMS`. Without the checksums, a garbled tile or an outdated summary couldn't be told from a good one.
 - **Does water cross the corners of cells?** Here it does, as in most GIS tools that fill hollows. So a diagonal levee that's one cell thick leaks.
 - **Is NODATA the sea, or a hole in the survey?** Here it's unknown ground, just like a missing tile. So a survey that's ringed by NODATA is uncertain everywhere, until its sea is given a height.
+- **Should a run be refused if SHA256SUMS lists tiles beyond the map?** Here they're ignored, so map.json can crop a map. But if tiles are added and map.json isn't enlarged, water drains off the old edge, and nothing warns of it. A garbled map.json can do the same, unless SHA256SUMS lists it.
+- **Should a run that lacks tiles replace results that had them?** Here it does, and exits with 3. One garbled digit in SHA256SUMS is enough, as is running while that file is being written. The summaries stay, so the next good run restores the results.
+- **May tiles, or work/, be links to another disk?** Here a link can't lead out of STORE or OUT. Such a tile is missing, and such a work/ fails the run, with advice about package.stet that only a programmer can follow. Allowing it would let a link in the store reach other files.
 
 ## Rules that must always hold
 1. Water stands as high as it can without running off the edge of the map, and no higher.
@@ -30,4 +33,4 @@ SPEC.md is a brief, so these were decided without the owner.
 - A pond beside unknown ground isn't certain even if its level is, since it may go on there. Water on both sides of unknown ground is listed as separate ponds.
 - The order of the lines in ponds.csv and uncertain.csv depends on the division: first those inside each tile, and then those that reach a tile's edge.
 - A run is refused while another uses OUT, or if the store is inside OUT. It removes depth files that are named like tiles which the map no longer has.
-- The limits come from the sizes of numbers: heights within 100 km, tiles of up to 65,535 cells a side, maps of up to a billion a side, a north-west corner within a million km of the origin, and cells of up to 1 km. The corner and the cell size are in whole millimeters.
+- The limits come from the sizes of numbers: heights within 100 km, tiles of up to 65,535 cells a side, maps of up to a billion a side, a north-west corner within a million km of the origin, and cells of up to 1 km. The corner and the cell size are in whole millimeters. Memory runs out well before the largest tiles and maps.
