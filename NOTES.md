@@ -1,25 +1,24 @@
 # Notes
 
 ## Open questions
-SPEC.md is a brief, so these were decided without the owner.
-
-- **What does the store look like?** It's taken to be a folder or an HTTP address with no sign-in, holding Esri ASCII grids, a `map.json` and a `SHA256SUMS`. Without the checksums, a garbled tile or an outdated summary couldn't be told from a good one.
-- **Does water cross the corners of cells?** Here it does, as in most GIS tools that fill hollows. So a diagonal levee that's one cell thick leaks.
-- **Is NODATA the sea, or a hole in the survey?** Here it's unknown ground, just like a missing tile. So a survey that's ringed by NODATA is uncertain everywhere, until its sea is given a height.
 - **Should a run be refused if SHA256SUMS lists tiles beyond the map?** Here they're ignored, so map.json can crop a map. But if tiles are added and map.json isn't enlarged, water drains off the old edge, and nothing warns of it. A garbled map.json can do the same, unless SHA256SUMS lists it.
-- **Should a run that lacks tiles replace results that had them?** Here it does, and exits with 3. One garbled digit in SHA256SUMS is enough, as is running while that file is being written. The summaries stay, so the next good run restores the results.
-- **May tiles, or work/, be links to another disk?** Here a link can't lead out of STORE or OUT. Such a tile is missing, and such a work/ fails the run, with advice about package.stet that only a programmer can follow. Allowing it would let a link in the store reach other files.
 
 ## Rules that must always hold
 1. Water stands as high as it can without running off the edge of the map, and no higher.
 2. With all tiles present, I get the same depths, ponds and volumes however the map is divided.
 3. A depth that's given as a number is right whatever the missing tiles hold. Any other depth is marked uncertain.
-4. Each pond is listed once, with all its water, and is only called certain if no missing tile could change it.
+4. Each pond is listed once, with all its water, and is only called certain if no unknown ground could change it.
 5. A tile that arrives damaged is never taken for ground.
 6. Resuming keeps finished summaries, and gives the same answer as a run that was never interrupted.
 7. Only a few tiles are in memory at a time.
+8. A tile that the store lists is never left out of the answer without my being told.
+9. A run that's refused leaves my earlier results and summaries as they were.
 
 ## Other rules
+- The store is a folder or an HTTP address with no sign-in, in the form that README.md gives.
+- Water crosses the corners of cells, so a diagonal levee that's one cell thick leaks.
+- NODATA is unknown ground, just like a missing tile. So a survey that's ringed by NODATA is uncertain everywhere, until its sea is given a height.
+- The results describe the latest run. One that lacks tiles replaces earlier results, and exits with 3. The summaries stay, so the next good run restores them.
 - Heights are rounded to the nearest centimeter as they're read, with halves away from zero.
 - A value is NODATA if it's the same 32-bit float as the header's mark, which is -9999 if there's none.
 - A tile is missing if SHA256SUMS doesn't list it, if no attempt brings a copy that matches, or if it isn't a valid grid of the size and in the place that map.json gives it.

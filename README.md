@@ -32,6 +32,8 @@ Uncertain area: 0 m2
 
 It exits with 0 if every tile arrived, 3 if it wrote its results without some, 1 if it couldn't finish (102 if memory ran out), and 2 for a wrong command line. **To resume,** or to try the missing tiles again, repeat the command.
 
+STORE and OUT may themselves be links. A link inside either one that leads out of it is denied, so a tile that's such a link is missing, and a work/ that's one fails the run.
+
 ## The store
 
 | File | What it holds |

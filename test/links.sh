@@ -1,0 +1,33 @@
+#!/bin/sh
+# STORE and OUT may be links, but a link inside either one can't lead out of it.
+set -eu
+
+expect_exit() {
+  expected=$1
+  shift
+  status=0
+  "$PROGRAM" "$@" --attempts 1 > printed 2>&1 || status=$?
+  test "$status" = "$expected" || { cat printed; exit 1; }
+}
+
+mkdir tiles out elsewhere
+echo '{"rows": 3, "columns": 3, "tile_rows": 3, "tile_columns": 3,
+  "cell_size": 1, "west": 0, "north": 3}' > tiles/map.json
+printf 'ncols 3\nnrows 3\nxllcorner 0\nyllcorner 0\ncellsize 1\n9 9 9\n9 1 9\n9 9 9\n' > tiles/r0c0.asc
+(cd tiles && sha256sum r0c0.asc > SHA256SUMS)
+
+ln -s tiles store_link
+ln -s out out_link
+expect_exit 0 store_link out_link
+grep -qx 'Water: 8 m3' out/report.txt
+
+mkdir linked_work
+ln -s ../elsewhere linked_work/work
+expect_exit 1 tiles linked_work
+grep -qx 'drain: linked_work/work: access is denied' printed
+test -z "$(ls -A elsewhere)"
+
+mv tiles/r0c0.asc elsewhere
+ln -s ../elsewhere/r0c0.asc tiles/r0c0.asc
+expect_exit 3 tiles linked_tile
+grep -qx 'Missing r0c0: tiles/r0c0.asc: access is denied' linked_tile/report.txt
