@@ -757,3 +757,68 @@ test "a wrong command line exits with 2" {
     }
   })
 }
+
+// ## A map.json that doesn't fit its store
+
+// Fills tiles/ with a row of tiles of 3 by 2 cells, given the heights across the middle of each.
+fn write_strip(middles: [Str], other_names: [Str] = []) {
+  var checksums = ""
+  for column, middle in middles {
+    text = "ncols 2\nnrows 3\nxllcorner {2 * column}\nyllcorner 0\ncellsize 1\n9 9\n{middle}\n9 9\n"
+    write_file("tiles/r0c{column}.asc", text)
+    checksums.add(checksum_line("r0c{column}.asc", text))
+  }
+
+  for name in other_names { checksums.add(checksum_line(name, "")) }
+  write_file("tiles/SHA256SUMS", checksums)
+}
+
+fn run_strip(rows: Int, columns: Int) -> CommandResult {
+  write_file(
+    "tiles/map.json",
+    """
+      \{"rows": {rows}, "columns": {columns}, "tile_rows": 3, "tile_columns": 2,
+      "cell_size": 1, "west": 0, "north": 3\}
+      """,
+  )
+  run_command("tiles out --attempts 1")
+}
+
+fn refusal_of(name: Str) -> CommandResult {
+  advice = "enlarge map.json, or take the tile out of SHA256SUMS"
+  CommandResult {
+    exit_code: 1,
+    stderr: "drain: SHA256SUMS lists {name}, which is beyond the map: {advice}\n",
+  }
+}
+
+test "a tile beyond the map refuses the run, until map.json is enlarged" {
+  scenarios.run(main, autostart: false, () => {
+    write_strip(["9 1", "2 5"])
+    expect run_strip(3, 2) == refusal_of("r0c1.asc")
+    expect files_in_out().is_empty()
+
+    run = run_strip(3, 4)
+    expect run.exit_code == 0
+    expect run.stdout
+      == "Tiles: 2 (0 missing)\nPonds: 1 (0 uncertain)\nWater: 7 m3\nUncertain area: 0 m2\n"
+  })
+}
+
+test "the tile that's named is the first by row number, and then by column number" {
+  scenarios.run(main, autostart: false, () => {
+    write_strip(["9 1", "2 5"], ["r10c0.asc", "r2c10.asc", "*./r2c3.asc"])
+    expect run_strip(3, 4) == refusal_of("r2c3.asc")
+  })
+}
+
+test "other names in SHA256SUMS are ignored, and so are files that it doesn't list" {
+  scenarios.run(main, autostart: false, () => {
+    write_strip(["9 1", "2 5"])
+    write_strip(["9 1"], ["old/r0c1.asc", "r0c1.prj", "r0c1.asc.bak"])
+    run = run_strip(3, 2)
+    expect run.exit_code == 0
+    expect run.stdout
+      == "Tiles: 1 (0 missing)\nPonds: 0 (0 uncertain)\nWater: 0 m3\nUncertain area: 0 m2\n"
+  })
+}
