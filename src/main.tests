@@ -9,7 +9,7 @@ import server/scenarios {
 import ./fixtures { Losses, Tiling }
 import ./grid { Shape }
 import ./layout { Layout, Tile }
-import ./model { Recipe }
+import ./model { Extent, Recipe }
 
 with scenarios
 
@@ -820,5 +820,87 @@ test "other names in SHA256SUMS are ignored, and so are files that it doesn't li
     expect run.exit_code == 0
     expect run.stdout
       == "Tiles: 1 (0 missing)\nPonds: 0 (0 uncertain)\nWater: 0 m3\nUncertain area: 0 m2\n"
+  })
+}
+
+test "whatever size map.json gives, a listed tile is in the results or the run is refused" (
+  recipe: Recipe,
+  tiling: Tiling,
+  rows: Extent,
+  columns: Extent,
+  seed: u16,
+) {
+  survey = fixtures.survey(recipe, tiling, :nothing)
+  with_store(survey, tiling, () => {
+    expect run_drain().exit_code == 0
+    before = files_in_out()
+
+    var rng = random.new(seed)
+    listed = tiling.layout(recipe).tiles().filter(tile => tile.number == 0 or rng.below(4) > 0)
+    var lines = listed.map(tile => {
+      checksum_line(
+        ["", "*", "./", "*./"][rng.below(4)] + tile.file_name(),
+        stored(tile.file_name()),
+      )
+    })
+
+    rng.shuffle(edit lines)
+    Peers.files["SHA256SUMS"] = lines.join("")
+    Peers.files["map.json"] = stored("map.json")
+      .replace("\"rows\": {recipe.rows}", "\"rows\": {rows}")
+      .replace("\"columns\": {recipe.columns}", "\"columns\": {columns}")
+
+    run = run_drain("--attempts 1")
+    outside = listed.filter(tile => tile.origin.row >= rows or tile.origin.column >= columns)
+    if outside.first() is some(first) {
+      expect run == refusal_of(first.file_name())
+      expect files_in_out() == before
+    } else {
+      expect run.exit_code is 0 | 3
+      expect listed.all(tile => read_file("out/depths/{tile.file_name()}") is not none)
+    }
+  })
+}
+
+test "a tile's number is judged by its value, however many digits it has" {
+  scenarios.run(main, autostart: false, () => {
+    nines = "9".repeat(30)
+    ascending = [
+      "r0c02.asc",
+      "r0c3.asc",
+      "r0c{nines}.asc",
+      "r001c0.asc",
+      "r2c0.asc",
+      "r{nines}c1.asc",
+      "r1{nines}c0.asc",
+    ]
+    first = each(0..ascending.size)
+    names = ascending[first..].reversed() + ["r00c0{"0".repeat(30)}1.asc"]
+    write_strip(["9 1", "2 5"], names.map(name => name[..]))
+    expect run_strip(3, 4) == refusal_of(ascending[first])
+  })
+}
+
+test "a copy that a later attempt makes good doesn't refuse the run" {
+  with_store(valley, thirds, () => {
+    list_map_checksum()
+    if each(true, false) {
+      reply_once("map.json", stored("map.json").replace(`"columns": 9`, `"columns": 3`))
+    }
+
+    garbled = stored("SHA256SUMS").replace("r0c0", "r0c7")
+    reply_once("SHA256SUMS", garbled.first_bytes(garbled.size - each(0, 2, 75)))
+    expect run_drain().exit_code == 0
+    expect_whole_valley()
+  })
+}
+
+test "a garbled map.json that has room for a tile doesn't save the run from being refused" {
+  with_store(valley, thirds, () => {
+    whole = stored("map.json")
+    Peers.files["map.json"] = whole.replace(`"columns": 9`, `"columns": 6`)
+    list_map_checksum()
+    reply_once("map.json", whole)
+    expect run_drain() == refusal_of("r0c2.asc")
   })
 }
