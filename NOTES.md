@@ -1,7 +1,7 @@
 # Notes
 
 ## Open questions
-- **Should a run be refused if SHA256SUMS lists tiles beyond the map?** Here they're ignored, so map.json can crop a map. But if tiles are added and map.json isn't enlarged, water drains off the old edge, and nothing warns of it. A garbled map.json can do the same, unless SHA256SUMS lists it.
+- **Should a SHA256SUMS that has all of the map's tiles be fetched twice?** Here the first such copy is used. If it broke off before a tile that's beyond the map, that tile is never seen, and the run isn't refused. It takes a server that gives no length, or a list that's still being written, as well as a map.json that's too small.
 
 ## Rules that must always hold
 1. Water stands as high as it can without running off the edge of the map, and no higher.
@@ -27,6 +27,8 @@
 - Every run needs map.json and SHA256SUMS from the store. Without them it fails, and leaves OUT as it was.
 - If SHA256SUMS lists map.json and the copy that arrived doesn't match, map.json gets a new set of attempts to bring one that does.
 - A SHA256SUMS that lacks a tile is fetched again, and if no attempt brings every tile, the longest copy is used. A copy that lacks a tile is never used if it's empty or breaks off within a line.
+- A tile beyond the map is looked for in the copies of map.json and SHA256SUMS that the run would use, once all their attempts are over. The refusal names the first, by row number and then by column number.
+- A listed name such as `r01c02.asc` is judged by its numbers. It refuses the run if it's beyond the map, and otherwise it's ignored, since that tile's name is `r1c2.asc`.
 - A summary is made again if it was saved by a version of the program that read tiles differently.
 - If a tile has a summary but is gone from both work/ and the store, its own depths are uncertain, and the other tiles' depths still use its summary.
 - A pond beside unknown ground isn't certain even if its level is, since it may go on there. Water on both sides of unknown ground is listed as separate ponds.

@@ -42,6 +42,8 @@ STORE and OUT may themselves be links. A link inside either one that leads out o
 | `r0c0.asc`, `r0c1.asc`, … | Esri ASCII grids of heights in meters, named by row and column from the north-west. NODATA is unknown ground. |
 | `SHA256SUMS` | The tiles' checksums. Write it again when a tile changes, and the next run fetches just that tile. List map.json too, or a wrong copy of it may be believed. |
 
+A run is refused, with exit 1 and OUT as it was, if SHA256SUMS lists a tile whose row or column map.json doesn't have. Enlarge map.json, or to crop the map, take the tile out of SHA256SUMS. Files that aren't listed are ignored, and so are other listed names, such as `old/r0c1.asc` or `r0c1.prj`.
+
 ## The results
 
 | In OUT | What it holds |
@@ -79,7 +81,7 @@ So it isn't proved that a pond which ponds.csv calls certain is certain: it's on
 - Heights are only read from a file that has the checksum which was looked up for that tile.
 - A saved summary reads back unchanged, and only for the same version of the same tile. A tile whose summary is found isn't summarized again.
 - A new summary of a tile that arrived is saved before it's used, and holds water just as the ground that was read does. A tile that's missing at the join gets the summary of unknown ground.
-- OUT isn't opened until map.json and SHA256SUMS have been fetched.
+- OUT isn't opened until map.json and SHA256SUMS have been fetched and accepted. That no listed tile is beyond the map is checked on every run, on the copies that the run uses. Telling which names are beyond it is only tested.
 
 It's only tested that map.json and SHA256SUMS are read and checked correctly, that a resumed run finds its summaries and gives the same answer as a first one, and that few tiles are in memory. Checksums are checked at run time, and a saved summary that has the right ones is trusted.
 

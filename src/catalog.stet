@@ -76,13 +76,27 @@ type Checksums = Map<Text, Checksum>
 
 pub data Catalog { survey: Survey, checksums: Checksums }
 
+// SHA256SUMS lists this tile, and map.json has no place for it.
+pub data BeyondMap { file_name: Text }
+
 pub fn Catalog.fetch(store: Store) -> Catalog {
-  (survey, checksum) = fetch_survey(store, expected: none)
+  // No listed tile is left out, where the edge of the map would drain the water that it holds back.
+  claim if succeeds {
+    every name, _ in result.checksums { not result.survey.layout().is_beyond(name) }
+  }
+
+  var (survey, checksum) = fetch_survey(store, expected: none)
   checksums = fetch_checksums(store, survey.layout())
 
   // SHA256SUMS can't be judged without the map, so the map can only be checked afterward.
   if checksums.get("map.json") is some(listed) and listed != checksum {
-    return Catalog { survey: fetch_survey(store, expected: listed).0, checksums }
+    survey = fetch_survey(store, expected: listed).0
+  }
+
+  // This waits until both files are settled, since an earlier copy of either may have been garbled.
+  beyond = checksums.keys().filter(name => survey.layout().is_beyond(name))
+  if beyond.min_by(name => layout.reading_order(name)) is some(file_name) {
+    fail BeyondMap { file_name }
   }
 
   Catalog { survey, checksums }

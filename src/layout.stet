@@ -25,9 +25,19 @@ pub fn Tile.name(self) -> Text { "r{@position.row}c{@position.column}" }
 
 pub fn Tile.file_name(self) -> Text { "{@name()}.asc" }
 
+// The row and the column in a name like a tile's. They may have too many digits for any number.
+fn position_digits(name: Str) -> (Str, Str)? {
+  position = try name.strip_prefix("r")?.strip_suffix(".asc")
+  (row, some(column)) = position.cut('c') else return none
+  if is_digits(row) and is_digits(column) { (row, column) } else { none }
+}
+
+fn is_digits(text: Str) -> Bool {
+  not text.is_empty() and text.bytes.all(byte => byte.is_digit())
+}
+
 pub fn is_tile_file_name(name: Str) -> Bool {
-  position = name.strip_prefix("r")?.strip_suffix(".asc") else return false
-  (row, some(column)) = position.cut('c') else return false
+  (row, column) = position_digits(name) else return false
   row.to_u64() is not none and column.to_u64() is not none
 }
 
@@ -35,6 +45,8 @@ expect is_tile_file_name("r10c2.asc")
 expect ["reach.asc", "r1c2.prj", "r1c2-old.asc"].all(name => not is_tile_file_name(name))
 
 pub fn Tile.map_point(self, cell: Int) -> Point { @origin.plus(@shape.point(cell)) }
+
+fn Layout.tiles_down(self) -> Int { @rows.ceil_div(@tile_shape.rows) }
 
 fn Layout.tiles_across(self) -> Int { @columns.ceil_div(@tile_shape.columns) }
 
@@ -55,9 +67,28 @@ pub fn Layout.tile(self, number: Int) -> Tile {
   Tile { number, position, origin, shape }
 }
 
-pub fn Layout.tile_count(self) -> Int { @rows.ceil_div(@tile_shape.rows) * @tiles_across() }
+pub fn Layout.tile_count(self) -> Int { @tiles_down() * @tiles_across() }
 
 pub fn Layout.tiles(self) -> List<Tile> { List.filled_by(@tile_count(), number => @tile(number)) }
+
+// Whether this is the name of a tile whose row or column the map doesn't have.
+pub fn Layout.is_beyond(self, name: Str) -> Bool {
+  (row, column) = position_digits(name) else return false
+  not (is_below(row, @tiles_down()) and is_below(column, @tiles_across()))
+}
+
+fn is_below(digits: Str, end: Int) -> Bool { digits.to_int() is some(number) and number < end }
+
+// Orders the names of tiles by row number, and then by column number.
+pub fn reading_order(name: Str) -> ((Int, Str), (Int, Str)) {
+  (row, column) = position_digits(name) else panic("it's the name of a tile")
+  (numeric_order(row), numeric_order(column))
+}
+
+fn numeric_order(digits: Str) -> (Int, Str) {
+  significant = digits.trim_start_chars("0")
+  (significant.size, significant)
+}
 
 // A cell on the rim of a tile, by the tile's number and the cell's rim index.
 pub data RimPlace { tile: Int, index: Int }

@@ -5,7 +5,7 @@ import io
 import settings
 import system
 import web
-import ./catalog { Catalog }
+import ./catalog { BeyondMap, Catalog }
 import ./drain { Run }
 import ./store { Canceled, Location, Store, Unavailable }
 import ./workspace { InUse, Workspace }
@@ -63,6 +63,10 @@ fn main() -> u8 {
       match failure {
         cli.Error(e) => cli.report(e)
         Unavailable(e) => report_failure("can't read the store's {e.reason}")
+        BeyondMap(e) => {
+          advice = "enlarge map.json, or take the tile out of SHA256SUMS"
+          report_failure("SHA256SUMS lists {e.file_name}, which is beyond the map: {advice}")
+        }
         InUse(_) => report_failure("another run is using OUT")
         Canceled(_) => report_failure("the run was canceled")
         io.Error(e) => report_failure(e.unquoted())

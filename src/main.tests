@@ -404,16 +404,22 @@ test "tiles of another division don't make up for one that's cut off" {
 }
 
 type Cuts = List<u16> where it.size <= 4
+type Extra = nothing | other_file | tile_beyond
 
 test "if any attempt brings all of SHA256SUMS, the others make no difference" (
   cuts: Cuts,
   whole_at: u8,
-  has_other_tiles: Bool,
+  extra: Extra,
   lacks_middle: Bool,
 ) {
   with_store(valley, thirds, () => {
     var whole = stored("SHA256SUMS")
-    if has_other_tiles { whole = checksum_line("r9c9.asc", "") + whole }
+    match extra {
+      :nothing => {}
+      :other_file => whole = checksum_line("old/r9c9.asc", "") + whole
+      :tile_beyond => whole = checksum_line("r9c9.asc", "") + whole
+    }
+
     if lacks_middle {
       whole = whole.replace(checksum_line("r0c1.asc", stored("r0c1.asc")), "")
     }
@@ -427,6 +433,11 @@ test "if any attempt brings all of SHA256SUMS, the others make no difference" (
     replies.insert(Int(whole_at) % (replies.size + 1), whole)
     for reply in replies { reply_once("SHA256SUMS", reply) }
     Peers.files.swap_remove("SHA256SUMS")
+
+    if extra is :tile_beyond {
+      expect run_drain() == refusal_of("r9c9.asc")
+      return
+    }
 
     expect run_drain().exit_code == if lacks_middle { 3 } else { 0 }
     expect_model_depths(if lacks_middle { valley_without_middle() } else { copy valley }, thirds)
