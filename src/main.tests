@@ -915,3 +915,19 @@ test "a garbled map.json that has room for a tile doesn't save the run from bein
     expect run_drain() == refusal_of("r0c2.asc")
   })
 }
+
+test "a map of more than a million tiles is invalid" {
+  scenarios.run(main, autostart: false, () => {
+    write_strip(["9 1", "2 5"])
+    expect run_strip(3, 4).exit_code == 0
+    before = files_in_out()
+
+    (rows, columns) = each((1_000_000_000, 1_000_000_000), (301, 19_801))
+    expect run_strip(rows, columns) == CommandResult {
+      exit_code: 1,
+      stderr: "drain: can't read the store's map.json: it makes more than 1000000 tiles\n",
+    }
+
+    expect files_in_out() == before
+  })
+}
