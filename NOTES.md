@@ -34,4 +34,5 @@
 - A pond beside unknown ground isn't certain even if its level is, since it may go on there. Water on both sides of unknown ground is listed as separate ponds.
 - The order of the lines in ponds.csv and uncertain.csv depends on the division: first those inside each tile, and then those that reach a tile's edge.
 - A run is refused while another uses OUT, or if the store is inside OUT. It removes depth files that are named like tiles which the map no longer has.
-- The limits come from the sizes of numbers: heights within 100 km, tiles of up to 65,535 cells a side, maps of up to a billion a side, a north-west corner within a million km of the origin, and cells of up to 1 km. The corner and the cell size are in whole millimeters. Memory runs out well before the largest tiles and maps.
+- A map.json that makes more than 1,000,000 tiles, or is beyond any other limit, counts as a failed fetch.
+- The other limits come from the sizes of numbers: heights within 100 km, tiles of up to 65,535 cells a side, maps of up to a billion a side, a north-west corner within a million km of the origin, and cells of up to 1 km. The corner and the cell size are in whole millimeters. Memory runs out well before the largest tiles and maps.

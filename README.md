@@ -38,7 +38,7 @@ STORE and OUT may themselves be links. A link inside either one that leads out o
 
 | File | What it holds |
 |-|-|
-| `map.json` | The size of the map and of a tile in cells, and the cell size and north-west corner in meters. The last row and column of tiles end where the map does. |
+| `map.json` | The size of the map and of a tile in cells, and the cell size and north-west corner in meters. The last row and column of tiles end where the map does. It may make at most 1,000,000 tiles. |
 | `r0c0.asc`, `r0c1.asc`, … | Esri ASCII grids of heights in meters, named by row and column from the north-west. NODATA is unknown ground. |
 | `SHA256SUMS` | The tiles' checksums. Write it again when a tile changes, and the next run fetches just that tile. List map.json too, or a wrong copy of it may be believed. |
 

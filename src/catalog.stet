@@ -11,6 +11,9 @@ import ./store { Store, Unavailable }
 pub type CellSize = Meters where 0 < it <= 1000
 pub type Coordinate = Meters where -1_000_000_000 <= it <= 1_000_000_000
 
+// A run keeps something in memory for every tile, even one that's missing.
+const max_tiles = 1_000_000
+
 // The contents of map.json.
 pub data Survey is Json {
   rows: MapSide,
@@ -117,9 +120,7 @@ fn fetch_survey(store: Store, expected: Checksum?) -> (Survey, Checksum) {
 // A list that lacks a tile may have broken off between lines. So it's only believed once no attempt
 // has brought a longer one.
 fn fetch_checksums(store: Store, layout: Layout) -> Checksums {
-  max_bytes = layout.tile_count()
-    .saturating_mul(max_checksum_bytes_per_tile)
-    .saturating_add(max_other_checksum_bytes)
+  max_bytes = layout.tile_count() * max_checksum_bytes_per_tile + max_other_checksum_bytes
   var longest: Checksums? = none
   fetch_file(store, "SHA256SUMS", max_bytes, file => {
     checksums = parse_checksums(file, layout)
@@ -157,7 +158,12 @@ pub fn Catalog.source(self, tile: Tile) -> Source {
 }
 
 fn parse_survey(file: [u8]) -> Survey {
-  json.decode_strict<Survey>(file) catch e { fail Unavailable { reason: "{e}" } }
+  survey = json.decode_strict<Survey>(file) catch e { fail Unavailable { reason: "{e}" } }
+  if survey.layout().tile_count() > max_tiles {
+    fail Unavailable { reason: "it makes more than {max_tiles} tiles" }
+  }
+
+  survey
 }
 
 // Reads what sha256sum prints: on each line a checksum, a space, a space or a star, and a name.

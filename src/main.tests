@@ -916,6 +916,14 @@ test "a garbled map.json that has room for a tile doesn't save the run from bein
   })
 }
 
+test "a map.json that's garbled into too many tiles is fetched again" {
+  with_store(valley, thirds, () => {
+    reply_once("map.json", stored("map.json").replace(`"columns": 9`, `"columns": 9000000`))
+    expect run_drain().exit_code == 0
+    expect_whole_valley()
+  })
+}
+
 test "a map of more than a million tiles is invalid" {
   scenarios.run(main, autostart: false, () => {
     write_strip(["9 1", "2 5"])
