@@ -72,10 +72,10 @@ That proof calls the program's own three steps, on tiles that are all in memory.
 **Ponds.** These are proved, each of its own step:
 - On a tile, each cell where water is sure to stand is counted once, and a pond's part there has the area and the water of just its cells.
 - A part is only certain if each of its depths is, and none of the tile's ground beside it is unknown. Known ground beside water of a certain depth is certain too, so the shore can't move.
-- Stitching loses no area or water, and counts none twice.
-- Linking connects parts that touch across a seam, and notes unknown ground across one. Merging then leaves a pond uncertain if any of its parts has such a note, or could have a higher level.
+- Stitching puts each part that it's given in just one pond, and parts that touch across a seam in the same one. Each pond that it returns has the area and the water of just its own parts, so none is lost or counted twice.
+- A pond that stitching returns is only certain if none of its parts could have a higher level, or is beside unknown ground, on its own tile or across a seam.
 
-So it isn't proved that a pond which ponds.csv calls certain is certain: it's only tested that these steps are all taken, each on what the last one found. It's also only tested that every part reaches the list, that the list is the same in every division, that separate ponds are never merged, and that none is called uncertain without cause. The same goes for a pond's position, levels and greatest depth, the uncertain areas, the conversion of cells and centimeters to m2 and m3, and the text of the tables and the report.
+No proof joins these steps, from the heights to ponds.csv. It's only tested that each part is handed on as it was found, with its own cells on the tile's rim, that stitching gets every tile's parts in order, and that each pond then reaches the list. It's also only tested that the list is the same in every division, that separate ponds are never merged, and that none is called uncertain without cause. The same goes for a pond's position, levels and greatest depth, the uncertain areas, the conversion of cells and centimeters to m2 and m3, and the text of the tables and the report.
 
 **Fetching and resuming.** These are proved:
 - Heights are only read from a file that has the checksum which was looked up for that tile.
@@ -87,6 +87,6 @@ It's only tested that map.json and SHA256SUMS are read and checked correctly, th
 
 **The tests:**
 - Depths, uncertainty, ponds and volumes are compared with a plain whole-map model, on generated maps, divisions and missing tiles, and on four landscapes of 41 by 53 cells in ten divisions. Heights span the whole range that's allowed. What's called certain is also tried against random ground in the gaps.
-- The whole command runs against a simulated store with lost replies, redirects, invalid grids, a damaged catalog, kills, power cuts, a failing disk and a second run at once.
+- The whole command runs against a simulated store with lost replies, redirects, invalid grids, a damaged catalog, a map.json that doesn't fit its tiles, kills, power cuts, a failing disk and a second run at once.
 - It's resumed after generated histories in which tiles change, vanish and come back, and kept work is damaged or lost. Each run is compared with the model, and with a first run that gets every tile.
-- Scripts in test/ kill and resume the built program against a real flaky HTTP server. They measure its memory on first and resumed runs, from a folder and from a server that lacks half the tiles, and with files of absurd size. One needs openssl, and tries an https server.
+- Scripts in test/ kill and resume the built program against a real flaky HTTP server. They measure its memory on first and resumed runs, from a folder and from a server that lacks half the tiles, and with files of absurd size. One tries links, and one needs openssl, and tries an https server.

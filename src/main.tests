@@ -177,6 +177,16 @@ test "each pond is listed once, however the map is divided" {
   })
 }
 
+test "a pond across a seam is listed once, and is uncertain if either part is" {
+  scenarios.run(main, autostart: false, () => {
+    write_strip(["9 1", "2 3", "-9999 9"])
+    run = run_strip(3, 6)
+    expect run.exit_code == 0
+    expect run.stdout
+      == "Tiles: 3 (0 missing)\nPonds: 1 (1 uncertain)\nWater: at least 21 m3\nUncertain area: 1 m2\n"
+  })
+}
+
 test "a missing tile is reported with the area that it leaves uncertain" {
   with_store(valley, thirds, () => {
     Peers.files.swap_remove("r0c1.asc")

@@ -196,6 +196,70 @@ inline fn reach_neighbors(
   is_beside_gap
 }
 
+// Which patches make up which region. The map's patches are numbered a tile at a time, and each
+// region is kept under the smallest number in its set.
+spec data Stitching { sets: UnionFind, regions: Map<Int, Region> }
+
+spec fn all_patches(tiles: [Patches]) -> [Region] { tiles.flat_map(patches => patches.regions) }
+
+spec fn rim_mark(tiles: [Patches], tile: Int, index: Int) -> RimMark {
+  if 0 <= tile < tiles.size and 0 <= index < tiles[tile].rim.size { return tiles[tile].rim[index] }
+  RimMark { patch: none, is_unknown: false }
+}
+
+spec fn patch_number(tiles: [Patches], tile: Int, index: Int) -> Int? {
+  if not (0 <= tile < tiles.size) { return none }
+  patch = rim_mark(tiles, tile, index).patch else return none
+  all_patches(tiles[..tile]).size + patch
+}
+
+// The total of those patches before `end` that are in the set of `root`.
+spec fn set_total(amount: Amount, patches: [Region], sets: UnionFind, root: Int, end: Int) -> Int {
+  if not (0 < end <= patches.size) { return 0 }
+  own = if sets.smallest_in_set(end - 1) == root { amount.in_region(patches[end - 1]) } else { 0 }
+  set_total(amount, patches, sets, root, end - 1) + own
+}
+
+// Each patch is in one region, which is only certain if the patch is beside no gap and could have
+// no other level. Each region has some patch, and the cells and the water of just its own.
+spec fn Stitching.is_made_of(self, patches: [Region]) -> Bool {
+  (every number, patch in patches {
+    @regions.get(@sets.smallest_in_set(number)) is some(region)
+      and region.spans(patch)
+      and if region.is_certain() {
+        patch.gaps.is_empty() and patch.highest_level <= patch.lowest_level
+      }
+  })
+    and every root, region in @regions {
+      (any number in 0..patches.size { @sets.smallest_in_set(number) == root })
+        and every amount: Amount {
+          amount.in_region(region) == set_total(amount, patches, @sets, root, patches.size)
+        }
+    }
+}
+
+// A patch at this contact is in the same region as any patch beyond it. If the ground beyond it is
+// unknown, that region isn't certain.
+spec fn Stitching.is_joined_at(self, tiles: [Patches], tile: Int, contact: Contact) -> Bool {
+  patch = patch_number(tiles, tile, contact.index) else return true
+  far = contact.neighbor else return true
+  other = patch_number(tiles, far.tile, far.index) else patch
+  @sets.smallest_in_set(patch) == @sets.smallest_in_set(other)
+    and if rim_mark(tiles, far.tile, far.index).is_unknown {
+      @regions.get(@sets.smallest_in_set(patch)) is some(region) and not region.is_certain()
+    }
+}
+
+spec fn Stitching.lists(self, layout: Layout, tiles: [Patches], listed: [Region]) -> Bool {
+  is_permutation(listed, @regions.values())
+    and @is_made_of(all_patches(tiles))
+    and every tile in 0..layout.tile_count() {
+      every contact: Contact {
+        if layout.is_contact(tile, contact) { @is_joined_at(tiles, tile, contact) }
+      }
+    }
+}
+
 // Given every tile's patches, returns the regions that they make up, in reading order.
 pub fn stitch(layout: Layout, take tiles: List<Patches>) -> List<Region> {
   // No cell and no water is lost, or counted twice.
@@ -203,16 +267,28 @@ pub fn stitch(layout: Layout, take tiles: List<Patches>) -> List<Region> {
     total(amount, result) == (old tiles).sum(patches => total(amount, patches.regions))
   }
 
+  // Patches that touch are listed once, as one region. It's only certain if none of them could have
+  // another level, or is beside unknown ground on its own tile or across a seam.
+  claim any stitching: Stitching { stitching.lists(layout, old tiles, result) }
+
   var regions = List<Region>(), rims = List<Rim>()
   regions.reserve(tiles.sum(patches => patches.regions.size))
-  for patches in take tiles {
+  for done, patches in take tiles {
+    invariant identical(regions[..], all_patches((old tiles)[..done]))
+    invariant rims.size == done and are_rims_of(old tiles, rims)
+
     rims.push(Rim { first_patch: regions.size, marks: patches.rim })
     regions.append(patches.regions)
   }
 
   var connected = UnionFind.new()
   link_patches(layout, rims, edit regions, edit connected)
-  merge_connected(regions, connected).values().sorted_by(region => region.first)
+  spec sets = connected
+  by_root = merge_connected(regions, connected)
+  listed = by_root.values().sorted_by(region => region.first)
+  spec stitching = Stitching { sets, regions: by_root }
+  proof linking_and_merging_stitch(layout, old tiles, rims, regions, stitching, listed)
+  listed
 }
 
 // The map's patches are numbered a tile at a time, and this tile's begin at `first_patch`.
@@ -288,14 +364,7 @@ fn merge_connected(patches: [Region], take connected: UnionFind) -> Map<Int, Reg
   spec sets = old connected
   claim every amount: Amount { total(amount, result.values()) == total(amount, patches) }
 
-  // A region is only certain if none of its patches is beside a gap, or could have another level.
-  claim every number, patch in patches {
-    result.get(sets.smallest_in_set(number)) is some(region)
-      and region.spans(patch)
-      and if region.is_certain() {
-        patch.gaps.is_empty() and patch.highest_level <= patch.lowest_level
-      }
-  }
+  claim Stitching { sets, regions: result }.is_made_of(patches)
 
   var by_root = Map<Int, Region>()
   for number, patch in patches {
@@ -306,6 +375,17 @@ fn merge_connected(patches: [Region], take connected: UnionFind) -> Map<Int, Reg
 
     invariant every each in 0..number {
       by_root.get(sets.smallest_in_set(each)) is some(region) and region.spans(patches[each])
+    }
+
+    invariant every root, _ in by_root {
+      any each in 0..number { sets.smallest_in_set(each) == root }
+    }
+
+    invariant every root: Int {
+      every amount: Amount {
+        set_total(amount, patches, sets, root, number)
+          == if by_root.get(root) is some(region) { amount.in_region(region) } else { 0 }
+      }
     }
 
     by_root.get_or_insert(connected.find(number), Region.starting_at(patch.first)).merge(patch)

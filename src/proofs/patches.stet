@@ -106,6 +106,9 @@ spec fn patch_at(rims: [Rim], tile: Int, index: Int) -> Int? {
 spec fn only_gain_gaps(before: [Region], after: [Region]) -> Bool {
   before.size == after.size
     and (every i, region in after { region.spans(before[i]) })
+    and (every i, region in after {
+      every amount: Amount { amount.in_region(region) == amount.in_region(before[i]) }
+    })
     and every amount: Amount { total(amount, after) == total(amount, before) }
 }
 
@@ -119,6 +122,59 @@ spec fn are_linked_before(
   every tile in 0..end {
     every contact: Contact {
       if layout.is_contact(tile, contact) { is_linked(rims, regions, connected, tile, contact) }
+    }
+  }
+}
+
+spec fn are_rims_of(tiles: [Patches], rims: [Rim]) -> Bool {
+  rims.size <= tiles.size and every tile, rim in rims {
+    rim.first_patch == all_patches(tiles[..tile]).size and identical(rim.marks, tiles[tile].rim)
+  }
+}
+
+proof fn gaps_change_no_total(before: [Region], after: [Region], sets: UnionFind, end: Int) {
+  require only_gain_gaps(before, after)
+  claim every root: Int {
+    every amount: Amount {
+      set_total(amount, after, sets, root, end) == set_total(amount, before, sets, root, end)
+    }
+  }
+
+  if end > 0 { gaps_change_no_total(before, after, sets, end - 1) }
+}
+
+proof fn gaps_are_never_lost(region: Region, patch: Region) {
+  require region.spans(patch)
+  claim if region.gaps.is_empty() { patch.gaps.is_empty() }
+}
+
+proof fn linking_and_merging_stitch(
+  layout: Layout,
+  tiles: [Patches],
+  rims: [Rim],
+  linked: [Region],
+  stitching: Stitching,
+  listed: [Region],
+) {
+  require rims.size == tiles.size, are_rims_of(tiles, rims)
+  require only_gain_gaps(all_patches(tiles), linked)
+  require are_linked_before(layout.tile_count(), layout, rims, linked, stitching.sets)
+  require stitching.is_made_of(linked), is_permutation(listed, stitching.regions.values())
+  claim stitching.lists(layout, tiles, listed)
+
+  gaps_change_no_total(all_patches(tiles), linked, stitching.sets, linked.size)
+  prove every number, patch in all_patches(tiles) {
+    if linked[number].gaps.is_empty() { patch.gaps.is_empty() }
+  } by {
+    gaps_are_never_lost(linked[number], patch)
+  }
+
+  prove stitching.is_made_of(all_patches(tiles))
+  prove every tile: Int {
+    every contact: Contact {
+      if is_linked(rims, linked, stitching.sets, tile, contact) {
+        stitching.is_joined_at(tiles, tile, contact)
+      }
     }
   }
 }
