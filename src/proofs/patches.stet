@@ -132,17 +132,6 @@ spec fn are_rims_of(tiles: [Patches], rims: [Rim]) -> Bool {
   }
 }
 
-proof fn gaps_change_no_total(before: [Region], after: [Region], sets: UnionFind, end: Int) {
-  require only_gain_gaps(before, after)
-  claim every root: Int {
-    every amount: Amount {
-      set_total(amount, after, sets, root, end) == set_total(amount, before, sets, root, end)
-    }
-  }
-
-  if end > 0 { gaps_change_no_total(before, after, sets, end - 1) }
-}
-
 proof fn gaps_are_never_lost(region: Region, patch: Region) {
   require region.spans(patch)
   claim if region.gaps.is_empty() { patch.gaps.is_empty() }
@@ -162,7 +151,6 @@ proof fn linking_and_merging_stitch(
   require stitching.is_made_of(linked), is_permutation(listed, stitching.regions.values())
   claim stitching.lists(layout, tiles, listed)
 
-  gaps_change_no_total(all_patches(tiles), linked, stitching.sets, linked.size)
   prove every number, patch in all_patches(tiles) {
     if linked[number].gaps.is_empty() { patch.gaps.is_empty() }
   } by {
