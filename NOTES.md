@@ -1,23 +1,23 @@
 # Notes
 
 ## Open questions
-- **Should a SHA256SUMS that has all of the map's tiles be fetched twice?** Here the first such copy is used. If it broke off before a tile that's beyond the map, that tile is never seen, and the run isn't refused. It takes a server that gives no length, or a list that's still being written, as well as a map.json that's too small.
+None.
 
 ## Rules that must always hold
-1. Water stands as high as it can without running off the edge of the map, and no higher.
-2. With all tiles present, I get the same depths, ponds and volumes however the map is divided.
-3. A depth that's given as a number is right whatever the missing tiles hold. Any other depth is marked uncertain.
+1. Water stands as high as it can without leaving by the map's edge or an outlet, and no higher. So adding a drain never deepens it.
+2. With all tiles present, I get the same depths, ponds, volumes and drain states however the map is divided, whatever the order of the drains, and whatever was run before.
+3. A depth that's given as a number is right whatever the missing tiles hold. Any other depth is marked uncertain. Nothing that unknown ground could change, even through a culvert, is given as certain.
 4. Each pond is listed once, with all its water, and is only called certain if no unknown ground could change it.
 5. A tile that arrives damaged is never taken for ground.
-6. Resuming keeps finished summaries, and gives the same answer as a run that was never interrupted.
+6. Resuming keeps finished summaries, and gives the same answer as a run that was never interrupted. Editing the drains fetches no kept tile again, and remakes at most the summaries of tiles that hold an end of a drain that was added, changed or removed.
 7. Only a few tiles are in memory at a time.
-8. A tile that the store lists is never left out of the answer without my being told.
+8. A tile that the store lists is never left out of the answer without my being told, within the limit on SHA256SUMS that README.md gives.
 9. A run that's refused leaves my earlier results and summaries as they were.
 
 ## Other rules
 - The store is a folder or an HTTP address with no sign-in, in the form that README.md gives.
 - Water crosses the corners of cells, so a diagonal levee that's one cell thick leaks.
-- NODATA is unknown ground, just like a missing tile. So a survey that's ringed by NODATA is uncertain everywhere, until its sea is given a height.
+- NODATA is unknown ground, just like a missing tile. So a survey that's ringed by NODATA is uncertain everywhere, until its sea is given a height or its river an outlet.
 - The results describe the latest run. One that lacks tiles replaces earlier results, and exits with 3. The summaries stay, so the next good run restores them.
 - Heights are rounded to the nearest centimeter as they're read, with halves away from zero.
 - A value is NODATA if it's the same 32-bit float as the header's mark, which is -9999 if there's none.
@@ -30,9 +30,13 @@
 - A tile beyond the map is looked for in the copies of map.json and SHA256SUMS that the run would use, once all their attempts are over. The refusal names the first, by row number and then by column number.
 - A listed name such as `r01c02.asc` is judged by its numbers. It refuses the run if it's beyond the map, and otherwise it's ignored, since that tile's name is `r1c2.asc`.
 - A summary is made again if it was saved by a version of the program that read tiles differently.
-- If a tile has a summary but is gone from both work/ and the store, its own depths are uncertain, and the other tiles' depths still use its summary.
+- If a tile has a summary but is gone from both work/ and the store, its own depths are uncertain, and so is any drain with an end on it. The rest of the map still uses its summary, unless that was made for drains that end on other cells of the tile. Then it's missing like any other tile.
 - A pond beside unknown ground isn't certain even if its level is, since it may go on there. Water on both sides of unknown ground is listed as separate ponds.
 - The order of the lines in ponds.csv and uncertain.csv depends on the division: first those inside each tile, and then those that reach a tile's edge.
 - A run is refused while another uses OUT, or if the store is inside OUT. It removes depth files that are named like tiles which the map no longer has.
+- A number in the drains file is spelled like a height, so it may have a sign or an exponent, but no spaces around it. A `level_m` of -9999 is a level, and not NODATA.
+- Drains' names, their kinds and the header are compared exactly, with their case and spaces. Names are written to drain_report.csv unchanged.
+- The drains file has to be UTF-8. A bad drain that spans lines, by a line break within quotes, is named by its first line.
+- On 16 million cells, 10,000 drains at most double the time and the memory, even in one long chain.
 - A map.json that makes more than 1,000,000 tiles, or is beyond any other limit, counts as a failed fetch.
 - The other limits come from the sizes of numbers: heights within 100 km, tiles of up to 65,535 cells a side, maps of up to a billion a side, a north-west corner within a million km of the origin, and cells of up to 1 km. The corner and the cell size are in whole millimeters. Memory runs out well before the largest tiles and maps.

@@ -44,6 +44,8 @@ STORE and OUT may themselves be links. A link inside either one that leads out o
 
 A run is refused, with exit 1 and OUT as it was, if SHA256SUMS lists a tile whose row or column map.json doesn't have. Enlarge map.json, or to crop the map, take the tile out of SHA256SUMS. Files that aren't listed are ignored, and so are other listed names, such as `old/r0c1.asc` or `r0c1.prj`.
 
+That check has a limit. The first copy of SHA256SUMS that has all the map's tiles is used, so if it broke off before a tile that's beyond the map, that tile is never seen and the run isn't refused. It takes a server that gives no length, or a list that's still being written, as well as a map.json that's too small.
+
 ## The results
 
 | In OUT | What it holds |
