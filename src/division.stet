@@ -28,9 +28,9 @@ pub spec fn Division.cut(self, surface: Surface, tile: Int) -> List<Level> {
 pub spec fn Division.heights(self, tile: Int) -> List<Level> { @cut(@ground, tile) }
 
 // Whether `rim` has the surface's levels on a tile's rim.
-pub spec fn Division.is_on_rim(self, surface: Surface, tile: Int, rim: [Level]) -> Bool {
-  rim.size == @layout.shape_of(tile).rim_size()
-    and every index, level in rim { level == surface.at(@layout.rim_spot(tile, index)) }
+pub spec fn Division.is_at_exits(self, surface: Surface, tile: Int, exits: [Level]) -> Bool {
+  exits.size == @layout.shape_of(tile).rim_size()
+    and every index, level in exits { level == surface.at(@layout.rim_spot(tile, index)) }
 }
 
 pub proof fn water_covers_tile(map: Division, water: Surface, tile: Int) {

@@ -6,7 +6,7 @@ import ./ascii_grid
 import ./catalog { Catalog, Source }
 import ./findings { Border }
 import ./ground { Ground }
-import ./join { RimLevels }
+import ./join { ExitLevels }
 import ./layout { Tile }
 import ./report { MissingTile, Report, Totals }
 import ./store { Canceled, Store, Unavailable }
@@ -49,12 +49,12 @@ fn Run.write_depths(self, tiles: [Tile]) -> List<Revisit> {
   // succeeded.
   claim before Workspace.save_findings(_, _, _) { Workspace.begin_results returned _ }
 
-  (rims, arrivals) = @find_rim_levels(tiles)
+  (exits, arrivals) = @find_exit_levels(tiles)
   @workspace.begin_results(tiles)
-  tasks.map_index(tiles.size, max_tasks: @jobs, i => @revisit(tiles[i], rims[i], arrivals[i]))
+  tasks.map_index(tiles.size, max_tasks: @jobs, i => @revisit(tiles[i], exits[i], arrivals[i]))
 }
 
-fn Run.find_rim_levels(self, tiles: [Tile]) -> (List<RimLevels>, List<Arrival>) {
+fn Run.find_exit_levels(self, tiles: [Tile]) -> (List<ExitLevels>, List<Arrival>) {
   var summaries = List<Summary>(), arrivals = List<Arrival>()
   visits = tasks.map(tiles, max_tasks: @jobs, tile => @visit(tile))
   for (summary, arrival) in take visits {
@@ -65,7 +65,7 @@ fn Run.find_rim_levels(self, tiles: [Tile]) -> (List<RimLevels>, List<Arrival>) 
   (kept, made) = (arrivals.count(each => each is :kept), arrivals.count(each => each is :arrived))
   Log.line("Summaries: {kept} kept, {made} new")
 
-  (join.rim_levels(@catalog.survey.layout(), summaries), arrivals)
+  (join.exit_levels(@catalog.survey.layout(), summaries), arrivals)
 }
 
 fn Run.visit(self, tile: Tile) -> (Summary, Arrival) {
@@ -98,10 +98,10 @@ fn Run.summarize(self, source: Source) -> (Summary, Arrival) {
   (summary, :arrived)
 }
 
-fn Run.revisit(self, tile: Tile, rim: RimLevels, first_arrival: Arrival) -> Revisit {
+fn Run.revisit(self, tile: Tile, exits: ExitLevels, first_arrival: Arrival) -> Revisit {
   (ground, arrival) = @reload(tile, first_arrival)
   survey = @catalog.survey
-  found = compute(() => findings.on_tile(survey, tile, Water.on(ground, rim)))
+  found = compute(() => findings.on_tile(survey, tile, Water.on(ground, exits)))
   @workspace.save_findings(tile, found)
   Revisit { arrival, totals: found.listing.totals, border: found.border }
 }

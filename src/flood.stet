@@ -11,7 +11,7 @@ pub data Flood { levels: List<Level>, order: List<u32> }
 
 // Whether water at these levels would stay where it is, even if it could leave at the rim.
 pub spec fn can_hold(shape: Shape, ground: [Level], levels: [Level]) -> Bool {
-  is_rim_dry(shape, ground, levels) and is_still(shape, ground, levels)
+  are_exits_dry(shape, ground, levels) and is_still(shape, ground, levels)
 }
 
 // Whether no water stands higher than the level on a cell that it touches.
@@ -25,7 +25,7 @@ pub spec fn rests_on(shape: Shape, ground: [Level], levels: [Level]) -> Bool {
   is_still(shape, ground, levels) and is_under(ground, levels)
 }
 
-spec fn is_rim_dry(shape: Shape, ground: [Level], levels: [Level]) -> Bool {
+spec fn are_exits_dry(shape: Shape, ground: [Level], levels: [Level]) -> Bool {
   levels.size == ground.size and every cell in 0..levels.size {
     if shape.is_rim(cell) { levels[cell] <= ground[cell] }
   }
@@ -88,7 +88,7 @@ pub fn fill(shape: Shape, ground: [Level]) -> Flood {
       level == above_all or shore.has(each, level) or is_listed(order, each)
     }
 
-    invariant is_rim_dry(shape, ground, levels) and is_full(shape, ground, levels)
+    invariant are_exits_dry(shape, ground, levels) and is_full(shape, ground, levels)
     invariant every each, level in levels {
       shore.has(each, level) or is_drained_into(shape, ground, levels, each)
     }
@@ -119,7 +119,7 @@ fn drain_neighbors(
   edit shore: Shore,
 ) {
   proved require 0 <= cell < ground.size == shape.cell_count()
-  proved require is_rim_dry(shape, ground, levels) and is_full(shape, ground, levels)
+  proved require are_exits_dry(shape, ground, levels) and is_full(shape, ground, levels)
   proved require shore.is_current(levels, levels[cell]) and is_final(ground, levels, levels[cell])
   claim is_under(levels, old levels) and is_full(shape, ground, levels)
   claim is_drained_into(shape, ground, levels, cell)

@@ -5,13 +5,13 @@ import ./flood
 import ./grid { Level, above_all, are_balanced, is_under, level_at }
 import ./ground { Guess }
 import ./layout { Contact, Layout, RimPlace, rim_place_is_on_map }
-import ./summary { Drainage, RimCell, Summary }
+import ./summary { Drainage, ExitCell, Summary }
 import ./terrain { Surface }
 
 part proofs/join, proofs/network
 
 // The water level on each cell of a tile's rim, for each guess at the map's unknown ground.
-pub data RimLevels { lowest: List<Level>, highest: List<Level> }
+pub data ExitLevels { lowest: List<Level>, highest: List<Level> }
 
 pub spec fn are_summaries_of(map: Division, summaries: [Summary], guess: Guess) -> Bool {
   summaries.size == map.layout.tile_count() and every tile in 0..summaries.size {
@@ -20,12 +20,12 @@ pub spec fn are_summaries_of(map: Division, summaries: [Summary], guess: Guess) 
 }
 
 // Whether a tile's rim has these levels in the answer for any map that the summaries stand for.
-pub spec fn is_right_rim(
+pub spec fn are_right_exits(
   layout: Layout,
   summaries: [Summary],
   guess: Guess,
   tile: Int,
-  rim: [Level],
+  exits: [Level],
 ) -> Bool {
   opaque
 
@@ -34,27 +34,27 @@ pub spec fn is_right_rim(
       if map.layout == layout
           and are_summaries_of(map, summaries, guess)
           and map.terrain().is_filled_by(water) {
-        map.is_on_rim(water, tile, rim)
+        map.is_at_exits(water, tile, exits)
       }
     }
   }
 }
 
-pub fn rim_levels(layout: Layout, summaries: [Summary]) -> List<RimLevels> {
+pub fn exit_levels(layout: Layout, summaries: [Summary]) -> List<ExitLevels> {
   require summaries.size == layout.tile_count()
 
   // Each rim gets the levels that it would have if the map had been solved whole.
   claim result.size == summaries.size
-  claim every tile, rim in result {
-    is_right_rim(layout, summaries, :lowest, tile, rim.lowest)
-      and is_right_rim(layout, summaries, :highest, tile, rim.highest)
+  claim every tile, exits in result {
+    are_right_exits(layout, summaries, :lowest, tile, exits.lowest)
+      and are_right_exits(layout, summaries, :highest, tile, exits.highest)
   }
 
   (low, high) = (Network.of(layout, summaries, :lowest), Network.of(layout, summaries, :highest))
   (lowest, highest) = (low.overflow_levels(), high.overflow_levels())
-  List.filled_by(summaries.size, tile => RimLevels {
-    lowest: low.rim_levels(tile, lowest),
-    highest: high.rim_levels(tile, highest),
+  List.filled_by(summaries.size, tile => ExitLevels {
+    lowest: low.exit_levels(tile, lowest),
+    highest: high.exit_levels(tile, highest),
   })
 }
 
@@ -146,12 +146,12 @@ fn Network.add_contact(
       == (held and @holds_at(levels, tile, contact))
   }
 
-  near = @summaries[tile].assuming(@guess).rim[contact.index]
+  near = @summaries[tile].assuming(@guess).exits[contact.index]
   from = @first_basins[tile] + (near.basin else return)
   place = contact.neighbor else return basins.add_outlet(from, near.height)
   if place.tile < tile { return }  // That tile has added this contact already.
 
-  far = @summaries[place.tile].assuming(@guess).rim[place.index]
+  far = @summaries[place.tile].assuming(@guess).exits[place.index]
   to = @first_basins[place.tile] + (far.basin else return)
   edit level = crossings.get_or_insert((from, to), above_all)
   level = min(level, max(near.height, far.height))
@@ -168,15 +168,15 @@ fn connect_all(edit basins: Basins, crossings: Crossings) {
   for (from, to), level in crossings { basins.connect(from, to, level) }
 }
 
-fn Network.rim_levels(self, tile: Int, levels: [Level]) -> List<Level> {
+fn Network.exit_levels(self, tile: Int, levels: [Level]) -> List<Level> {
   proved require @is_numbered() and @is_filled_by(levels) and @layout.has_tile(tile)
-  claim is_right_rim(@layout, @summaries, @guess, tile, result)
+  claim are_right_exits(@layout, @summaries, @guess, tile, result)
 
-  rim: List<Level> = @summaries[tile].assuming(@guess).rim.map(cell => {
+  exits: List<Level> = @summaries[tile].assuming(@guess).exits.map(cell => {
     basin = cell.basin else return above_all
     max(cell.height, levels[@first_basins[tile] + basin])
   })
 
-  proof rim_is_right(self, levels, tile, rim)
-  rim
+  proof exits_are_right(self, levels, tile, exits)
+  exits
 }

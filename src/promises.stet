@@ -41,12 +41,12 @@ pub fn TiledMap.solve(self, tile: Int, cell: Int) -> Cell {
   claim @has_answer(@layout.spot(tile, cell), result)
 
   summaries = @grounds.map(ground => Summary.of(ground))
-  rim = join.rim_levels(@layout, summaries)[tile]
-  found = Water.on(@grounds[tile], rim)
+  exits = join.exit_levels(@layout, summaries)[tile]
+  found = Water.on(@grounds[tile], exits)
   proof {
     cell_is_on_map(@layout, tile, cell)
-    level_is_right(self, summaries, :lowest, tile, cell, rim.lowest, found.lowest)
-    level_is_right(self, summaries, :highest, tile, cell, rim.highest, found.highest)
+    level_is_right(self, summaries, :lowest, tile, cell, exits.lowest, found.lowest)
+    level_is_right(self, summaries, :highest, tile, cell, exits.highest, found.highest)
   }
 
   found.cell(cell)

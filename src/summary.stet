@@ -1,5 +1,6 @@
 // How a tile's hollows spill toward its edges, which is all that the rest of the map needs to know
 // about it. A summary grows with the tile's rim, and not with its area.
+import bytes { Bytes }
 import graph { UnionFind }
 import ./flood
 import ./grid { Level, Shape, above_all, are_balanced, below_all, level_at }
@@ -9,15 +10,16 @@ part proofs/summary
 
 // A basin is the cells that drain to one low point of the rim, without having to rise any higher
 // than it takes to leave the tile at all. A cell that's `above_all` is in no basin.
-pub data RimCell { height: Level, basin: u32? }
+pub data ExitCell { height: Level, basin: u32? }
 
 // Water passes between these two basins once it reaches `level`.
 pub data Spill { from: u32, to: u32, level: Level }
 
-pub data Drainage { basin_count: u32, rim: List<RimCell>, spills: List<Spill> }
+pub data Drainage { basin_count: u32, exits: List<ExitCell>, spills: List<Spill> }
+pub Drainage is Bytes { exits as "rim" }
 
 // The level on a rim cell, if the tile's basins have these levels.
-pub spec fn RimCell.level(self, basin_levels: [Level]) -> Level {
+pub spec fn ExitCell.level(self, basin_levels: [Level]) -> Level {
   level_in(@basin, @height, basin_levels)
 }
 
@@ -32,21 +34,21 @@ pub spec fn Drainage.is_still(self, basin_levels: [Level]) -> Bool {
 }
 
 // Whether the water in the basins and the water on the cells look the same from outside the tile.
-pub spec fn Drainage.agree_on_rim(
+pub spec fn Drainage.agree_at_exits(
   self,
   shape: Shape,
   basin_levels: [Level],
   levels: [Level],
 ) -> Bool {
-  levels.size == shape.cell_count() and every index, cell in @rim {
+  levels.size == shape.cell_count() and every index, cell in @exits {
     cell.level(basin_levels) == max(cell.height, levels[shape.rim_cell(index)])
   }
 }
 
-pub spec fn Drainage.has_rim_of(self, shape: Shape, heights: [Level]) -> Bool {
+pub spec fn Drainage.has_exits_of(self, shape: Shape, heights: [Level]) -> Bool {
   heights.size == shape.cell_count()
-    and @rim.size == shape.rim_size()
-    and every index, cell in @rim {
+    and @exits.size == shape.rim_size()
+    and every index, cell in @exits {
       cell.height == heights[shape.rim_cell(index)]
         and if cell.basin is some(basin) { basin < @basin_count } else { cell.height == above_all }
     }
@@ -59,7 +61,7 @@ pub spec fn Drainage.invents_no_spill(self, shape: Shape, heights: [Level]) -> B
   every levels: List<Level> {
     if flood.is_still(shape, heights, levels) {
       any basin_levels: List<Level> {
-        @is_still(basin_levels) and @agree_on_rim(shape, basin_levels, levels)
+        @is_still(basin_levels) and @agree_at_exits(shape, basin_levels, levels)
       }
     }
   }
@@ -72,7 +74,7 @@ pub spec fn Drainage.misses_no_spill(self, shape: Shape, heights: [Level]) -> Bo
   every basin_levels: List<Level> {
     if @is_still(basin_levels) {
       any levels: List<Level> {
-        flood.rests_on(shape, heights, levels) and @agree_on_rim(shape, basin_levels, levels)
+        flood.rests_on(shape, heights, levels) and @agree_at_exits(shape, basin_levels, levels)
       }
     }
   }
@@ -82,7 +84,7 @@ pub spec fn Drainage.misses_no_spill(self, shape: Shape, heights: [Level]) -> Bo
 pub spec fn Drainage.stands_for(self, shape: Shape, heights: [Level]) -> Bool {
   opaque
 
-  @has_rim_of(shape, heights)
+  @has_exits_of(shape, heights)
     and (every spill in @spills { spill.from < @basin_count and spill.to < @basin_count })
     and @invents_no_spill(shape, heights)
     and @misses_no_spill(shape, heights)
@@ -147,8 +149,8 @@ fn find_drainage(shape: Shape, heights: [Level]) -> Drainage {
     }
   }
 
-  rim = shape.rim().map(cell => RimCell { height: heights[cell], basin: basins[cell] })
-  drainage = Drainage { basin_count, rim, spills }
+  exits = shape.rim().map(cell => ExitCell { height: heights[cell], basin: basins[cell] })
+  drainage = Drainage { basin_count, exits, spills }
   proof seeds_show_the_basins(shape, heights, filled.levels, basins, seeds, drainage)
   proof basins_show_the_cells(shape, heights, filled.levels, basins, drainage)
   drainage
@@ -208,12 +210,12 @@ test "two valleys spill into each other at the pass between them" {
   drainage = find_drainage(Shape { rows: 3, columns: 3 }, [8, 9, 8, 1, 5, 2, 8, 9, 8])
   expect drainage.basin_count == 2
   expect drainage.spills == [Spill { from: 0, to: 1, level: 5 }]
-  expect drainage.rim[3] == RimCell { height: 1, basin: 0 }
-  expect drainage.rim[4] == RimCell { height: 2, basin: 1 }
+  expect drainage.exits[3] == ExitCell { height: 1, basin: 0 }
+  expect drainage.exits[4] == ExitCell { height: 2, basin: 1 }
 }
 
 test "a missing tile may let all water through, or none" {
   summary = Summary.of(Ground.unknown(Shape { rows: 1, columns: 2 }))
-  expect summary.assuming(:lowest).rim.all(cell => cell.basin == 0)
-  expect summary.assuming(:highest).rim.all(cell => cell.basin is none)
+  expect summary.assuming(:lowest).exits.all(cell => cell.basin == 0)
+  expect summary.assuming(:highest).exits.all(cell => cell.basin is none)
 }

@@ -2,7 +2,7 @@
 import ./flood
 import ./grid { Height, Level, Shape, is_under, level_at }
 import ./ground { Ground, Guess }
-import ./join { RimLevels }
+import ./join { ExitLevels }
 
 part proofs/water
 
@@ -26,7 +26,7 @@ pub fn Cell.depth(self) -> Int? {
 // A tile's true ground, and the water on it.
 pub spec data Truth { heights: List<Level>, levels: List<Level> }
 
-pub spec fn Truth.rim(self, shape: Shape) -> List<Level> {
+pub spec fn Truth.exits(self, shape: Shape) -> List<Level> {
   opaque
 
   claim result.size == shape.rim_size()
@@ -58,25 +58,25 @@ pub spec fn Truth.is_settled(self, shape: Shape) -> Bool {
 }
 
 // Whether water settles at `bound` or above, if the ground and the rim's water are at least these.
-pub spec fn is_lower_bound(shape: Shape, heights: [Level], rim: [Level], bound: [Level]) -> Bool {
+pub spec fn is_lower_bound(shape: Shape, heights: [Level], exits: [Level], bound: [Level]) -> Bool {
   opaque
 
   every truth: Truth {
     if truth.is_settled(shape)
         and is_under(heights, truth.heights)
-        and is_under(rim, truth.rim(shape)) {
+        and is_under(exits, truth.exits(shape)) {
       is_under(bound, truth.levels)
     }
   }
 }
 
-pub spec fn is_upper_bound(shape: Shape, heights: [Level], rim: [Level], bound: [Level]) -> Bool {
+pub spec fn is_upper_bound(shape: Shape, heights: [Level], exits: [Level], bound: [Level]) -> Bool {
   opaque
 
   every truth: Truth {
     if truth.is_settled(shape)
         and is_under(truth.heights, heights)
-        and is_under(truth.rim(shape), rim) {
+        and is_under(truth.exits(shape), exits) {
       is_under(truth.levels, bound)
     }
   }
@@ -89,21 +89,21 @@ pub type Water {
 }
 
 // Whether these are the levels for just this guess and this rim.
-pub spec fn is_exact(ground: Ground, guess: Guess, rim: [Level], levels: [Level]) -> Bool {
-  is_lower_bound(ground.shape, ground.guessed(guess), rim, levels)
-    and is_upper_bound(ground.shape, ground.guessed(guess), rim, levels)
+pub spec fn is_exact(ground: Ground, guess: Guess, exits: [Level], levels: [Level]) -> Bool {
+  is_lower_bound(ground.shape, ground.guessed(guess), exits, levels)
+    and is_upper_bound(ground.shape, ground.guessed(guess), exits, levels)
 }
 
-pub fn Water.on(take ground: Ground, rim: RimLevels) -> Water {
+pub fn Water.on(take ground: Ground, exits: ExitLevels) -> Water {
   // If the true water is within its bounds on the rim, it's within them on every cell, and no
   // closer bounds would do.
   claim result.ground == old ground
-  claim is_exact(result.ground, :lowest, rim.lowest, result.lowest)
-  claim is_exact(result.ground, :highest, rim.highest, result.highest)
+  claim is_exact(result.ground, :lowest, exits.lowest, result.lowest)
+  claim is_exact(result.ground, :highest, exits.highest, result.highest)
 
-  lowest = find_levels(ground, :lowest, rim.lowest)
-  is_certain = ground.is_all_known() and rim.lowest == rim.highest
-  highest = if is_certain { copy lowest } else { find_levels(ground, :highest, rim.highest) }
+  lowest = find_levels(ground, :lowest, exits.lowest)
+  is_certain = ground.is_all_known() and exits.lowest == exits.highest
+  highest = if is_certain { copy lowest } else { find_levels(ground, :highest, exits.highest) }
   Water { ground, lowest, highest }
 }
 
@@ -121,8 +121,8 @@ pub fn Water.cell(self, cell: Int) -> Cell {
 }
 
 // Water that stands on the rim holds back the rest just as ground of that height would.
-fn find_levels(ground: Ground, guess: Guess, rim_levels: [Level]) -> List<Level> {
-  claim is_exact(ground, guess, rim_levels, result)
+fn find_levels(ground: Ground, guess: Guess, exit_levels: [Level]) -> List<Level> {
+  claim is_exact(ground, guess, exit_levels, result)
 
   shape = ground.shape
   var heights = ground.assuming(guess)
@@ -132,17 +132,17 @@ fn find_levels(ground: Ground, guess: Guess, rim_levels: [Level]) -> List<Level>
       position = shape.rim_position(each)
       height
         == if shape.is_rim(each) and position < index {
-          level_at(rim_levels, position)
+          level_at(exit_levels, position)
         } else {
           guessed[each]
         }
     }
 
     proof grid.rim_has_no_repeats(shape, index)
-    heights[cell] = rim_levels[index]
+    heights[cell] = exit_levels[index]
   }
 
   filled = flood.fill(shape, heights)
-  proof flood_is_a_bound(shape, guessed, rim_levels, heights, filled.levels)
+  proof flood_is_a_bound(shape, guessed, exit_levels, heights, filled.levels)
   filled.levels
 }

@@ -30,9 +30,9 @@ spec fn Network.stands_for(self, map: Division) -> Bool {
   @layout == map.layout and @is_numbered() and are_summaries_of(map, @summaries, @guess)
 }
 
-spec fn Network.agrees_on_rim(self, levels: [Level], water: Surface, tile: Int) -> Bool {
+spec fn Network.agrees_at_exits(self, levels: [Level], water: Surface, tile: Int) -> Bool {
   every index in 0..@layout.shape_of(tile).rim_size() {
-    @rim_level(levels, tile, index) == water.at(@layout.rim_spot(tile, index))
+    @exit_level(levels, tile, index) == water.at(@layout.rim_spot(tile, index))
   }
 }
 
@@ -48,7 +48,7 @@ spec fn Network.matches_on(
 
   @holds_within(levels, tile)
     and map.is_still_on(water, tile)
-    and @agrees_on_rim(levels, water, tile)
+    and @agrees_at_exits(levels, water, tile)
 }
 
 spec fn Network.matches_before(
@@ -71,7 +71,7 @@ proof fn tile_matches(network: Network, map: Division, levels: [Level], water: S
   require network.stands_for(map), map.layout.has_tile(tile)
   require map.is_still_on(water, tile), is_under(map.heights(tile), map.cut(water, tile))
   require drainage.is_still(network.cut(levels, tile))
-  require drainage.agree_on_rim(shape, network.cut(levels, tile), map.cut(water, tile))
+  require drainage.agree_at_exits(shape, network.cut(levels, tile), map.cut(water, tile))
 
   claim network.matches_on(map, levels, water, tile)
 
@@ -124,7 +124,7 @@ proof fn carry_to_basins(network: Network, map: Division, water: Surface, end: I
       every own: List<Level> {
         if network.matches_before(map, earlier, water, tile)
             and drainage.is_still(own)
-            and drainage.agree_on_rim(shape, own, map.cut(water, tile)) {
+            and drainage.agree_at_exits(shape, own, map.cut(water, tile)) {
           any levels: List<Level> { network.matches_before(map, levels, water, end) }
         }
       }
@@ -155,7 +155,7 @@ proof fn carry_to_map(network: Network, map: Division, levels: [Level], end: Int
       every cells: List<Level> {
         if network.matches_before(map, levels, earlier, tile)
             and flood.rests_on(shape, map.heights(tile), cells)
-            and drainage.agree_on_rim(shape, own, cells) {
+            and drainage.agree_at_exits(shape, own, cells) {
           any water: Surface { network.matches_before(map, levels, water, end) }
         }
       }
@@ -170,7 +170,7 @@ proof fn carry_to_map(network: Network, map: Division, levels: [Level], end: Int
   }
 }
 
-proof fn rim_place_matches(
+proof fn exit_matches(
   network: Network,
   map: Division,
   levels: [Level],
@@ -182,8 +182,8 @@ proof fn rim_place_matches(
     network.matches(map, levels, water),
     map.layout.has_rim_place(tile, index)
 
-  spec (cell, spot) = (network.rim_cell(tile, index), map.layout.rim_spot(tile, index))
-  claim network.rim_level(levels, tile, index) == water.at(spot)
+  spec (cell, spot) = (network.exit_cell(tile, index), map.layout.rim_spot(tile, index))
+  claim network.exit_level(levels, tile, index) == water.at(spot)
   claim cell.height == map.ground.at(spot) and (cell.basin is not none or cell.height == above_all)
 }
 
@@ -202,9 +202,9 @@ proof fn basins_hold_at_seams(
   prove every contact: Contact {
     if map.layout.is_contact(tile, contact) { network.holds_at(levels, tile, contact) }
   } by {
-    rim_place_matches(network, map, levels, water, tile, contact.index)
+    exit_matches(network, map, levels, water, tile, contact.index)
     if contact.neighbor is some(far) {
-      rim_place_matches(network, map, levels, water, far.tile, far.index)
+      exit_matches(network, map, levels, water, far.tile, far.index)
       division.each_tile_holds(map, water, far.tile)
 
       // The two sides are balanced because no water crosses the other way either.
@@ -228,10 +228,10 @@ proof fn map_holds_at_seams(
   prove every contact: Contact {
     if map.layout.is_contact(tile, contact) { map.holds_at(water, tile, contact) }
   } by {
-    rim_place_matches(network, map, levels, water, tile, contact.index)
+    exit_matches(network, map, levels, water, tile, contact.index)
     prove network.holds_at(levels, tile, contact)
     if contact.neighbor is some(far) {
-      rim_place_matches(network, map, levels, water, far.tile, far.index)
+      exit_matches(network, map, levels, water, far.tile, far.index)
       back = Contact { index: far.index, neighbor: RimPlace { tile, index: contact.index } }
       prove network.holds_at(levels, far.tile, back)
     }
@@ -248,12 +248,12 @@ proof fn basins_hold_no_less(
 ) {
   require network.stands_for(map), map.layout.has_rim_place(tile, index)
   require network.is_filled_by(levels), map.terrain().is_filled_by(water)
-  claim water.at(map.layout.rim_spot(tile, index)) <= network.rim_level(levels, tile, index)
+  claim water.at(map.layout.rim_spot(tile, index)) <= network.exit_level(levels, tile, index)
 
   carry_to_basins(network, map, water, network.summaries.size)
   prove every carried: List<Level> {
     if network.matches(map, carried, water) {
-      water.at(map.layout.rim_spot(tile, index)) <= network.rim_level(levels, tile, index)
+      water.at(map.layout.rim_spot(tile, index)) <= network.exit_level(levels, tile, index)
     }
   } by {
     prove every each in 0..network.summaries.size {
@@ -262,7 +262,7 @@ proof fn basins_hold_no_less(
       basins_hold_at_seams(network, map, carried, water, each)
     }
 
-    rim_place_matches(network, map, carried, water, tile, index)
+    exit_matches(network, map, carried, water, tile, index)
   }
 }
 
@@ -276,7 +276,7 @@ proof fn basins_hold_no_more(
 ) {
   require network.stands_for(map), map.layout.has_rim_place(tile, index)
   require network.can_hold(levels), map.terrain().is_filled_by(water)
-  claim network.rim_level(levels, tile, index) <= water.at(map.layout.rim_spot(tile, index))
+  claim network.exit_level(levels, tile, index) <= water.at(map.layout.rim_spot(tile, index))
 
   carry_to_map(network, map, levels, network.summaries.size)
   spot = map.layout.rim_spot(tile, index)
@@ -284,7 +284,7 @@ proof fn basins_hold_no_more(
   prove map.terrain().is_limit(spot, water.at(spot))
   prove every carried: Surface {
     if network.matches(map, levels, carried) {
-      network.rim_level(levels, tile, index) <= water.at(spot)
+      network.exit_level(levels, tile, index) <= water.at(spot)
     }
   } by {
     prove every each in 0..network.summaries.size {
@@ -297,22 +297,22 @@ proof fn basins_hold_no_more(
   }
 }
 
-proof fn rim_is_right(network: Network, levels: [Level], tile: Int, rim: [Level]) {
+proof fn exits_are_right(network: Network, levels: [Level], tile: Int, exits: [Level]) {
   require network.is_numbered(), network.is_filled_by(levels), network.layout.has_tile(tile)
-  require rim.size == network.drainage(tile).rim.size
-  require every index, level in rim { level == network.rim_level(levels, tile, index) }
-  claim is_right_rim(network.layout, network.summaries, network.guess, tile, rim)
+  require exits.size == network.drainage(tile).exits.size
+  require every index, level in exits { level == network.exit_level(levels, tile, index) }
+  claim are_right_exits(network.layout, network.summaries, network.guess, tile, exits)
 
   prove every map: Division {
     every water: Surface {
       if map.layout == network.layout
           and are_summaries_of(map, network.summaries, network.guess)
           and map.terrain().is_filled_by(water) {
-        map.is_on_rim(water, tile, rim)
+        map.is_at_exits(water, tile, exits)
       }
     }
   } by {
-    prove every index, level in rim { level == water.at(map.layout.rim_spot(tile, index)) } by {
+    prove every index, level in exits { level == water.at(map.layout.rim_spot(tile, index)) } by {
       basins_hold_no_less(network, map, levels, water, tile, index)
       basins_hold_no_more(network, map, levels, water, tile, index)
     }

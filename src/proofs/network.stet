@@ -5,7 +5,7 @@ pub spec fn drainage_of(summaries: [Summary], guess: Guess, tile: Int) -> Draina
   opaque
 
   if 0 <= tile < summaries.size { return summaries[tile].assuming(guess) }
-  Drainage { basin_count: 0, rim: [], spills: [] }
+  Drainage { basin_count: 0, exits: [], spills: [] }
 }
 
 // Whether no two tiles' basins share a number.
@@ -27,17 +27,17 @@ spec fn Network.first(self, tile: Int) -> Int {
   if 0 <= tile < @first_basins.size { @first_basins[tile] } else { 0 }
 }
 
-spec fn Network.rim_cell(self, tile: Int, index: Int) -> RimCell {
-  rim = @drainage(tile).rim
-  if 0 <= index < rim.size { rim[index] } else { RimCell { height: above_all, basin: none } }
+spec fn Network.exit_cell(self, tile: Int, index: Int) -> ExitCell {
+  exits = @drainage(tile).exits
+  if 0 <= index < exits.size { exits[index] } else { ExitCell { height: above_all, basin: none } }
 }
 
 spec fn Network.basin_level(self, levels: [Level], tile: Int, basin: Int) -> Level {
   level_at(levels, @first(tile) + basin)
 }
 
-spec fn Network.rim_level(self, levels: [Level], tile: Int, index: Int) -> Level {
-  cell = @rim_cell(tile, index)
+spec fn Network.exit_level(self, levels: [Level], tile: Int, index: Int) -> Level {
+  cell = @exit_cell(tile, index)
   basin = cell.basin else return above_all
   max(cell.height, @basin_level(levels, tile, basin))
 }
@@ -59,11 +59,11 @@ spec fn Network.holds_within(self, levels: [Level], tile: Int) -> Bool {
 spec fn Network.holds_at(self, levels: [Level], tile: Int, contact: Contact) -> Bool {
   opaque
 
-  near = @rim_cell(tile, contact.index)
+  near = @exit_cell(tile, contact.index)
   from = near.basin else return true
   level = @basin_level(levels, tile, from)
   place = contact.neighbor else return level <= near.height
-  far = @rim_cell(place.tile, place.index)
+  far = @exit_cell(place.tile, place.index)
   to = far.basin else return true
   far_level = @basin_level(levels, place.tile, to)
   place.tile < tile or are_balanced(level, far_level, max(near.height, far.height))

@@ -162,13 +162,13 @@ proof fn level_is_right(
   guess: Guess,
   tile: Int,
   cell: Int,
-  rim: [Level],
+  exits: [Level],
   levels: [Level],
 ) {
   require map.is_valid(), map.layout.has_cell(tile, cell), summaries.size == map.grounds.size
   require every each, summary in summaries { summary.stands_for(map.grounds[each]) }
-  require join.is_right_rim(map.layout, summaries, guess, tile, rim)
-  require is_exact(map.grounds[tile], guess, rim, levels)
+  require join.are_right_exits(map.layout, summaries, guess, tile, exits)
+  require is_exact(map.grounds[tile], guess, exits, levels)
   claim has_level(map.guessed(guess).terrain(), map.layout.spot(tile, cell), level_at(levels, cell))
 
   guessed = map.guessed(guess)
@@ -187,8 +187,8 @@ proof fn level_is_right(
   } by {
     truth = truth_on(guessed, answer, tile)
     answer_is_settled(guessed, answer, tile)
-    prove guessed.is_on_rim(answer, tile, rim)
-    prove truth.rim(map.layout.shape_of(tile)) == rim
+    prove guessed.is_at_exits(answer, tile, exits)
+    prove truth.exits(map.layout.shape_of(tile)) == exits
     prove is_under(levels, truth.levels) and is_under(truth.levels, levels)
   }
 }

@@ -99,7 +99,7 @@ spec fn is_finished(
     and flood.can_hold(shape, heights, filled)
     and grid.is_under(heights, filled)
     and (every cell, label in basins { label is not none or filled[cell] == above_all })
-    and every index, cell in drainage.rim {
+    and every index, cell in drainage.exits {
       cell.height == filled[shape.rim_cell(index)] and cell.basin == basins[shape.rim_cell(index)]
     }
 }
@@ -143,7 +143,7 @@ proof fn basins_show_the_cells(
     if drainage.is_still(basin_levels) {
       any levels: List<Level> {
         flood.rests_on(shape, heights, levels)
-          and drainage.agree_on_rim(shape, basin_levels, levels)
+          and drainage.agree_at_exits(shape, basin_levels, levels)
       }
     }
   } by {
