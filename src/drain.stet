@@ -70,10 +70,12 @@ fn Run.find_exit_levels(self, tiles: [Tile]) -> (List<ExitLevels>, List<Arrival>
 
 fn Run.visit(self, tile: Tile) -> (Summary, Arrival) {
   // A missing tile is joined as unknown ground, and so neither as a wall nor as a drain.
-  claim if succeeds and result.1 is :missing(_) { result.0.stands_for(Ground.unknown(tile.shape)) }
+  claim if succeeds and result.1 is :missing(_) {
+    result.0.stands_for(Ground.unknown(tile.shape), [])
+  }
 
   @summarize(@catalog.source(tile)) catch Unavailable(e) {
-    (compute(() => Summary.of(Ground.unknown(tile.shape))), :missing(e.reason))
+    (compute(() => Summary.of(Ground.unknown(tile.shape), [])), :missing(e.reason))
   }
 }
 
@@ -86,14 +88,14 @@ fn Run.summarize(self, source: Source) -> (Summary, Arrival) {
 
   // What's saved stands for the ground that was read.
   claim before Workspace.keep_summary(_, version, saved) {
-    version == source and last Run.load(_, source) returned loaded and saved.stands_for(loaded)
+    version == source and last Run.load(_, source) returned loaded and saved.stands_for(loaded, [])
   }
 
   if @workspace.kept_summary(source) is some(kept) { return (kept, :kept) }
 
   ground = @load(source)
-  summary = compute(() => Summary.of(ground))
-  prove summary.stands_for(ground)
+  summary = compute(() => Summary.of(ground, []))
+  prove summary.stands_for(ground, [])
   @workspace.keep_summary(source, summary)
   (summary, :arrived)
 }
@@ -101,7 +103,7 @@ fn Run.summarize(self, source: Source) -> (Summary, Arrival) {
 fn Run.revisit(self, tile: Tile, exits: ExitLevels, first_arrival: Arrival) -> Revisit {
   (ground, arrival) = @reload(tile, first_arrival)
   survey = @catalog.survey
-  found = compute(() => findings.on_tile(survey, tile, Water.on(ground, exits)))
+  found = compute(() => findings.on_tile(survey, tile, Water.on(ground, [], exits)))
   @workspace.save_findings(tile, found)
   Revisit { arrival, totals: found.listing.totals, border: found.border }
 }

@@ -68,6 +68,6 @@ pub fn with_losses(
 // The water on each tile, as the program works it out.
 pub fn solve(survey: [List<Int?>], layout: Layout) -> List<Water> {
   grounds = layout.tiles().map(tile => ground_of(survey, tile))
-  exits = join.exit_levels(layout, grounds.map(ground => Summary.of(ground)))
-  List.filled_by(grounds.size, tile => Water.on(grounds[tile], exits[tile]))
+  exits = join.exit_levels(layout, grounds.map(ground => Summary.of(ground, [])))
+  List.filled_by(grounds.size, tile => Water.on(grounds[tile], [], exits[tile]))
 }

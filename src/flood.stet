@@ -1,4 +1,4 @@
-// Fills the hollows of one tile, by Priority-Flood: the water is let out from the rim inward,
+// Fills the hollows of one tile, by Priority-Flood: the water is let out from its exits inward,
 // always at the lowest cell that has been reached.
 import ./grid { Level, Shape, above_all, below_all, is_under, steps }
 import ./shore { Shore }
@@ -6,12 +6,12 @@ import ./shore { Shore }
 part proofs/flood
 
 // `order` has the cells from the lowest level to the highest, without those that stay `above_all`.
-// Each cell that isn't on the rim comes after the neighbor that it drains to.
+// Each cell that isn't an exit comes after the neighbor that it drains to.
 pub data Flood { levels: List<Level>, order: List<u32> }
 
-// Whether water at these levels would stay where it is, even if it could leave at the rim.
-pub spec fn can_hold(shape: Shape, ground: [Level], levels: [Level]) -> Bool {
-  are_exits_dry(shape, ground, levels) and is_still(shape, ground, levels)
+// Whether water at these levels would stay where it is, even if it could leave at the exits.
+pub spec fn can_hold(shape: Shape, ends: [Int], ground: [Level], levels: [Level]) -> Bool {
+  are_exits_dry(shape, ends, ground, levels) and is_still(shape, ground, levels)
 }
 
 // Whether no water stands higher than the level on a cell that it touches.
@@ -25,9 +25,9 @@ pub spec fn rests_on(shape: Shape, ground: [Level], levels: [Level]) -> Bool {
   is_still(shape, ground, levels) and is_under(ground, levels)
 }
 
-spec fn are_exits_dry(shape: Shape, ground: [Level], levels: [Level]) -> Bool {
+spec fn are_exits_dry(shape: Shape, ends: [Int], ground: [Level], levels: [Level]) -> Bool {
   levels.size == ground.size and every cell in 0..levels.size {
-    if shape.is_rim(cell) { levels[cell] <= ground[cell] }
+    if shape.is_exit(ends, cell) { levels[cell] <= ground[cell] }
   }
 }
 
@@ -38,9 +38,9 @@ spec fn is_drained_into(shape: Shape, ground: [Level], levels: [Level], cell: In
 }
 
 // Whether these levels are at or above those of all the water that the ground can hold.
-pub spec fn is_full(shape: Shape, ground: [Level], levels: [Level]) -> Bool {
+pub spec fn is_full(shape: Shape, ends: [Int], ground: [Level], levels: [Level]) -> Bool {
   is_under(ground, levels) and every other: List<Level> {
-    if can_hold(shape, ground, other) { is_under(other, levels) }
+    if can_hold(shape, ends, ground, other) { is_under(other, levels) }
   }
 }
 
@@ -65,18 +65,15 @@ spec fn is_rising(order: [u32], levels: [Level]) -> Bool {
   }
 }
 
-// Finds the level at which water rests on each cell, if it can leave at any cell of the rim.
-pub fn fill(shape: Shape, ground: [Level]) -> Flood {
+// Finds the level at which water rests on each cell, if it can leave at the rim and at `ends`.
+pub fn fill(shape: Shape, ends: [Int], ground: [Level]) -> Flood {
   require ground.size == shape.cell_count()
-  claim can_hold(shape, ground, result.levels)
-  claim is_full(shape, ground, result.levels)
+  claim can_hold(shape, ends, ground, result.levels)
+  claim is_full(shape, ends, ground, result.levels)
   claim is_rising_order(result.order, result.levels)
 
-  var levels = List<Level>.filled_by(ground.size, cell => if shape.is_rim(cell) {
-    ground[cell]
-  } else {
-    above_all
-  })
+  var levels = List<Level>.filled(ground.size, above_all)
+  for cell in shape.exits(ends) { levels[cell] = ground[cell] }
 
   var shore = Shore.of(levels), order = List<u32>()
   spec var floor = below_all
@@ -88,7 +85,7 @@ pub fn fill(shape: Shape, ground: [Level]) -> Flood {
       level == above_all or shore.has(each, level) or is_listed(order, each)
     }
 
-    invariant are_exits_dry(shape, ground, levels) and is_full(shape, ground, levels)
+    invariant are_exits_dry(shape, ends, ground, levels) and is_full(shape, ends, ground, levels)
     invariant every each, level in levels {
       shore.has(each, level) or is_drained_into(shape, ground, levels, each)
     }
@@ -96,16 +93,23 @@ pub fn fill(shape: Shape, ground: [Level]) -> Flood {
     lowest = shore.take_lowest() else return Flood { levels, order }
     spec floor = lowest.level
     order.push(lowest.place)
-    drain_neighbors(shape, ground, lowest.place, edit levels, edit shore)
+    drain_neighbors(shape, ends, ground, lowest.place, edit levels, edit shore)
   }
 }
 
 // This is why two guesses at unknown ground are enough: any other lies between them.
-pub proof fn raising_ground_never_lowers_water(shape: Shape, low: [Level], high: [Level]) {
+pub proof fn raising_ground_never_lowers_water(
+  shape: Shape,
+  ends: [Int],
+  low: [Level],
+  high: [Level],
+) {
   require low.size == shape.cell_count() and is_under(low, high)
   claim every shallow: List<Level> {
     every deep: List<Level> {
-      if can_hold(shape, low, shallow) and is_full(shape, high, deep) { is_under(shallow, deep) }
+      if can_hold(shape, ends, low, shallow) and is_full(shape, ends, high, deep) {
+        is_under(shallow, deep)
+      }
     }
   }
 }
@@ -113,15 +117,16 @@ pub proof fn raising_ground_never_lowers_water(shape: Shape, low: [Level], high:
 // Lowers the water around `cell` as far as it would run off into that cell.
 fn drain_neighbors(
   shape: Shape,
+  ends: [Int],
   ground: [Level],
   cell: Int,
   edit levels: [Level],
   edit shore: Shore,
 ) {
   proved require 0 <= cell < ground.size == shape.cell_count()
-  proved require are_exits_dry(shape, ground, levels) and is_full(shape, ground, levels)
+  proved require are_exits_dry(shape, ends, ground, levels) and is_full(shape, ends, ground, levels)
   proved require shore.is_current(levels, levels[cell]) and is_final(ground, levels, levels[cell])
-  claim is_under(levels, old levels) and is_full(shape, ground, levels)
+  claim is_under(levels, old levels) and is_full(shape, ends, ground, levels)
   claim is_drained_into(shape, ground, levels, cell)
   claim shore.is_current(levels, levels[cell]) and is_final(ground, levels, levels[cell])
   claim every each, level in old levels { level == above_all or levels[each] == level }

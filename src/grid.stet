@@ -104,6 +104,18 @@ pub fn Shape.rim_index(self, point: Point) -> Int {
   in_rows_above + if point.row == @rows - 1 { point.column } else { Int(point.column > 0) }
 }
 
+// The cells where water can leave a tile: its rim, and then the `ends` that drains have on it. An
+// end that's on the rim is listed twice.
+pub fn Shape.exits(self, ends: [Int]) -> List<Int> {
+  require ends.all(end => 0 <= end < @cell_count())
+  claim result.size == @exit_count(ends)
+  claim every index, cell in result { cell == @exit_cell(ends, index) }
+
+  @rim() + ends
+}
+
+pub spec fn Shape.is_exit(self, ends: [Int], cell: Int) -> Bool { @is_rim(cell) or ends.has(cell) }
+
 // Whether two cells share a side or a corner, or are the same cell.
 pub spec fn Shape.touches(self, a: Int, b: Int) -> Bool {
   opaque
@@ -138,3 +150,4 @@ test "the rim lists each outermost cell at its rim index" {
 }
 
 expect Shape { rows: 3, columns: 4 }.rim() == [0, 1, 2, 3, 4, 7, 8, 9, 10, 11]
+expect Shape { rows: 3, columns: 3 }.exits([1, 4]) == [0, 1, 2, 3, 5, 6, 7, 8, 1, 4]

@@ -15,7 +15,7 @@ pub data ExitLevels { lowest: List<Level>, highest: List<Level> }
 
 pub spec fn are_summaries_of(map: Division, summaries: [Summary], guess: Guess) -> Bool {
   summaries.size == map.layout.tile_count() and every tile in 0..summaries.size {
-    drainage_of(summaries, guess, tile).stands_for(map.layout.shape_of(tile), map.heights(tile))
+    drainage_of(summaries, guess, tile).stands_for(map.layout.shape_of(tile), [], map.heights(tile))
   }
 }
 

@@ -8,8 +8,10 @@ test "each rim's levels are the whole map's, however it's divided" (
   heights = recipe.heights()
   survey = heights.map(line => line.map(height => some(height)))
   layout = tiling.layout(recipe)
-  rims =
-    exit_levels(layout, layout.tiles().map(tile => Summary.of(fixtures.ground_of(survey, tile))))
+  rims = exit_levels(
+    layout,
+    layout.tiles().map(tile => Summary.of(fixtures.ground_of(survey, tile), [])),
+  )
 
   levels = model.water_levels(heights)
   for tile in layout.tiles() {

@@ -40,9 +40,9 @@ pub fn TiledMap.solve(self, tile: Int, cell: Int) -> Cell {
   proved require @is_valid() and @layout.has_cell(tile, cell)
   claim @has_answer(@layout.spot(tile, cell), result)
 
-  summaries = @grounds.map(ground => Summary.of(ground))
+  summaries = @grounds.map(ground => Summary.of(ground, []))
   exits = join.exit_levels(@layout, summaries)[tile]
-  found = Water.on(@grounds[tile], exits)
+  found = Water.on(@grounds[tile], [], exits)
   proof {
     cell_is_on_map(@layout, tile, cell)
     level_is_right(self, summaries, :lowest, tile, cell, exits.lowest, found.lowest)

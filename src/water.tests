@@ -94,3 +94,14 @@ test "a missing tile in the middle of a lake can't change the lake's level" {
   ]
   expect tiled_depths(lake, Shape { rows: 1, columns: 1 })[2] == [0, 6, none, 5, 0]
 }
+
+test "the water at an end holds back the rest, like that on the rim" {
+  ground = Ground {
+    shape: Shape { rows: 3, columns: 5 },
+    heights: [9, 9, 9, 9, 9, 9, 1, 4, 2, 9, 9, 9, 9, 9, 9],
+  }
+
+  rim = List<Level>.filled(12, 9)
+  water = Water.on(ground, [8], ExitLevels { lowest: rim + [3], highest: rim + [6] })
+  expect water.lowest[6..9] == [4, 4, 3] and water.highest[6..9] == [6, 6, 6]
+}

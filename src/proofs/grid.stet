@@ -54,11 +54,27 @@ pub spec fn Shape.rim_position(self, cell: Int) -> Int {
   @rim_above(row) + if 0 < row < @rows - 1 { min(column, 1) } else { column }
 }
 
-pub proof fn rim_has_no_repeats(shape: Shape, index: Int) {
-  require 0 <= index < shape.rim_size()
-  claim shape.rim_position(shape.rim_cell(index)) == index
+pub spec fn Shape.exit_count(self, ends: [Int]) -> Int { @rim_size() + ends.size }
 
-  cell_is_at(shape, shape.rim_row(index), shape.rim_column(index))
+pub spec fn Shape.exit_cell(self, ends: [Int], index: Int) -> Int {
+  opaque
+
+  claim 0 <= result < @cell_count() and @is_exit(ends, result)
+  claim if index < @rim_size() { result == @rim_cell(index) }
+
+  if not (@rim_size() <= index < @exit_count(ends)) { return @rim_cell(index) }
+  end = ends[index - @rim_size()]
+  if 0 <= end < @cell_count() { end } else { 0 }
+}
+
+pub spec fn Shape.exit_position(self, ends: [Int], cell: Int) -> Int {
+  opaque
+
+  claim if 0 <= cell < @cell_count() and @is_exit(ends, cell) {
+    0 <= result < @exit_count(ends) and @exit_cell(ends, result) == cell
+  }
+
+  if ends.find(cell) is some(at) { @rim_size() + at } else { @rim_position(cell) }
 }
 
 // The position in `steps` of the step from one cell to another, or 8 if there's no such step.

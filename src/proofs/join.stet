@@ -71,11 +71,11 @@ proof fn tile_matches(network: Network, map: Division, levels: [Level], water: S
   require network.stands_for(map), map.layout.has_tile(tile)
   require map.is_still_on(water, tile), is_under(map.heights(tile), map.cut(water, tile))
   require drainage.is_still(network.cut(levels, tile))
-  require drainage.agree_at_exits(shape, network.cut(levels, tile), map.cut(water, tile))
+  require drainage.agree_at_exits(shape, [], network.cut(levels, tile), map.cut(water, tile))
 
   claim network.matches_on(map, levels, water, tile)
 
-  prove drainage.stands_for(shape, map.heights(tile))
+  prove drainage.stands_for(shape, [], map.heights(tile))
 }
 
 // A tile's match depends on its own basins and cells alone.
@@ -124,7 +124,7 @@ proof fn carry_to_basins(network: Network, map: Division, water: Surface, end: I
       every own: List<Level> {
         if network.matches_before(map, earlier, water, tile)
             and drainage.is_still(own)
-            and drainage.agree_at_exits(shape, own, map.cut(water, tile)) {
+            and drainage.agree_at_exits(shape, [], own, map.cut(water, tile)) {
           any levels: List<Level> { network.matches_before(map, levels, water, end) }
         }
       }
@@ -148,14 +148,14 @@ proof fn carry_to_map(network: Network, map: Division, levels: [Level], end: Int
     (drainage, shape, own) =
       (network.drainage(tile), map.layout.shape_of(tile), network.cut(levels, tile))
     carry_to_map(network, map, levels, tile)
-    prove drainage.stands_for(shape, map.heights(tile))
+    prove drainage.stands_for(shape, [], map.heights(tile))
     prove drainage.is_still(own)
 
     prove every earlier: Surface {
       every cells: List<Level> {
         if network.matches_before(map, levels, earlier, tile)
             and flood.rests_on(shape, map.heights(tile), cells)
-            and drainage.agree_at_exits(shape, own, cells) {
+            and drainage.agree_at_exits(shape, [], own, cells) {
           any water: Surface { network.matches_before(map, levels, water, end) }
         }
       }

@@ -127,14 +127,14 @@ proof fn inside_can_change(map: Division, before: Surface, tile: Int, levels: [L
 
 proof fn answer_is_settled(map: Division, answer: Surface, tile: Int) {
   require map.terrain().is_filled_by(answer), map.layout.has_tile(tile)
-  claim truth_on(map, answer, tile).is_settled(map.layout.shape_of(tile))
+  claim truth_on(map, answer, tile).is_settled(map.layout.shape_of(tile), [])
 
   (shape, levels) = (map.layout.shape_of(tile), map.cut(answer, tile))
-  walls = truth_on(map, answer, tile).walls(shape)
+  walls = truth_on(map, answer, tile).walls(shape, [])
   division.each_tile_holds(map, answer, tile)
   division.water_covers_tile(map, answer, tile)
   prove every other: List<Level> {
-    if flood.can_hold(shape, walls, other) { is_under(other, levels) }
+    if flood.can_hold(shape, [], walls, other) { is_under(other, levels) }
   } by {
     raised = higher_of(levels, other)
     prove flood.is_still(shape, map.heights(tile), raised)
@@ -166,15 +166,15 @@ proof fn level_is_right(
   levels: [Level],
 ) {
   require map.is_valid(), map.layout.has_cell(tile, cell), summaries.size == map.grounds.size
-  require every each, summary in summaries { summary.stands_for(map.grounds[each]) }
+  require every each, summary in summaries { summary.stands_for(map.grounds[each], []) }
   require join.are_right_exits(map.layout, summaries, guess, tile, exits)
-  require is_exact(map.grounds[tile], guess, exits, levels)
+  require is_exact(map.grounds[tile], [], guess, exits, levels)
   claim has_level(map.guessed(guess).terrain(), map.layout.spot(tile, cell), level_at(levels, cell))
 
   guessed = map.guessed(guess)
   prove every each in 0..summaries.size {
     join.drainage_of(summaries, guess, each)
-      .stands_for(map.layout.shape_of(each), guessed.heights(each))
+      .stands_for(map.layout.shape_of(each), [], guessed.heights(each))
   } by {
     guess_is_cut(map, guess, each)
   }
@@ -188,7 +188,7 @@ proof fn level_is_right(
     truth = truth_on(guessed, answer, tile)
     answer_is_settled(guessed, answer, tile)
     prove guessed.is_at_exits(answer, tile, exits)
-    prove truth.exits(map.layout.shape_of(tile)) == exits
+    prove truth.exits(map.layout.shape_of(tile), []) == exits
     prove is_under(levels, truth.levels) and is_under(truth.levels, levels)
   }
 }

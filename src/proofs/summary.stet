@@ -1,5 +1,5 @@
 // Why a tile's basins and spills stand for its ground. `filled` is the level on each cell if water
-// can leave anywhere on the rim. Above that level, a cell's water rises and falls with its basin's.
+// can leave at any exit. Above that level, a cell's water rises and falls with its basin's.
 // A basin's seed is its first cell, and the basin's level is the level there.
 part of summary
 
@@ -87,32 +87,36 @@ spec fn are_neighbors_balanced(
   }
 }
 
-// Whether the cells are all labeled, and `drainage` has the rim's labels.
+// Whether the cells are all labeled, and `drainage` has the exits' labels.
 spec fn is_finished(
   shape: Shape,
+  ends: [Int],
   heights: [Level],
   filled: [Level],
   basins: [u32?],
   drainage: Drainage,
 ) -> Bool {
   basins.size == heights.size == shape.cell_count()
-    and flood.can_hold(shape, heights, filled)
+    and flood.can_hold(shape, ends, heights, filled)
     and grid.is_under(heights, filled)
     and (every cell, label in basins { label is not none or filled[cell] == above_all })
     and every index, cell in drainage.exits {
-      cell.height == filled[shape.rim_cell(index)] and cell.basin == basins[shape.rim_cell(index)]
+      cell.height == filled[shape.exit_cell(ends, index)]
+        and cell.basin == basins[shape.exit_cell(ends, index)]
     }
 }
 
 proof fn seeds_show_the_basins(
   shape: Shape,
+  ends: [Int],
   heights: [Level],
   filled: [Level],
   basins: [u32?],
   seeds: [u32],
   drainage: Drainage,
 ) {
-  require is_finished(shape, heights, filled, basins, drainage), seeds.size == drainage.basin_count
+  require is_finished(shape, ends, heights, filled, basins, drainage),
+    seeds.size == drainage.basin_count
   require every levels: List<Level> {
     if flood.is_still(shape, heights, levels) {
       follow_basins(levels, at_seeds(seeds, levels), filled, basins)
@@ -120,30 +124,31 @@ proof fn seeds_show_the_basins(
     }
   }
 
-  claim drainage.invents_no_spill(shape, heights)
+  claim drainage.invents_no_spill(shape, ends, heights)
 }
 
 proof fn basins_show_the_cells(
   shape: Shape,
+  ends: [Int],
   heights: [Level],
   filled: [Level],
   basins: [u32?],
   drainage: Drainage,
 ) {
-  require is_finished(shape, heights, filled, basins, drainage)
+  require is_finished(shape, ends, heights, filled, basins, drainage)
   require every basin_levels: List<Level> {
     if are_still(drainage.spills, basin_levels) {
       are_neighbors_balanced(shape, filled, basins, basin_levels)
     }
   }
 
-  claim drainage.misses_no_spill(shape, heights)
+  claim drainage.misses_no_spill(shape, ends, heights)
 
   prove every basin_levels: List<Level> {
     if drainage.is_still(basin_levels) {
       any levels: List<Level> {
         flood.rests_on(shape, heights, levels)
-          and drainage.agree_at_exits(shape, basin_levels, levels)
+          and drainage.agree_at_exits(shape, ends, basin_levels, levels)
       }
     }
   } by {
