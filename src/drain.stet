@@ -4,6 +4,7 @@ import sha256
 import tasks
 import ./ascii_grid
 import ./catalog { Catalog, Source }
+import ./design { Design }
 import ./findings { Border }
 import ./ground { Ground }
 import ./join { ExitLevels }
@@ -65,7 +66,7 @@ fn Run.find_exit_levels(self, tiles: [Tile]) -> (List<ExitLevels>, List<Arrival>
   (kept, made) = (arrivals.count(each => each is :kept), arrivals.count(each => each is :arrived))
   Log.line("Summaries: {kept} kept, {made} new")
 
-  (join.exit_levels(@catalog.survey.layout(), summaries), arrivals)
+  (join.exit_levels(Design.of(@catalog.survey.layout(), []), summaries), arrivals)
 }
 
 fn Run.visit(self, tile: Tile) -> (Summary, Arrival) {

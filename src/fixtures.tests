@@ -1,10 +1,11 @@
 // Generated maps, cut into tiles for the program.
 import random
-import ./grid { Height, Shape }
+import ./design { Design, Drain }
+import ./grid { Height, Level, Point, Shape, below_all }
 import ./ground { Ground }
 import ./join
 import ./layout { Layout, Tile }
-import ./model { Extent, Recipe }
+import ./model { Extent, Pipe, Recipe }
 import ./summary { Summary }
 import ./water { Water }
 
@@ -65,9 +66,16 @@ pub fn with_losses(
   known
 }
 
+pub fn drain_of(pipe: Pipe) -> Drain {
+  points = pipe.ends.map(((row, column)) => Point { row, column })
+  Drain { name: "", from: points[0], to: points.get(1), level: Level(pipe.level else below_all) }
+}
+
 // The water on each tile, as the program works it out.
-pub fn solve(survey: [List<Int?>], layout: Layout) -> List<Water> {
+pub fn solve(survey: [List<Int?>], layout: Layout, pipes: [Pipe] = []) -> List<Water> {
+  design = Design.of(layout, pipes.map(pipe => drain_of(pipe)))
   grounds = layout.tiles().map(tile => ground_of(survey, tile))
-  exits = join.exit_levels(layout, grounds.map(ground => Summary.of(ground, [])))
-  List.filled_by(grounds.size, tile => Water.on(grounds[tile], [], exits[tile]))
+  summaries = List.filled_by(grounds.size, tile => Summary.of(grounds[tile], design.ends(tile)))
+  exits = join.exit_levels(design, summaries)
+  List.filled_by(grounds.size, tile => Water.on(grounds[tile], design.ends(tile), exits[tile]))
 }

@@ -28,6 +28,8 @@ pub Point is Ordered
 // A point whose numbers have no limit, for claims about the whole map.
 pub spec data Spot { row: Int, column: Int }
 
+pub spec fn Point.spot(self) -> Spot { Spot { row: @row, column: @column } }
+
 // Whether two cells share a side or a corner, or are the same cell.
 pub spec fn Spot.touches(self, other: Spot) -> Bool {
   -1 <= @row - other.row <= 1 and -1 <= @column - other.column <= 1
@@ -114,6 +116,13 @@ pub fn Shape.exits(self, ends: [Int]) -> List<Int> {
   @rim() + ends
 }
 
+// The position in `exits` of the first end.
+pub fn Shape.first_end(self) -> Int {
+  claim result == @rim_size()
+
+  if @rows == 1 or @columns == 1 { @cell_count() } else { 2 * (@rows + @columns - 2) }
+}
+
 pub spec fn Shape.is_exit(self, ends: [Int], cell: Int) -> Bool { @is_rim(cell) or ends.has(cell) }
 
 // Whether two cells share a side or a corner, or are the same cell.
@@ -146,6 +155,7 @@ test "the rim lists each outermost cell at its rim index" {
   shape = Shape { rows: each(1..=5), columns: each(1..=5) }
   expect shape.rim()
     == List.filled_by(shape.cell_count(), cell => cell).filter(cell => shape.is_rim(cell))
+  expect shape.first_end() == shape.rim().size
   for index, cell in shape.rim() { expect shape.rim_index(shape.point(cell)) == index }
 }
 

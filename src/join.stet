@@ -1,8 +1,9 @@
-// Joins the tiles' summaries along their edges.
+// Joins the tiles' summaries along their edges, and through the drains.
 import ./basins { Basins }
+import ./design { Design, Drain }
 import ./division { Division }
 import ./flood
-import ./grid { Level, above_all, are_balanced, is_under, level_at }
+import ./grid { Level, Point, above_all, are_balanced, is_under, level_at }
 import ./ground { Guess }
 import ./layout { Contact, Layout, RimPlace, rim_place_is_on_map }
 import ./summary { Drainage, ExitCell, Summary }
@@ -10,7 +11,7 @@ import ./terrain { Surface }
 
 part proofs/join, proofs/network
 
-// The water level on each cell of a tile's rim, for each guess at the map's unknown ground.
+// The water level at each of a tile's exits, for each guess at the map's unknown ground.
 pub data ExitLevels { lowest: List<Level>, highest: List<Level> }
 
 pub spec fn are_summaries_of(map: Division, summaries: [Summary], guess: Guess) -> Bool {
@@ -40,17 +41,17 @@ pub spec fn are_right_exits(
   }
 }
 
-pub fn exit_levels(layout: Layout, summaries: [Summary]) -> List<ExitLevels> {
-  require summaries.size == layout.tile_count()
+pub fn exit_levels(design: Design, summaries: [Summary]) -> List<ExitLevels> {
+  require summaries.size == design.layout.tile_count()
 
   // Each rim gets the levels that it would have if the map had been solved whole.
   claim result.size == summaries.size
   claim every tile, exits in result {
-    are_right_exits(layout, summaries, :lowest, tile, exits.lowest)
-      and are_right_exits(layout, summaries, :highest, tile, exits.highest)
+    are_right_exits(design.layout, summaries, :lowest, tile, exits.lowest)
+      and are_right_exits(design.layout, summaries, :highest, tile, exits.highest)
   }
 
-  (low, high) = (Network.of(layout, summaries, :lowest), Network.of(layout, summaries, :highest))
+  (low, high) = (Network.of(design, summaries, :lowest), Network.of(design, summaries, :highest))
   (lowest, highest) = (low.overflow_levels(), high.overflow_levels())
   List.filled_by(summaries.size, tile => ExitLevels {
     lowest: low.exit_levels(tile, lowest),
@@ -60,15 +61,15 @@ pub fn exit_levels(layout: Layout, summaries: [Summary]) -> List<ExitLevels> {
 
 // The map's basins are numbered a tile at a time, and `first_basins` has where each tile's begin.
 data Network {
-  layout: Layout,
+  design: read Design,
   summaries: [Summary],
   guess: Guess,
   first_basins: List<u32>,
   basin_count: u32,
 }
 
-fn Network.of(layout: Layout, summaries: [Summary], guess: Guess) -> Network {
-  claim result.layout == layout and result.summaries == summaries and result.guess == guess
+fn Network.of(design: Design, summaries: [Summary], guess: Guess) -> Network {
+  claim identical(result.design, design) and result.summaries == summaries and result.guess == guess
   claim result.is_numbered()
 
   var first_basins = List<u32>(), basin_count: u32 = 0
@@ -77,7 +78,7 @@ fn Network.of(layout: Layout, summaries: [Summary], guess: Guess) -> Network {
     basin_count += summary.assuming(guess).basin_count
   }
 
-  Network { layout, summaries, guess, first_basins, basin_count }
+  Network { design, summaries, guess, first_basins, basin_count }
 }
 
 fn Network.overflow_levels(self) -> List<Level> {
@@ -91,6 +92,7 @@ fn Network.overflow_levels(self) -> List<Level> {
     @add_seams(edit basins, tile)
   }
 
+  for drain in @design.drains { @add_drain(edit basins, drain) }
   basins.overflow_levels()
 }
 
@@ -119,7 +121,7 @@ fn Network.add_seams(self, edit basins: Basins, tile: Int) {
 
   // Two basins usually touch at many cells of a seam, and only the lowest of those matters.
   var crossings = Map<(u32, u32), Level>()
-  contacts = @layout.contacts(tile)
+  contacts = @design.layout.contacts(tile)
   for done, contact in contacts {
     invariant every levels: List<Level> {
       (basins.can_hold(levels) and are_uncrossed(crossings, levels))
@@ -168,9 +170,25 @@ fn connect_all(edit basins: Basins, crossings: Crossings) {
   for (from, to), level in crossings { basins.connect(from, to, level) }
 }
 
+// An end that's in no basin is `above_all`, and so is its drain's sill.
+fn Network.add_drain(self, edit basins: Basins, drain: Drain) {
+  (from, near_height) = @basin_at(drain.from) else return
+  sill = max(drain.level, near_height)
+  far_end = drain.to else return basins.add_outlet(from, sill)
+  (to, far_height) = @basin_at(far_end) else return
+  basins.connect(from, to, max(sill, far_height))
+}
+
+// The basin that a drain's end is in, and the height of its ground.
+fn Network.basin_at(self, end: Point) -> (u32, Level)? {
+  place = @design.place(end)
+  cell = @summaries[place.tile].assuming(@guess).exits[place.index]
+  (@first_basins[place.tile] + try cell.basin, cell.height)
+}
+
 fn Network.exit_levels(self, tile: Int, levels: [Level]) -> List<Level> {
-  proved require @is_numbered() and @is_filled_by(levels) and @layout.has_tile(tile)
-  claim are_right_exits(@layout, @summaries, @guess, tile, result)
+  proved require @is_numbered() and @is_filled_by(levels) and @design.layout.has_tile(tile)
+  claim are_right_exits(@design.layout, @summaries, @guess, tile, result)
 
   exits: List<Level> = @summaries[tile].assuming(@guess).exits.map(cell => {
     basin = cell.basin else return above_all

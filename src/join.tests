@@ -9,7 +9,7 @@ test "each rim's levels are the whole map's, however it's divided" (
   survey = heights.map(line => line.map(height => some(height)))
   layout = tiling.layout(recipe)
   rims = exit_levels(
-    layout,
+    Design.of(layout, []),
     layout.tiles().map(tile => Summary.of(fixtures.ground_of(survey, tile), [])),
   )
 

@@ -71,6 +71,15 @@ pub fn Layout.tile_count(self) -> Int { @tiles_down() * @tiles_across() }
 
 pub fn Layout.tiles(self) -> List<Tile> { List.filled_by(@tile_count(), number => @tile(number)) }
 
+// The tile that a point of the map is in, and the number of its cell there.
+pub fn Layout.locate(self, point: Point) -> (Tile, Int) {
+  require 0 <= point.row < @rows and 0 <= point.column < @columns
+
+  Shape { rows, columns } = @tile_shape
+  tile = @tile(point.row / rows * @tiles_across() + point.column / columns)
+  (tile, tile.shape.cell(Point { row: point.row % rows, column: point.column % columns }))
+}
+
 // Whether this is the name of a tile whose row or column the map doesn't have.
 pub fn Layout.is_beyond(self, name: Str) -> Bool {
   (row, column) = position_digits(name) else return false
@@ -170,6 +179,10 @@ test "the tiles cover each cell of the map once" {
   points = layout.tiles()
     .flat_map(tile => List.filled_by(tile.shape.cell_count(), cell => tile.map_point(cell)))
   expect points.sorted() == List.filled_by(30, cell => Point { row: cell / 6, column: cell % 6 })
+  for point in points {
+    (tile, cell) = layout.locate(point)
+    expect tile.map_point(cell) == point and 0 <= cell < tile.shape.cell_count()
+  }
 }
 
 test "a corner cell touches three other tiles" {

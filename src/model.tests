@@ -36,12 +36,55 @@ pub fn around(rows: Int, columns: Int, row: Int, column: Int) -> List<(Int, Int)
   places
 }
 
-// Drowns the map, and lets water run to lower neighbors or off the edge until none moves.
-pub fn water_levels(heights: [List<Int>]) -> List<List<Int>> {
+// An outlet has one end, and a culvert has two. Each is a row and a column.
+pub data Pipe { ends: List<(Int, Int)>, level: Int? }
+
+pub fn Pipe.sill(self, heights: [List<Int>]) -> Int {
+  var sill = @level else pit
+  for (row, column) in @ends { sill = max(sill, heights[row][column]) }
+  sill
+}
+
+pub type PipeCount = Int where 0 <= it <= 12
+
+// Many of the ends share a cell with an earlier one, so that the pipes chain and loop.
+pub fn Recipe.pipes(self, count: PipeCount) -> List<Pipe> {
+  var rng = random.new(Int(@seed) + 2), used = List<(Int, Int)>()
+  List.filled_by(count, _ => {
+    ends = List.filled_by(if rng.below(4) == 0 { 1 } else { 2 }, _ => {
+      is_new = used.is_empty() or rng.below(4) > 0
+      end = if is_new {
+        (rng.below(@rows), rng.below(@columns))
+      } else {
+        used[rng.below(used.size)]
+      }
+
+      used.push(end)
+      end
+    })
+
+    Pipe { ends, level: if rng.below(2) == 0 { none } else { @random_height(edit rng) } }
+  })
+}
+
+// Drowns the map, and lets water run to lower neighbors, through pipes or off the edge until none
+// moves.
+pub fn water_levels(heights: [List<Int>], pipes: [Pipe] = []) -> List<List<Int>> {
   (rows, columns) = (heights.size, heights[0].size)
   var levels = heights.map(line => line.map(_ => 1_000_000_000)), has_moved = true
   while has_moved {
     has_moved = false
+    for pipe in pipes {
+      beyond = if pipe.ends is [a, b] { min(levels[a.0][a.1], levels[b.0][b.1]) } else { pit }
+      level = max(pipe.sill(heights), beyond)
+      for (row, column) in pipe.ends {
+        if level < levels[row][column] {
+          levels[row][column] = level
+          has_moved = true
+        }
+      }
+    }
+
     for row in 0..rows {
       for column in 0..columns {
         neighbors = around(rows, columns, row, column)
@@ -60,13 +103,13 @@ pub const pit = -100_000_000
 pub const mountain = 100_000_000
 
 // The levels if all the unknown ground had this height.
-pub fn levels_if(survey: [List<Int?>], unknown: Int) -> List<List<Int>> {
-  water_levels(survey.map(line => line.map(height => height else unknown)))
+pub fn levels_if(survey: [List<Int?>], unknown: Int, pipes: [Pipe] = []) -> List<List<Int>> {
+  water_levels(survey.map(line => line.map(height => height else unknown)), pipes)
 }
 
 // A depth is none if its ground is unknown, or if other unknown ground can change it.
-pub fn depths(survey: [List<Int?>]) -> List<List<Int?>> {
-  (low, high) = (levels_if(survey, pit), levels_if(survey, mountain))
+pub fn depths(survey: [List<Int?>], pipes: [Pipe] = []) -> List<List<Int?>> {
+  (low, high) = (levels_if(survey, pit, pipes), levels_if(survey, mountain, pipes))
   List.filled_by(survey.size, row => List<Int?>.filled_by(survey[row].size, column => {
     height = try survey[row][column]
     if low[row][column] == high[row][column] { low[row][column] - height } else { none }

@@ -2,20 +2,30 @@ import random
 import ./fixtures { Losses, Tiling }
 import ./grid { Level, Point, above_all, below_all }
 import ./landscapes { Landscape }
-import ./model { Recipe }
+import ./model { Pipe, Recipe }
 
-fn tiled_regions(kind: Kind, survey: [List<Int?>], layout: Layout) -> List<Region> {
+fn tiled_regions(
+  kind: Kind,
+  survey: [List<Int?>],
+  layout: Layout,
+  pipes: [Pipe] = [],
+) -> List<Region> {
   var regions = List<Region>(), tiles = List<Patches>()
-  for number, water in fixtures.solve(survey, layout) {
+  for number, water in fixtures.solve(survey, layout, pipes) {
     tiles.push(find(kind, layout.tile(number), water, region => regions.push(region)))
   }
 
   (regions + stitch(layout, tiles)).sorted_by(region => region.first)
 }
 
-fn model_regions(kind: Kind, survey: [List<Int?>], layout: Layout) -> List<Region> {
-  low = model.levels_if(survey, model.pit)
-  high = model.levels_if(survey, model.mountain)
+fn model_regions(
+  kind: Kind,
+  survey: [List<Int?>],
+  layout: Layout,
+  pipes: [Pipe] = [],
+) -> List<Region> {
+  low = model.levels_if(survey, model.pit, pipes)
+  high = model.levels_if(survey, model.mountain, pipes)
   groups = model.groups(layout.rows, layout.columns, (r, c) => match kind {
     :pond => survey[r][c] is some(height) and low[r][c] > height
     :uncertain_area => survey[r][c] is none or low[r][c] != high[r][c]
@@ -104,4 +114,24 @@ test "a certain pond is the same whatever the unknown ground holds" (
   }
 
   expect true_ponds.all(pond => pond.is_certain())
+}
+
+test "with drains, the regions are the model's, and a certain pond is the true one" (
+  tiling: Tiling,
+  losses: Losses,
+  seed: u16,
+) {
+  recipe = Recipe { rows: 12, columns: 12, relief: 20, seed }
+  (survey, layout) = (fixtures.survey(recipe, tiling, losses), tiling.layout(recipe))
+  pipes = recipe.pipes(12)
+  for kind in Kind.all {
+    expect tiled_regions(kind, survey, layout, pipes) == model_regions(kind, survey, layout, pipes)
+  }
+
+  var rng = random.new(seed)
+  truth = survey.map(line => line.map(height => some(height else (rng.below(80) - 30))))
+  true_ponds = model_regions(:pond, truth, layout, pipes)
+  for pond in tiled_regions(:pond, survey, layout, pipes) {
+    expect true_ponds.has(pond) or not pond.is_certain()
+  }
 }

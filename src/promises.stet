@@ -1,5 +1,6 @@
 // The brief's promises about depths, proved of the steps that a run takes. Nothing here is built
 // into the program.
+import ./design { Design }
 import ./division { Division }
 import ./flood
 import ./grid { Height, Level, Spot, is_under, level_at }
@@ -41,7 +42,7 @@ pub fn TiledMap.solve(self, tile: Int, cell: Int) -> Cell {
   claim @has_answer(@layout.spot(tile, cell), result)
 
   summaries = @grounds.map(ground => Summary.of(ground, []))
-  exits = join.exit_levels(@layout, summaries)[tile]
+  exits = join.exit_levels(Design.of(@layout, []), summaries)[tile]
   found = Water.on(@grounds[tile], [], exits)
   proof {
     cell_is_on_map(@layout, tile, cell)

@@ -3,12 +3,12 @@ import ./fixtures { Losses, Tiling }
 import ./grid { Shape }
 import ./landscapes { Landscape }
 import ./layout { Layout }
-import ./model { Recipe }
+import ./model { Pipe, PipeCount, Recipe }
 
-fn tiled_depths(survey: [List<Int?>], tile_shape: Shape) -> List<List<Int?>> {
+fn tiled_depths(survey: [List<Int?>], tile_shape: Shape, pipes: [Pipe] = []) -> List<List<Int?>> {
   layout = Layout { rows: survey.size, columns: survey[0].size, tile_shape }
   var depths = List.filled(layout.rows, List<Int?>.filled(layout.columns, -1))
-  for number, water in fixtures.solve(survey, layout) {
+  for number, water in fixtures.solve(survey, layout, pipes) {
     tile = layout.tile(number)
     for cell in 0..tile.shape.cell_count() {
       point = tile.map_point(cell)
@@ -95,6 +95,8 @@ test "a missing tile in the middle of a lake can't change the lake's level" {
   expect tiled_depths(lake, Shape { rows: 1, columns: 1 })[2] == [0, 6, none, 5, 0]
 }
 
+// ## Drains
+
 test "the water at an end holds back the rest, like that on the rim" {
   ground = Ground {
     shape: Shape { rows: 3, columns: 5 },
@@ -104,4 +106,55 @@ test "the water at an end holds back the rest, like that on the rim" {
   rim = List<Level>.filled(12, 9)
   water = Water.on(ground, [8], ExitLevels { lowest: rim + [3], highest: rim + [6] })
   expect water.lowest[6..9] == [4, 4, 3] and water.highest[6..9] == [6, 6, 6]
+}
+
+test "with drains, the depths are the whole map's, however it's divided" (
+  recipe: Recipe,
+  tiling: Tiling,
+  losses: Losses,
+  count: PipeCount,
+) {
+  (survey, pipes) = (fixtures.survey(recipe, tiling, losses), recipe.pipes(count))
+  expect tiled_depths(survey, tiling.layout(recipe).tile_shape, pipes)
+    == model.depths(survey, pipes)
+}
+
+test "a large map with drains gives the model's depths in every division" {
+  tiling = Tiling { rows: each(1..=12), columns: each(1..=12) }
+  seed = u16(tiling.rows * 12 + tiling.columns)
+  recipe = Recipe { rows: 12, columns: 12, relief: 20, seed }
+  (survey, pipes) = (fixtures.survey(recipe, tiling, each(Losses.all)), recipe.pipes(12))
+  expect tiled_depths(survey, tiling.layout(recipe).tile_shape, pipes)
+    == model.depths(survey, pipes)
+}
+
+test "adding a drain never deepens the water, and their order makes no difference" (
+  tiling: Tiling,
+  seed: u16,
+) {
+  recipe = Recipe { rows: 12, columns: 12, relief: 20, seed }
+  (survey, pipes) = (fixtures.survey(recipe, tiling, :nothing), recipe.pipes(8))
+  shape = tiling.layout(recipe).tile_shape
+  depths = tiled_depths(survey, shape, pipes).flatten()
+  expect tiled_depths(survey, shape, pipes.reversed()).flatten() == depths
+  for cell, before in tiled_depths(survey, shape, pipes[1..]).flatten() {
+    expect (depths[cell], before) is (some(with_drain), some(without)) and with_drain <= without
+  }
+}
+
+test "a certain depth is right whatever the unknown ground holds, even through a culvert" (
+  tiling: Tiling,
+  losses: Losses,
+  seed: u16,
+) {
+  recipe = Recipe { rows: 12, columns: 12, relief: 20, seed }
+  (survey, pipes) = (fixtures.survey(recipe, tiling, losses), recipe.pipes(12))
+  var rng = random.new(seed)
+  truth = survey.map(line => line.map(height => height else (rng.below(80) - 30)))
+  levels = model.water_levels(truth, pipes)
+  for row, line in tiled_depths(survey, tiling.layout(recipe).tile_shape, pipes) {
+    for column, depth in line {
+      expect depth is none or depth == levels[row][column] - truth[row][column]
+    }
+  }
 }

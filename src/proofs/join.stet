@@ -27,12 +27,12 @@ spec fn spliced(levels: [Level], first: Int, rest: [Level]) -> List<Level> {
 }
 
 spec fn Network.stands_for(self, map: Division) -> Bool {
-  @layout == map.layout and @is_numbered() and are_summaries_of(map, @summaries, @guess)
+  @design.layout == map.layout and @is_numbered() and are_summaries_of(map, @summaries, @guess)
 }
 
 spec fn Network.agrees_at_exits(self, levels: [Level], water: Surface, tile: Int) -> Bool {
-  every index in 0..@layout.shape_of(tile).rim_size() {
-    @exit_level(levels, tile, index) == water.at(@layout.rim_spot(tile, index))
+  every index in 0..@design.layout.shape_of(tile).rim_size() {
+    @exit_level(levels, tile, index) == water.at(@design.layout.rim_spot(tile, index))
   }
 }
 
@@ -298,14 +298,14 @@ proof fn basins_hold_no_more(
 }
 
 proof fn exits_are_right(network: Network, levels: [Level], tile: Int, exits: [Level]) {
-  require network.is_numbered(), network.is_filled_by(levels), network.layout.has_tile(tile)
+  require network.is_numbered(), network.is_filled_by(levels), network.design.layout.has_tile(tile)
   require exits.size == network.drainage(tile).exits.size
   require every index, level in exits { level == network.exit_level(levels, tile, index) }
-  claim are_right_exits(network.layout, network.summaries, network.guess, tile, exits)
+  claim are_right_exits(network.design.layout, network.summaries, network.guess, tile, exits)
 
   prove every map: Division {
     every water: Surface {
-      if map.layout == network.layout
+      if map.layout == network.design.layout
           and are_summaries_of(map, network.summaries, network.guess)
           and map.terrain().is_filled_by(water) {
         map.is_at_exits(water, tile, exits)

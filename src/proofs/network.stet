@@ -73,7 +73,7 @@ spec fn Network.holds_around(self, levels: [Level], tile: Int) -> Bool {
   opaque
 
   every contact: Contact {
-    if @layout.is_contact(tile, contact) { @holds_at(levels, tile, contact) }
+    if @design.layout.is_contact(tile, contact) { @holds_at(levels, tile, contact) }
   }
 }
 
