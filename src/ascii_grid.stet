@@ -80,7 +80,7 @@ fn is_no_data(number: F64, mark: F64) -> Bool {
   F32(number) == F32(mark) or (number.is_nan() and mark.is_nan())
 }
 
-fn to_height(meters: F64) -> Height? {
+pub fn to_height(meters: F64) -> Height? {
   Height.of((try RoundedMeters.from_float(meters, :half_up)).units)
 }
 

@@ -1,5 +1,6 @@
 // What the store says that it holds: where the map lies, and each tile's checksum.
 import codec
+import decimal { Unbounded }
 import json { Json }
 import sha256
 import ./ascii_grid { Frame, Meters }
@@ -36,6 +37,15 @@ pub fn Survey.layout(self) -> Layout {
 pub fn Survey.west_edge(self, column: Int) -> Meters { @west + @cell_size * column }
 
 pub fn Survey.north_edge(self, row: Int) -> Meters { @north - @cell_size * row }
+
+// The cell that a point is in, unless it's off the map. A point on a boundary belongs to the cell
+// east or south of it.
+pub fn Survey.cell_at(self, x: Unbounded, y: Unbounded) -> Point? {
+  edges_west = (@columns + 1).partition_point(i => Unbounded.of(@west_edge(i)).compare(x) <= 0)
+  edges_north = (@rows + 1).partition_point(i => Unbounded.of(@north_edge(i)).compare(y) >= 0)
+  if not (1 <= edges_west <= @columns and 1 <= edges_north <= @rows) { return none }
+  Point { row: edges_north - 1, column: edges_west - 1 }
+}
 
 // Half a cell can take one more decimal place than a whole one.
 pub type FineMeters = Decimal(4)
