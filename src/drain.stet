@@ -16,7 +16,7 @@ import ./water { Water }
 import ./workspace { Workspace }
 
 // `jobs` is how many tiles are worked on at once, and so how many are in memory.
-pub data Run { store: Store, catalog: Catalog, workspace: Workspace, jobs: Int }
+pub data Run { store: Store, catalog: Catalog, design: Design, workspace: Workspace, jobs: Int }
 
 // `kept` means that an earlier run summarized the tile.
 type Arrival = kept | arrived | missing(reason: Text)
@@ -66,45 +66,49 @@ fn Run.find_exit_levels(self, tiles: [Tile]) -> (List<ExitLevels>, List<Arrival>
   (kept, made) = (arrivals.count(each => each is :kept), arrivals.count(each => each is :arrived))
   Log.line("Summaries: {kept} kept, {made} new")
 
-  (join.exit_levels(Design.of(@catalog.survey.layout(), []), summaries), arrivals)
+  (join.exit_levels(@design, summaries), arrivals)
 }
 
 fn Run.visit(self, tile: Tile) -> (Summary, Arrival) {
   // A missing tile is joined as unknown ground, and so neither as a wall nor as a drain.
   claim if succeeds and result.1 is :missing(_) {
-    result.0.stands_for(Ground.unknown(tile.shape), [])
+    result.0.stands_for(Ground.unknown(tile.shape), @design.ends(tile.number))
   }
 
-  @summarize(@catalog.source(tile)) catch Unavailable(e) {
-    (compute(() => Summary.of(Ground.unknown(tile.shape), [])), :missing(e.reason))
+  ends = @design.ends(tile.number)
+  @summarize(@catalog.source(tile), ends) catch Unavailable(e) {
+    (compute(() => Summary.of(Ground.unknown(tile.shape), ends)), :missing(e.reason))
   }
 }
 
-fn Run.summarize(self, source: Source) -> (Summary, Arrival) {
+fn Run.summarize(self, source: Source, ends: [Int]) -> (Summary, Arrival) {
   // A finished summary is never made again, and a new one is saved before it's used.
   claim if Workspace.kept_summary returned some(_) { Run.load never called }
   claim if succeeds {
     Workspace.kept_summary returned some(_) or Workspace.keep_summary returned _
   }
 
-  // What's saved stands for the ground that was read.
-  claim before Workspace.keep_summary(_, version, saved) {
-    version == source and last Run.load(_, source) returned loaded and saved.stands_for(loaded, [])
+  // What's saved stands for the ground that was read, with the ends that it's saved under.
+  claim before Workspace.keep_summary(_, version, saved_ends, saved) {
+    version == source
+      and saved_ends == ends
+      and last Run.load(_, source) returned loaded
+      and saved.stands_for(loaded, ends)
   }
 
-  if @workspace.kept_summary(source) is some(kept) { return (kept, :kept) }
+  if @workspace.kept_summary(source, ends) is some(kept) { return (kept, :kept) }
 
   ground = @load(source)
-  summary = compute(() => Summary.of(ground, []))
-  prove summary.stands_for(ground, [])
-  @workspace.keep_summary(source, summary)
+  summary = compute(() => Summary.of(ground, ends))
+  prove summary.stands_for(ground, ends)
+  @workspace.keep_summary(source, ends, summary)
   (summary, :arrived)
 }
 
 fn Run.revisit(self, tile: Tile, exits: ExitLevels, first_arrival: Arrival) -> Revisit {
   (ground, arrival) = @reload(tile, first_arrival)
-  survey = @catalog.survey
-  found = compute(() => findings.on_tile(survey, tile, Water.on(ground, [], exits)))
+  (survey, ends) = (@catalog.survey, @design.ends(tile.number))
+  found = compute(() => findings.on_tile(survey, tile, Water.on(ground, ends, exits)))
   @workspace.save_findings(tile, found)
   Revisit { arrival, totals: found.listing.totals, border: found.border }
 }

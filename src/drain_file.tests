@@ -1,4 +1,3 @@
-import ./ascii_grid { Meters }
 import ./catalog { CellSize, Coordinate }
 import ./layout { MapSide }
 

@@ -1,12 +1,14 @@
-// drain STORE OUT [--jobs N] [--attempts N] [--timeout TIME]
+// drain STORE OUT [--drains FILE] [--jobs N] [--attempts N] [--timeout TIME]
 import cli
 import client
 import io
 import settings
 import system
 import web
-import ./catalog { BeyondMap, Catalog }
+import ./catalog { BeyondMap, Catalog, Survey }
+import ./design { Design }
 import ./drain { Run }
+import ./drain_file { BadLine }
 import ./store { Canceled, Location, Store, Unavailable }
 import ./workspace { InUse, Workspace }
 
@@ -17,6 +19,7 @@ const exit_tiles_missing: u8 = 3
 data Options {
   store: cli.Setting,      // the folder or URL that has map.json, SHA256SUMS and the tiles
   out: cli.File,           // the folder for the results; give the same one again to resume
+  drains: cli.File?,       // a CSV file of outlets and culverts
   jobs: Count = 8,         // work on this many tiles at once
   attempts: Count = 5,     // try this many times to fetch each file
   timeout: Timeout = 60s,  // give a server this long for each attempt
@@ -43,15 +46,26 @@ fn locate_store(options: Options) -> Location {
   :folder("{setting}")
 }
 
+fn read_design(file: cli.File?, survey: Survey) -> Design {
+  claim if succeeds and file is not none { drain_file.read_drains returned _ }
+
+  path = file?.path() else return Design.of(survey.layout(), [])
+  Design.of(survey.layout(), drain_file.read_drains(io.read(path), survey))
+}
+
 fn run() -> u8 {
   // Without the catalog, OUT isn't opened.
   claim before Workspace.open(_) { Catalog.fetch returned _ }
 
+  // Nor is it opened if there's a file of drains that can't be read, or is bad.
+  claim before Workspace.open(_) { read_design returned _ }
+
   options = cli.read<Options>("drain")
   store = Store { location: locate_store(options), attempts: options.attempts }
   catalog = Catalog.fetch(store)
+  design = read_design(options.drains, catalog.survey)
   workspace = Workspace.open(options.out.path())
-  report = Run { store, catalog, workspace: take workspace, jobs: options.jobs }.finish()
+  report = Run { store, catalog, design, workspace: take workspace, jobs: options.jobs }.finish()
   io.write_stdout(report.text())
   if report.missing_tiles.is_empty() { 0 } else { exit_tiles_missing }
 }
@@ -67,6 +81,7 @@ fn main() -> u8 {
           advice = "enlarge map.json, or take the tile out of SHA256SUMS"
           report_failure("SHA256SUMS lists {e.file_name}, which is beyond the map: {advice}")
         }
+        BadLine(e) => report_failure("--drains: line {e.line}: {e.reason}")
         InUse(_) => report_failure("another run is using OUT")
         Canceled(_) => report_failure("the run was canceled")
         io.Error(e) => report_failure(e.unquoted())

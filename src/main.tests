@@ -9,7 +9,7 @@ import server/scenarios {
 import ./fixtures { Losses, Tiling }
 import ./grid { Shape }
 import ./layout { Layout, Tile }
-import ./model { Extent, Recipe }
+import ./model { Extent, Pipe, PipeCount, Recipe }
 
 with scenarios
 
@@ -947,5 +947,103 @@ test "a map of more than a million tiles is invalid" {
     }
 
     expect files_in_out() == before
+  })
+}
+
+// ## Drains
+
+const drains_header = "name,kind,x,y,to_x,to_y,level_m\n"
+
+// Each pipe is named by its position, and ends in the middle of cells of `store_files`.
+fn write_pipes(pipes: [Pipe]) {
+  var text = copy drains_header
+  for number, pipe in pipes {
+    points = pipe.ends.map(((row, column)) => "{1001 + 2 * column},{4999 - 2 * row}").join(",")
+    level = pipe.level.map(cm => Hundredths.units(cm).text()) else ""
+    place = if pipe.ends.size == 1 { "outlet,{points},," } else { "culvert,{points}" }
+    text.add("{number},{place},{level}\n")
+  }
+
+  write_file("drains.csv", text)
+}
+
+fn run_with_pipes(pipes: [Pipe]) -> CommandResult {
+  write_pipes(pipes)
+  run_drain("--attempts 1 --drains drains.csv")
+}
+
+test "with drains, the results are the model's" (
+  recipe: Recipe,
+  tiling: Tiling,
+  losses: Losses,
+  count: PipeCount,
+) {
+  (survey, pipes) = (fixtures.survey(recipe, tiling, losses), recipe.pipes(count))
+  with_store(survey, tiling, () => {
+    expect run_with_pipes(pipes).exit_code == 0
+    expect_depths(model.depths(survey, pipes), tiling)
+  })
+}
+
+// One joins the valley's two ponds, and the other lowers the western one from the middle tile.
+const long_culvert = Pipe { ends: [(1, 1), (1, 7)], level: none }
+const pump = Pipe { ends: [(1, 4)], level: 45 }
+
+test "editing the drains fetches no tile, and only remakes summaries whose ends have changed" {
+  with_store(valley, thirds, () => {
+    expect run_drain().exit_code == 0
+    designs: List<(List<Pipe>, Int)> = [
+      ([], 0),
+      ([long_culvert], 2),
+      ([long_culvert, pump], 1),
+      ([Pipe { ..pump, level: 0 }, long_culvert], 0),
+      ([Pipe { ..pump, ends: [(1, 3)] }, long_culvert], 1),
+      ([long_culvert], 1),
+    ]
+    for (pipes, made) in designs {
+      Peers.requested = []
+      expect run_with_pipes(pipes).stderr == "Summaries: {3 - made} kept, {made} new\n"
+      expect Peers.requested == ["map.json", "SHA256SUMS"]
+      expect_depths(model.depths(valley, pipes), thirds)
+    }
+
+    expect run_drain().stderr == "Summaries: 1 kept, 2 new\n"
+    expect_whole_valley()
+  })
+}
+
+test "a lost tile is missing if its summary lacks an end, and the summary is kept" {
+  with_store(valley, thirds, () => {
+    expect run_drain().exit_code == 0
+    Peers.files.swap_remove("r0c1.asc")
+    remove_file("out/work/r0c1.asc")
+
+    expect run_with_pipes([pump]).exit_code == 3
+    expect_depths(model.depths(valley_without_middle(), [pump]), thirds)
+    expect run_drain().stderr == "Summaries: 3 kept, 0 new\n"
+  })
+}
+
+test "a file of drains that's bad or can't be read leaves OUT as it was" {
+  with_store(valley, thirds, () => {
+    if each(true, false) { expect run_with_pipes([pump]).exit_code == 0 }
+    before = files_in_out()
+
+    expect run_with_pipes([pump, Pipe { ends: [(1, 1), (3, 1)], level: none }]) == CommandResult {
+      exit_code: 1,
+      stderr: "drain: --drains: line 3: its to_x and to_y are off the map\n",
+    }
+
+    expect run_drain("--drains absent.csv")
+      == CommandResult { exit_code: 1, stderr: "drain: absent.csv: no such file or folder\n" }
+    expect files_in_out() == before
+  })
+}
+
+test "an uncertain area at the far end of a culvert has no unknown ground, and lists no tiles" {
+  with_store(valley, thirds, () => {
+    Peers.files.swap_remove("r0c0.asc")
+    expect run_with_pipes([long_culvert]).exit_code == 3
+    expect output("uncertain.csv").lines().has("1014,4996,1016,4998,4,0,0,1.4,")
   })
 }

@@ -31,12 +31,12 @@ pub fn Workspace.keep_tile(self, source: Source, file: [u8]) {
   io.save("{@folder}/work/{source.file_name}", file)
 }
 
-pub fn Workspace.kept_summary(self, source: Source) -> Summary? {
-  summary_file.decode(source, try @read_work("{source.file_name}.summary"))
+pub fn Workspace.kept_summary(self, source: Source, ends: [Int]) -> Summary? {
+  summary_file.decode(source, ends, try @read_work("{source.file_name}.summary"))
 }
 
-pub fn Workspace.keep_summary(self, source: Source, summary: Summary) {
-  io.save("{@folder}/work/{source.file_name}.summary", summary_file.encode(source, summary))
+pub fn Workspace.keep_summary(self, source: Source, ends: [Int], summary: Summary) {
+  io.save("{@folder}/work/{source.file_name}.summary", summary_file.encode(source, ends, summary))
 }
 
 fn Workspace.read_work(self, name: Str) -> List<u8>? {
