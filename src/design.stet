@@ -5,6 +5,9 @@ import ./layout { Layout }
 // An outlet has no `to`. `level` is `below_all` if none was given.
 pub data Drain { name: Text, from: Point, to: Point?, level: Level }
 
+// An outlet's one cell is both of its ends.
+pub fn Drain.far_end(self) -> Point { @to else @from }
+
 // An exit, by its tile's number and its position among that tile's exits.
 pub data ExitPlace { tile: Int, index: Int }
 
@@ -18,7 +21,7 @@ pub type Design {
 pub fn Design.of(layout: Layout, drains: [Drain]) -> Design {
   claim result.layout == layout and result.drains == drains
 
-  var points = drains.map(drain => drain.from) + drains.filter_map(drain => drain.to)
+  var points = drains.map(drain => drain.from) + drains.map(drain => drain.far_end())
   points.sort()
   points.dedup()
 

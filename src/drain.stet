@@ -6,23 +6,31 @@ import ./ascii_grid
 import ./catalog { Catalog, Source }
 import ./design { Design }
 import ./findings { Border }
+import ./grid { Point }
 import ./ground { Ground }
 import ./join { ExitLevels }
 import ./layout { Tile }
 import ./report { MissingTile, Report, Totals }
 import ./store { Canceled, Store, Unavailable }
 import ./summary { Summary }
-import ./water { Water }
+import ./water { Cell, Water }
 import ./workspace { Workspace }
 
 // `jobs` is how many tiles are worked on at once, and so how many are in memory.
-pub data Run { store: Store, catalog: Catalog, design: Design, workspace: Workspace, jobs: Int }
+pub data Run {
+  store: Store,
+  catalog: Catalog,
+  design: Design,
+  reports_drains: Bool,
+  workspace: Workspace,
+  jobs: Int,
+}
 
 // `kept` means that an earlier run summarized the tile.
 type Arrival = kept | arrived | missing(reason: Text)
 
 // What stays in memory after a tile's revisit.
-data Revisit { arrival: Arrival, totals: Totals, border: Border }
+data Revisit { arrival: Arrival, totals: Totals, border: Border, at_ends: List<(Point, Cell)> }
 
 pub fn Run.finish(self) -> Report {
   survey = @catalog.survey
@@ -30,6 +38,7 @@ pub fn Run.finish(self) -> Report {
   revisits = @write_depths(tiles)
 
   var report = Report { survey, totals: Totals {}, missing_tiles: [] }, borders = List<Border>()
+  var at_ends = Map<Point, Cell>()
   for number, revisit in take revisits {
     if revisit.arrival is :missing(reason) {
       report.missing_tiles.push(MissingTile { name: tiles[number].name(), reason })
@@ -37,6 +46,11 @@ pub fn Run.finish(self) -> Report {
 
     report.totals.add(revisit.totals)
     borders.push(revisit.border)
+    for (point, cell) in revisit.at_ends { at_ends[point] = cell }
+  }
+
+  if @reports_drains {
+    report.drains = @design.drains.map(drain => findings.judge_drain(drain, at_ends))
   }
 
   across_tiles = findings.across_tiles(survey, borders)
@@ -108,9 +122,9 @@ fn Run.summarize(self, source: Source, ends: [Int]) -> (Summary, Arrival) {
 fn Run.revisit(self, tile: Tile, exits: ExitLevels, first_arrival: Arrival) -> Revisit {
   (ground, arrival) = @reload(tile, first_arrival)
   (survey, ends) = (@catalog.survey, @design.ends(tile.number))
-  found = compute(() => findings.on_tile(survey, tile, Water.on(ground, ends, exits)))
+  found = compute(() => findings.on_tile(survey, tile, ends, Water.on(ground, ends, exits)))
   @workspace.save_findings(tile, found)
-  Revisit { arrival, totals: found.listing.totals, border: found.border }
+  Revisit { arrival, totals: found.listing.totals, border: found.border, at_ends: found.at_ends }
 }
 
 // A tile that the join did without stays missing, even if the store has it by now.

@@ -1,18 +1,27 @@
 // What a revisit finds on one tile, and what's found by stitching the tiles together.
 import ./ascii_grid
 import ./catalog { Survey }
+import ./design { Drain }
+import ./drain_state
+import ./grid { Point }
 import ./layout { Tile }
 import ./patches { Patches }
-import ./report { Listing }
-import ./water { Water }
+import ./report { JudgedDrain, Listing }
+import ./water { Cell, Water }
 
 // The parts of ponds and uncertain areas that reach a tile's rim.
 pub data Border { ponds: Patches, uncertain_areas: Patches }
 
-// `listing` has the ponds and uncertain areas that lie wholly inside the tile.
-pub data Findings { depth_grid: Text, listing: Listing, border: Border }
+// `listing` has the ponds and uncertain areas that lie wholly inside the tile, and `at_ends` has
+// the water where drains end.
+pub data Findings {
+  depth_grid: Text,
+  listing: Listing,
+  border: Border,
+  at_ends: List<(Point, Cell)>,
+}
 
-pub fn on_tile(survey: Survey, tile: Tile, water: Water) -> Findings {
+pub fn on_tile(survey: Survey, tile: Tile, ends: [Int], water: Water) -> Findings {
   var listing = Listing {}
   border = Border {
     ponds: patches.find(:pond, tile, water, pond => listing.add_pond(survey, pond)),
@@ -25,7 +34,8 @@ pub fn on_tile(survey: Survey, tile: Tile, water: Water) -> Findings {
   }
 
   depth_grid = ascii_grid.write(survey.frame(tile), cell => water.cell(cell).depth())
-  Findings { depth_grid, listing, border }
+  at_ends = ends.map(cell => (tile.map_point(cell), water.cell(cell)))
+  Findings { depth_grid, listing, border, at_ends }
 }
 
 pub fn across_tiles(survey: Survey, take borders: List<Border>) -> Listing {
@@ -39,4 +49,10 @@ pub fn across_tiles(survey: Survey, take borders: List<Border>) -> Listing {
   for pond in patches.stitch(survey.layout(), ponds) { listing.add_pond(survey, pond) }
   for area in patches.stitch(survey.layout(), areas) { listing.add_uncertain_area(survey, area) }
   listing
+}
+
+pub fn judge_drain(drain: Drain, at_ends: Map<Point, Cell>) -> JudgedDrain {
+  (some(near), some(far)) = (at_ends.get(drain.from), at_ends.get(drain.far_end()))
+    else panic("every tile has been revisited")
+  JudgedDrain { name: drain.name, verdict: drain_state.judge(drain.level, near, far) }
 }

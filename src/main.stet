@@ -65,7 +65,16 @@ fn run() -> u8 {
   catalog = Catalog.fetch(store)
   design = read_design(options.drains, catalog.survey)
   workspace = Workspace.open(options.out.path())
-  report = Run { store, catalog, design, workspace: take workspace, jobs: options.jobs }.finish()
+  reports_drains = options.drains is not none
+  report = Run {
+    store,
+    catalog,
+    design,
+    reports_drains,
+    workspace: take workspace,
+    jobs: options.jobs,
+  }.finish()
+
   io.write_stdout(report.text())
   if report.missing_tiles.is_empty() { 0 } else { exit_tiles_missing }
 }

@@ -972,6 +972,20 @@ fn run_with_pipes(pipes: [Pipe]) -> CommandResult {
   run_drain("--attempts 1 --drains drains.csv")
 }
 
+fn expect_model_drains(survey: [List<Int?>], pipes: [Pipe]) {
+  states = model.pipe_states(survey, pipes)
+  var table = "name,sill_m,state\n"
+  for number, (sill, state) in states {
+    table.add("{number},{sill.map(cm => Hundredths.units(cm).text()) else ""},{state}\n")
+  }
+
+  expect output("drain_report.csv") == table
+  drowned = states.count(((_, state)) => state == "drowned")
+  uncertain = states.count(((_, state)) => state == "uncertain")
+  expect output("report.txt").lines()[4]
+    == "Drains: {pipes.size} ({drowned} drowned, {uncertain} uncertain)"
+}
+
 test "with drains, the results are the model's" (
   recipe: Recipe,
   tiling: Tiling,
@@ -982,6 +996,7 @@ test "with drains, the results are the model's" (
   with_store(survey, tiling, () => {
     expect run_with_pipes(pipes).exit_code == 0
     expect_depths(model.depths(survey, pipes), tiling)
+    expect_model_drains(survey, pipes)
   })
 }
 
@@ -1005,10 +1020,12 @@ test "editing the drains fetches no tile, and only remakes summaries whose ends 
       expect run_with_pipes(pipes).stderr == "Summaries: {3 - made} kept, {made} new\n"
       expect Peers.requested == ["map.json", "SHA256SUMS"]
       expect_depths(model.depths(valley, pipes), thirds)
+      expect_model_drains(valley, pipes)
     }
 
     expect run_drain().stderr == "Summaries: 1 kept, 2 new\n"
     expect_whole_valley()
+    expect read_file("out/drain_report.csv") is none and not output("report.txt").contains("Drains")
   })
 }
 
@@ -1045,5 +1062,44 @@ test "an uncertain area at the far end of a culvert has no unknown ground, and l
     Peers.files.swap_remove("r0c0.asc")
     expect run_with_pipes([long_culvert]).exit_code == 3
     expect output("uncertain.csv").lines().has("1014,4996,1016,4998,4,0,0,1.4,")
+  })
+}
+
+test "a drain on known ground is uncertain if unknown ground could drown it" {
+  with_store(valley, thirds, () => {
+    Peers.files.swap_remove("r0c1.asc")
+    pipes = [19, 20, 89, 90].map(level => Pipe { ends: [(1, 1), (1, 2)], level })
+    expect run_with_pipes(pipes).exit_code == 3
+    expect output("drain_report.csv").lines()[1..]
+      == ["0,0.20,uncertain", "1,0.20,uncertain", "2,0.89,uncertain", "3,0.90,clear"]
+  })
+}
+
+test "a drain that ends on a tile that's lost after its summary is uncertain" {
+  with_store(valley, thirds, () => {
+    expect run_with_pipes([pump]).exit_code == 0
+    Peers.files.swap_remove("r0c1.asc")
+    remove_file("out/work/r0c1.asc")
+
+    expect run_with_pipes([pump]).exit_code == 3
+    expect output("depths/r0c0.asc").lines()[7] == "0 35 25"
+    expect output("drain_report.csv").lines()[1..] == ["0,,uncertain"]
+  })
+}
+
+test "whatever fails, a report is never left beside another design's results" {
+  with_store(valley, thirds, () => {
+    old_report = run_with_pipes([pump]).stdout
+    write_pipes([long_culvert, pump])
+    _ = simulate(() => run_drain("--drains drains.csv"))
+    if read_file("out/report.txt") is some(text) and text.contains("(0 missing)") {
+      pipes: List<Pipe> = if text == old_report { [pump] } else { [long_culvert, pump] }
+      expect_depths(model.depths(valley, pipes), thirds)
+      expect_model_drains(valley, pipes)
+    }
+
+    expect run_with_pipes([long_culvert]).exit_code == 0
+    expect_depths(model.depths(valley, [long_culvert]), thirds)
+    expect_model_drains(valley, [long_culvert])
   })
 }

@@ -116,6 +116,23 @@ pub fn depths(survey: [List<Int?>], pipes: [Pipe] = []) -> List<List<Int?>> {
   }))
 }
 
+// Each pipe's sill, if its ground is known, and its state.
+pub fn pipe_states(survey: [List<Int?>], pipes: [Pipe]) -> List<(Int?, Text)> {
+  (low, high) = (levels_if(survey, pit, pipes), levels_if(survey, mountain, pipes))
+  pipes.map(pipe => {
+    if pipe.ends.any(((r, c)) => survey[r][c] is none) { return (none, "uncertain") }
+    sill = pipe.sill(survey.map(line => line.map(height => height else pit)))
+    match (
+      pipe.ends.any(((r, c)) => low[r][c] > sill),
+      pipe.ends.any(((r, c)) => high[r][c] > sill),
+    ) {
+      (true, true) => (sill, "drowned")
+      (false, false) => (sill, "clear")
+      else => (sill, "uncertain")
+    }
+  })
+}
+
 // The connected groups of the places that pass `is_in`. Both they and their places are in reading
 // order.
 pub fn groups(rows: Int, columns: Int, is_in: fn(Int, Int) -> Bool) -> List<List<(Int, Int)>> {

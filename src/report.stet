@@ -1,6 +1,9 @@
-// The text of ponds.csv, uncertain.csv and report.txt. No cell of either table can need quoting.
+// The text of ponds.csv, uncertain.csv, drain_report.csv and report.txt. Only a drain's name can
+// need quoting.
+import csv
 import ./ascii_grid { RoundedMeters }
 import ./catalog { Survey }
+import ./drain_state { Verdict }
 import ./grid { Level, above_all }
 import ./region { Region }
 
@@ -74,7 +77,25 @@ fn csv_line(cells: [Text]) -> Text { cells.join(",") + "\n" }
 
 pub data MissingTile { name: Text, reason: Text }
 
-pub data Report { survey: Survey, totals: Totals, missing_tiles: List<MissingTile> }
+pub data JudgedDrain { name: Text, verdict: Verdict }
+
+pub fn drain_table(drains: [JudgedDrain]) -> Text {
+  var text = "name,sill_m,state\n"
+  for drain in drains {
+    sill = drain.verdict.sill.map(level => level_text(level)) else ""
+    csv.add_exact_row(edit text, [drain.name, sill, drain.verdict.state.name], ',', :lf)
+  }
+
+  text
+}
+
+// `drains` is none if the run wasn't given a file of them.
+pub data Report {
+  survey: Survey,
+  totals: Totals,
+  drains: List<JudgedDrain>? = none,
+  missing_tiles: List<MissingTile>,
+}
 
 pub fn Report.text(self) -> Text {
   at_least = if @totals.uncertain_cells > 0 { "at least " } else { "" }
@@ -85,6 +106,12 @@ pub fn Report.text(self) -> Text {
     Uncertain area: {area(@survey, @totals.uncertain_cells)} m2
 
     """
+  if @drains is some(drains) {
+    drowned = drains.count(drain => drain.verdict.state is :drowned)
+    uncertain = drains.count(drain => drain.verdict.state is :uncertain)
+    text.add("Drains: {drains.size} ({drowned} drowned, {uncertain} uncertain)\n")
+  }
+
   for tile in @missing_tiles { text.add("Missing {tile.name}: {tile.reason}\n") }
   text
 }

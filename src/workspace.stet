@@ -4,7 +4,7 @@ import io
 import ./catalog { Source }
 import ./findings { Findings }
 import ./layout { Tile }
-import ./report { Listing, Report, Table }
+import ./report { Listing, Report, Table, drain_table }
 import ./summary { Summary }
 import ./summary_file
 
@@ -47,6 +47,7 @@ fn Workspace.read_work(self, name: Str) -> List<u8>? {
 // that it describes.
 pub fn Workspace.begin_results(self, tiles: [Tile]) {
   io.remove("{@folder}/report.txt")
+  io.remove("{@folder}/drain_report.csv")
 
   // An earlier run may have divided the map into more tiles.
   current = Set.of(tiles.map(tile => tile.file_name()))
@@ -76,6 +77,7 @@ pub fn Workspace.finish_results(self, tiles: [Tile], across_tiles: Listing, repo
     for tile in tiles { io.remove(@lines_path(tile, table), durable: false) }
   }
 
+  if report.drains is some(drains) { io.save("{@folder}/drain_report.csv", drain_table(drains)) }
   io.save("{@folder}/report.txt", report.text())
 }
 
