@@ -1103,3 +1103,134 @@ test "whatever fails, a report is never left beside another design's results" {
     expect_model_drains(valley, [long_culvert])
   })
 }
+
+// ## The owner's examples of drains
+
+// Fills tiles/ with a map of 3 by 9 cells, which has three hollows in a row.
+fn write_hollows(tile_columns: Int, listed: Int) {
+  middle = [9, 1, 9, 9, 2, 9, 9, 3, 5]
+  wall = "9 ".repeat(tile_columns)
+  var checksums = ""
+  for column in 0..listed {
+    west = column * tile_columns
+    heights = middle[west..west + tile_columns].map(height => "{height}").join(" ")
+    text = "ncols {tile_columns}\nnrows 3\nxllcorner {100 + west}\nyllcorner 200\ncellsize 1\n"
+      + "{wall}\n{heights}\n{wall}\n"
+    write_file("tiles/r0c{column}.asc", text)
+    checksums.add(checksum_line("r0c{column}.asc", text))
+  }
+
+  write_file("tiles/SHA256SUMS", checksums)
+  write_file(
+    "tiles/map.json",
+    """
+      \{"rows": 3, "columns": 9, "tile_rows": 3, "tile_columns": {tile_columns},
+      "cell_size": 1, "west": 100, "north": 203\}
+      """,
+  )
+}
+
+fn run_design(file: Str) -> CommandResult {
+  write_file("drains.csv", file)
+  run_command("tiles out --attempts 1 --drains drains.csv")
+}
+
+fn expect_hollows(run: CommandResult, tiles: Int, water: Str, drains: Str) {
+  expect run.exit_code == 0
+  expect run.stdout
+    == "Tiles: {tiles} (0 missing)\nPonds: 3 (0 uncertain)\nWater: {water} m3\n"
+      + "Uncertain area: 0 m2\n{drains}"
+}
+
+const mill_lane = "Mill Lane,culvert,101.5,201.5,107.5,201.5,\n"
+
+test "designs are tried one after another, in the same OUT" {
+  scenarios.run(main, autostart: false, () => {
+    write_hollows(tile_columns: 3, listed: 3)
+    expect_hollows(
+      run_design(drains_header + mill_lane),
+      3,
+      "13",
+      "Drains: 1 (1 drowned, 0 uncertain)\n",
+    )
+
+    fords = drains_header
+      + "\"Ford, upper\",culvert,104.5,201.5,101.99999999999999999999,201.5,2.5\n\n"
+      + "Ford lower,culvert,107.5,201.5,104.5,201.5,6.005\n"
+    expect_hollows(
+      run_design(as_on_windows(fords)),
+      3,
+      "11.02",
+      "Drains: 2 (1 drowned, 0 uncertain)\n",
+    )
+    expect output("drain_report.csv")
+      == "name,sill_m,state\n\"Ford, upper\",2.50,drowned\nFord lower,6.01,clear\n"
+
+    pumped = drains_header
+      + "Pump 2,outlet,104,202,,,2.4\n"
+      + "Ford,culvert,101.5,201.5,104.5,201.5,-1\n"
+      + "On the bank,outlet,106.5,201.5,,,0\n"
+    expect_hollows(run_design(pumped), 3, "3.8", "Drains: 3 (1 drowned, 0 uncertain)\n")
+    expect_hollows(run_command("tiles out --attempts 1"), 3, "17", "")
+  })
+}
+
+test "a culvert to a missing tile leaves its other end uncertain" {
+  scenarios.run(main, autostart: false, () => {
+    write_hollows(tile_columns: 3, listed: 2)
+    run = run_design(drains_header + mill_lane)
+    expect run.exit_code == 3
+    expect run.stdout.lines() == [
+      "Tiles: 3 (1 missing)",
+      "Ponds: 1 (0 uncertain)",
+      "Water: at least 7 m3",
+      "Uncertain area: 10 m2",
+      "Drains: 1 (0 drowned, 1 uncertain)",
+      "Missing r0c2: it isn't in SHA256SUMS",
+    ]
+  })
+}
+
+test "an outlet makes a survey that's ringed by NODATA certain" {
+  land = [
+    [900, 900, 900, 900, 900],
+    [900, 200, 900, 900, 900],
+    [900, 200, 300, 600, 400],
+    [900, 900, 900, 900, 900],
+    [900, 900, 900, 900, 900],
+  ]
+  var survey = List.filled(7, List<Int?>.filled(7, none))
+  for row, line in land {
+    for column, height in line { survey[row + 1][column + 1] = height }
+  }
+
+  with_store(survey, Tiling { rows: 4, columns: 7 }, () => {
+    run = run_with_pipes([Pipe { ends: [(3, 5)], level: none }])
+    expect run.exit_code == 0
+    expect run.stdout.lines() == [
+      "Tiles: 2 (0 missing)",
+      "Ponds: 1 (0 uncertain)",
+      "Water: at least 44 m3",
+      "Uncertain area: 96 m2",
+      "Drains: 1 (0 drowned, 0 uncertain)",
+    ]
+  })
+}
+
+test "culverts may loop within a tile or a cell, and a bad file names its line" {
+  scenarios.run(main, autostart: false, () => {
+    write_hollows(tile_columns: 9, listed: 1)
+    looped = drains_header
+      + "Short,culvert,104.2,201.5,104.8,201.5,\n"
+      + "Back,culvert,107.5,201.5,101.5,201.5,8\n"
+      + "Ford lower,culvert,104.5,201.5,107.5,201.5,6.005\n"
+      + "Ford upper,culvert,101.5,201.5,104.5,201.5,2.5\n"
+    expect_hollows(run_design(looped), 1, "11.02", "Drains: 4 (2 drowned, 0 uncertain)\n")
+
+    bad = "Corner,outlet,100,203,,,\n\nEast,outlet,109,201.5,,,\nCorner,weir,101.5,201.5,,,\n"
+    expect run_design(drains_header + bad) == CommandResult {
+      exit_code: 1,
+      stderr: "drain: --drains: line 4: its x and y are off the map\n",
+    }
+  })
+}
