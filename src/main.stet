@@ -28,7 +28,9 @@ data Options {
 type Count = Int where it >= 1
 type Timeout = Duration where it > 0s, "must be more than 0s"
 
-Options is cli.Cli { store as "STORE", out as "OUT", jobs as "-j --jobs" }
+Options is cli.Cli {
+  store as "STORE", out as "OUT", drains as "--drains FILE", jobs as "-j --jobs"
+}
 
 fn locate_store(options: Options) -> Location {
   setting = options.store.setting()
