@@ -1,6 +1,8 @@
 // A map's drains, and which exit of which tile each of their ends is.
 import ./grid { Level, Point, Spot }
-import ./layout { Layout }
+import ./layout { Layout, cell_is_on_map }
+
+part proofs/design
 
 // An outlet has no `to`. `level` is `below_all` if none was given.
 pub data Drain { name: Text, from: Point, to: Point?, level: Level }
@@ -17,6 +19,7 @@ pub type Design {
   ends_by_tile: Map<Int, List<Int>>,
   places: Map<Point, ExitPlace>,
 }
+  claim are_placed(@layout, @ends_by_tile, @places) and have_places(@drains, @places)
 
 pub fn Design.of(layout: Layout, drains: [Drain]) -> Design {
   claim result.layout == layout and result.drains == drains
@@ -26,7 +29,10 @@ pub fn Design.of(layout: Layout, drains: [Drain]) -> Design {
   points.dedup()
 
   var ends_by_tile = Map<Int, List<Int>>(), places = Map<Point, ExitPlace>()
-  for point in points {
+  for done, point in points {
+    invariant are_placed(layout, ends_by_tile, places)
+    invariant every i in 0..done { places.has(points[i]) }
+
     (tile, cell) = layout.locate(point)
     edit ends = ends_by_tile.get_or_insert(tile.number, [])
     places[point] = ExitPlace { tile: tile.number, index: tile.shape.first_end() + ends.size }
@@ -39,10 +45,14 @@ pub fn Design.of(layout: Layout, drains: [Drain]) -> Design {
 // The cells of a tile where drains end. Each is listed once, in reading order, so that the list
 // only changes when the cells do.
 pub fn Design.ends(self, tile: Int) -> [Int] {
+  claim result == @ends_on(tile)
+
   if @ends_by_tile.get(tile) is some(ends) { ends } else { [] }
 }
 
 pub fn Design.place(self, end: Point) -> ExitPlace {
+  claim result == @place_of(end)
+
   @places.get(end) else panic("it's an end of one of the drains")
 }
 

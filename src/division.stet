@@ -1,5 +1,6 @@
-// A terrain that's divided into tiles. It holds water just when each tile and each seam does. Only
-// claims use this module.
+// A terrain that's divided into tiles. It holds water just when each tile, each seam and each
+// drain does. Only claims use this module.
+import ./design { Design }
 import ./flood
 import ./grid { Level, Shape, Spot, level_at }
 import ./layout {
@@ -8,10 +9,11 @@ import ./layout {
 }
 import ./terrain { Surface, Terrain }
 
-pub spec data Division { layout: Layout, ground: Surface }
+pub spec data Division { layout: Layout, design: Design, ground: Surface }
+  where design.layout == layout
 
 pub spec fn Division.terrain(self) -> Terrain {
-  Terrain { rows: @layout.rows, columns: @layout.columns, ground: @ground }
+  Terrain { rows: @layout.rows, columns: @layout.columns, ground: @ground, drains: @design.drains }
 }
 
 // A surface's levels on the cells of one tile.
@@ -27,10 +29,10 @@ pub spec fn Division.cut(self, surface: Surface, tile: Int) -> List<Level> {
 
 pub spec fn Division.heights(self, tile: Int) -> List<Level> { @cut(@ground, tile) }
 
-// Whether `rim` has the surface's levels on a tile's rim.
+// Whether `exits` has the surface's levels at a tile's exits.
 pub spec fn Division.is_at_exits(self, surface: Surface, tile: Int, exits: [Level]) -> Bool {
-  exits.size == @layout.shape_of(tile).rim_size()
-    and every index, level in exits { level == surface.at(@layout.rim_spot(tile, index)) }
+  exits.size == @design.exit_count(tile)
+    and every index, level in exits { level == surface.at(@design.exit_spot(tile, index)) }
 }
 
 pub proof fn water_covers_tile(map: Division, water: Surface, tile: Int) {
@@ -130,6 +132,7 @@ pub proof fn the_whole_map_holds(map: Division, water: Surface) {
     map.is_still_on(water, tile) and map.holds_around(water, tile)
   }
 
+  require every drain in map.design.drains { map.terrain().holds_through(water, drain) }
   claim map.terrain().can_hold(water)
 
   prove every spot: Spot {

@@ -9,6 +9,13 @@ pub data Verdict { sill: Level?, state: State }
 
 // `near` and `far` are the cells at the drain's ends. An outlet's cell is both.
 pub fn judge(level: Level, near: Cell, far: Cell) -> Verdict {
+  // A drain with an end on unknown ground is uncertain, and no other lacks a sill.
+  claim (result.sill is none) == (near.height is none or far.height is none)
+  claim if result.sill is none { result.state is :uncertain }
+
+  // A drain has a state if both of its ends have a depth.
+  claim if near.depth() is not none and far.depth() is not none { result.state is not :uncertain }
+
   (some(near_height), some(far_height)) = (near.height, far.height)
     else return Verdict { sill: none, state: :uncertain }
 

@@ -73,7 +73,17 @@ pub fn fill(shape: Shape, ends: [Int], ground: [Level]) -> Flood {
   claim is_rising_order(result.order, result.levels)
 
   var levels = List<Level>.filled(ground.size, above_all)
-  for cell in shape.exits(ends) { levels[cell] = ground[cell] }
+  for done, cell in shape.exits(ends) {
+    invariant levels.size == ground.size and every each, level in levels {
+      if shape.is_exit(ends, each) {
+        level == ground[each] or (level == above_all and shape.exit_position(ends, each) >= done)
+      } else {
+        level == above_all
+      }
+    }
+
+    levels[cell] = ground[cell]
+  }
 
   var shore = Shore.of(levels), order = List<u32>()
   spec var floor = below_all

@@ -1,11 +1,11 @@
 // Joins the tiles' summaries along their edges, and through the drains.
 import ./basins { Basins }
-import ./design { Design, Drain }
+import ./design { Design, Drain, ends_are_exits }
 import ./division { Division }
 import ./flood
 import ./grid { Level, Point, above_all, are_balanced, is_under, level_at }
 import ./ground { Guess }
-import ./layout { Contact, Layout, RimPlace, rim_place_is_on_map }
+import ./layout { Contact, Layout, RimPlace, cell_is_on_map }
 import ./summary { Drainage, ExitCell, Summary }
 import ./terrain { Surface }
 
@@ -16,13 +16,14 @@ pub data ExitLevels { lowest: List<Level>, highest: List<Level> }
 
 pub spec fn are_summaries_of(map: Division, summaries: [Summary], guess: Guess) -> Bool {
   summaries.size == map.layout.tile_count() and every tile in 0..summaries.size {
-    drainage_of(summaries, guess, tile).stands_for(map.layout.shape_of(tile), [], map.heights(tile))
+    drainage_of(summaries, guess, tile)
+      .stands_for(map.layout.shape_of(tile), map.design.ends_on(tile), map.heights(tile))
   }
 }
 
-// Whether a tile's rim has these levels in the answer for any map that the summaries stand for.
+// Whether a tile's exits have these levels in the answer for any map that the summaries stand for.
 pub spec fn are_right_exits(
-  layout: Layout,
+  design: Design,
   summaries: [Summary],
   guess: Guess,
   tile: Int,
@@ -32,7 +33,7 @@ pub spec fn are_right_exits(
 
   every map: Division {
     every water: Surface {
-      if map.layout == layout
+      if identical(map.design, design)
           and are_summaries_of(map, summaries, guess)
           and map.terrain().is_filled_by(water) {
         map.is_at_exits(water, tile, exits)
@@ -44,11 +45,11 @@ pub spec fn are_right_exits(
 pub fn exit_levels(design: Design, summaries: [Summary]) -> List<ExitLevels> {
   require summaries.size == design.layout.tile_count()
 
-  // Each rim gets the levels that it would have if the map had been solved whole.
+  // Each exit gets the levels that it would have if the map had been solved whole.
   claim result.size == summaries.size
   claim every tile, exits in result {
-    are_right_exits(design.layout, summaries, :lowest, tile, exits.lowest)
-      and are_right_exits(design.layout, summaries, :highest, tile, exits.highest)
+    are_right_exits(design, summaries, :lowest, tile, exits.lowest)
+      and are_right_exits(design, summaries, :highest, tile, exits.highest)
   }
 
   (low, high) = (Network.of(design, summaries, :lowest), Network.of(design, summaries, :highest))
@@ -92,7 +93,15 @@ fn Network.overflow_levels(self) -> List<Level> {
     @add_seams(edit basins, tile)
   }
 
-  for drain in @design.drains { @add_drain(edit basins, drain) }
+  for done, drain in @design.drains {
+    invariant every levels: List<Level> {
+      basins.can_hold(levels)
+        == (@holds_before(levels, @summaries.size) and @holds_through_first(levels, done))
+    }
+
+    @add_drain(edit basins, drain)
+  }
+
   basins.overflow_levels()
 }
 
@@ -172,6 +181,10 @@ fn connect_all(edit basins: Basins, crossings: Crossings) {
 
 // An end that's in no basin is `above_all`, and so is its drain's sill.
 fn Network.add_drain(self, edit basins: Basins, drain: Drain) {
+  claim every levels: List<Level> {
+    basins.can_hold(levels) == ((old basins).can_hold(levels) and @holds_through(levels, drain))
+  }
+
   (from, near_height) = @basin_at(drain.from) else return
   sill = max(drain.level, near_height)
   far_end = drain.to else return basins.add_outlet(from, sill)
@@ -188,7 +201,7 @@ fn Network.basin_at(self, end: Point) -> (u32, Level)? {
 
 fn Network.exit_levels(self, tile: Int, levels: [Level]) -> List<Level> {
   proved require @is_numbered() and @is_filled_by(levels) and @design.layout.has_tile(tile)
-  claim are_right_exits(@design.layout, @summaries, @guess, tile, result)
+  claim are_right_exits(@design, @summaries, @guess, tile, result)
 
   exits: List<Level> = @summaries[tile].assuming(@guess).exits.map(cell => {
     basin = cell.basin else return above_all

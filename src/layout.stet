@@ -74,7 +74,12 @@ pub fn Layout.tiles(self) -> List<Tile> { List.filled_by(@tile_count(), number =
 // The tile that a point of the map is in, and the number of its cell there.
 pub fn Layout.locate(self, point: Point) -> (Tile, Int) {
   require 0 <= point.row < @rows and 0 <= point.column < @columns
+  claim @has(point.spot()) and @has_cell(result.0.number, result.1)
+  claim result.0.shape == @shape_of(result.0.number)
+  claim @spot(result.0.number, result.1) == point.spot()
 
+  proof spot_is_in_its_tile(self, point.spot())
+  proof spot_is_a_cell(self, point.spot())
   Shape { rows, columns } = @tile_shape
   tile = @tile(point.row / rows * @tiles_across() + point.column / columns)
   (tile, tile.shape.cell(Point { row: point.row % rows, column: point.column % columns }))

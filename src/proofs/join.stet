@@ -1,6 +1,6 @@
 // Why the basins' levels are the whole map's. Water that either one holds can be carried over to
-// the other a tile at a time, with the same levels on every rim. So neither holds more than the
-// other.
+// the other a tile at a time, with the same levels at every exit. So neither holds more than
+// the other.
 part of join
 
 // The levels of one tile's basins.
@@ -27,16 +27,16 @@ spec fn spliced(levels: [Level], first: Int, rest: [Level]) -> List<Level> {
 }
 
 spec fn Network.stands_for(self, map: Division) -> Bool {
-  @design.layout == map.layout and @is_numbered() and are_summaries_of(map, @summaries, @guess)
+  identical(@design, map.design) and @is_numbered() and are_summaries_of(map, @summaries, @guess)
 }
 
 spec fn Network.agrees_at_exits(self, levels: [Level], water: Surface, tile: Int) -> Bool {
-  every index in 0..@design.layout.shape_of(tile).rim_size() {
-    @exit_level(levels, tile, index) == water.at(@design.layout.rim_spot(tile, index))
+  every index in 0..@design.exit_count(tile) {
+    @exit_level(levels, tile, index) == water.at(@design.exit_spot(tile, index))
   }
 }
 
-// Whether both kinds of water are still on a tile, and have the same levels on its rim.
+// Whether both kinds of water are still on a tile, and have the same levels at its exits.
 spec fn Network.matches_on(
   self,
   map: Division,
@@ -71,11 +71,16 @@ proof fn tile_matches(network: Network, map: Division, levels: [Level], water: S
   require network.stands_for(map), map.layout.has_tile(tile)
   require map.is_still_on(water, tile), is_under(map.heights(tile), map.cut(water, tile))
   require drainage.is_still(network.cut(levels, tile))
-  require drainage.agree_at_exits(shape, [], network.cut(levels, tile), map.cut(water, tile))
+  require drainage.agree_at_exits(
+    shape,
+    map.design.ends_on(tile),
+    network.cut(levels, tile),
+    map.cut(water, tile),
+  )
 
   claim network.matches_on(map, levels, water, tile)
 
-  prove drainage.stands_for(shape, [], map.heights(tile))
+  prove drainage.stands_for(shape, map.design.ends_on(tile), map.heights(tile))
 }
 
 // A tile's match depends on its own basins and cells alone.
@@ -124,7 +129,12 @@ proof fn carry_to_basins(network: Network, map: Division, water: Surface, end: I
       every own: List<Level> {
         if network.matches_before(map, earlier, water, tile)
             and drainage.is_still(own)
-            and drainage.agree_at_exits(shape, [], own, map.cut(water, tile)) {
+            and drainage.agree_at_exits(
+              shape,
+              map.design.ends_on(tile),
+              own,
+              map.cut(water, tile),
+            ) {
           any levels: List<Level> { network.matches_before(map, levels, water, end) }
         }
       }
@@ -148,14 +158,14 @@ proof fn carry_to_map(network: Network, map: Division, levels: [Level], end: Int
     (drainage, shape, own) =
       (network.drainage(tile), map.layout.shape_of(tile), network.cut(levels, tile))
     carry_to_map(network, map, levels, tile)
-    prove drainage.stands_for(shape, [], map.heights(tile))
+    prove drainage.stands_for(shape, map.design.ends_on(tile), map.heights(tile))
     prove drainage.is_still(own)
 
     prove every earlier: Surface {
       every cells: List<Level> {
         if network.matches_before(map, levels, earlier, tile)
             and flood.rests_on(shape, map.heights(tile), cells)
-            and drainage.agree_at_exits(shape, [], own, cells) {
+            and drainage.agree_at_exits(shape, map.design.ends_on(tile), own, cells) {
           any water: Surface { network.matches_before(map, levels, water, end) }
         }
       }
@@ -180,9 +190,9 @@ proof fn exit_matches(
 ) {
   require network.stands_for(map),
     network.matches(map, levels, water),
-    map.layout.has_rim_place(tile, index)
+    map.design.has_exit(tile, index)
 
-  spec (cell, spot) = (network.exit_cell(tile, index), map.layout.rim_spot(tile, index))
+  spec (cell, spot) = (network.exit_cell(tile, index), map.design.exit_spot(tile, index))
   claim network.exit_level(levels, tile, index) == water.at(spot)
   claim cell.height == map.ground.at(spot) and (cell.basin is not none or cell.height == above_all)
 }
@@ -238,6 +248,22 @@ proof fn map_holds_at_seams(
   }
 }
 
+proof fn drain_matches(
+  network: Network,
+  map: Division,
+  levels: [Level],
+  water: Surface,
+  drain: Drain,
+) {
+  require network.stands_for(map), network.matches(map, levels, water), map.design.drains.has(drain)
+  claim network.holds_through(levels, drain) == map.terrain().holds_through(water, drain)
+
+  ends_are_exits(map.design, drain)
+  (start, end) = (map.design.place_of(drain.from), map.design.place_of(drain.far_end()))
+  exit_matches(network, map, levels, water, start.tile, start.index)
+  exit_matches(network, map, levels, water, end.tile, end.index)
+}
+
 proof fn basins_hold_no_less(
   network: Network,
   map: Division,
@@ -246,20 +272,24 @@ proof fn basins_hold_no_less(
   tile: Int,
   index: Int,
 ) {
-  require network.stands_for(map), map.layout.has_rim_place(tile, index)
+  require network.stands_for(map), map.design.has_exit(tile, index)
   require network.is_filled_by(levels), map.terrain().is_filled_by(water)
-  claim water.at(map.layout.rim_spot(tile, index)) <= network.exit_level(levels, tile, index)
+  claim water.at(map.design.exit_spot(tile, index)) <= network.exit_level(levels, tile, index)
 
   carry_to_basins(network, map, water, network.summaries.size)
   prove every carried: List<Level> {
     if network.matches(map, carried, water) {
-      water.at(map.layout.rim_spot(tile, index)) <= network.exit_level(levels, tile, index)
+      water.at(map.design.exit_spot(tile, index)) <= network.exit_level(levels, tile, index)
     }
   } by {
     prove every each in 0..network.summaries.size {
       network.holds_within(carried, each) and network.holds_around(carried, each)
     } by {
       basins_hold_at_seams(network, map, carried, water, each)
+    }
+
+    prove every drain in map.design.drains { network.holds_through(carried, drain) } by {
+      drain_matches(network, map, carried, water, drain)
     }
 
     exit_matches(network, map, carried, water, tile, index)
@@ -274,13 +304,17 @@ proof fn basins_hold_no_more(
   tile: Int,
   index: Int,
 ) {
-  require network.stands_for(map), map.layout.has_rim_place(tile, index)
+  require network.stands_for(map), map.design.has_exit(tile, index)
   require network.can_hold(levels), map.terrain().is_filled_by(water)
-  claim network.exit_level(levels, tile, index) <= water.at(map.layout.rim_spot(tile, index))
+  claim network.exit_level(levels, tile, index) <= water.at(map.design.exit_spot(tile, index))
 
   carry_to_map(network, map, levels, network.summaries.size)
-  spot = map.layout.rim_spot(tile, index)
-  rim_place_is_on_map(map.layout, tile, index)
+  spot = map.design.exit_spot(tile, index)
+  cell_is_on_map(
+    map.layout,
+    tile,
+    map.layout.shape_of(tile).exit_cell(map.design.ends_on(tile), index),
+  )
   prove map.terrain().is_limit(spot, water.at(spot))
   prove every carried: Surface {
     if network.matches(map, levels, carried) {
@@ -293,6 +327,10 @@ proof fn basins_hold_no_more(
       map_holds_at_seams(network, map, levels, carried, each)
     }
 
+    prove every drain in map.design.drains { map.terrain().holds_through(carried, drain) } by {
+      drain_matches(network, map, levels, carried, drain)
+    }
+
     division.the_whole_map_holds(map, carried)
   }
 }
@@ -301,18 +339,18 @@ proof fn exits_are_right(network: Network, levels: [Level], tile: Int, exits: [L
   require network.is_numbered(), network.is_filled_by(levels), network.design.layout.has_tile(tile)
   require exits.size == network.drainage(tile).exits.size
   require every index, level in exits { level == network.exit_level(levels, tile, index) }
-  claim are_right_exits(network.design.layout, network.summaries, network.guess, tile, exits)
+  claim are_right_exits(network.design, network.summaries, network.guess, tile, exits)
 
   prove every map: Division {
     every water: Surface {
-      if map.layout == network.design.layout
+      if identical(map.design, network.design)
           and are_summaries_of(map, network.summaries, network.guess)
           and map.terrain().is_filled_by(water) {
         map.is_at_exits(water, tile, exits)
       }
     }
   } by {
-    prove every index, level in exits { level == water.at(map.layout.rim_spot(tile, index)) } by {
+    prove every index, level in exits { level == water.at(map.design.exit_spot(tile, index)) } by {
       basins_hold_no_less(network, map, levels, water, tile, index)
       basins_hold_no_more(network, map, levels, water, tile, index)
     }

@@ -90,7 +90,28 @@ spec fn Network.holds_before(self, levels: [Level], end: Int) -> Bool {
     and every tile in 0..end { @holds_within(levels, tile) and @holds_around(levels, tile) }
 }
 
-spec fn Network.can_hold(self, levels: [Level]) -> Bool { @holds_before(levels, @summaries.size) }
+spec fn Network.holds_through(self, levels: [Level], drain: Drain) -> Bool {
+  opaque
+
+  (start, end) = (@design.place_of(drain.from), @design.place_of(drain.far_end()))
+  (near, far) = (@exit_cell(start.tile, start.index), @exit_cell(end.tile, end.index))
+  from = near.basin else return true
+  to = far.basin else return true
+  (level, sill) =
+    (@basin_level(levels, start.tile, from), max(drain.level, max(near.height, far.height)))
+  if drain.to is none { return level <= sill }
+  are_balanced(level, @basin_level(levels, end.tile, to), sill)
+}
+
+spec fn Network.holds_through_first(self, levels: [Level], count: Int) -> Bool {
+  every i, drain in @design.drains {
+    if i < count { @holds_through(levels, drain) }
+  }
+}
+
+spec fn Network.can_hold(self, levels: [Level]) -> Bool {
+  @holds_before(levels, @summaries.size) and @holds_through_first(levels, @design.drains.size)
+}
 
 spec fn Network.is_filled_by(self, levels: [Level]) -> Bool {
   @can_hold(levels) and every other: List<Level> {

@@ -21,6 +21,27 @@ spec fn are_raised_before(
     }
 }
 
+proof fn wall_is_raised(
+  shape: Shape,
+  ends: [Int],
+  guessed: [Level],
+  exits: [Level],
+  walls: [Level],
+  cell: Int,
+) {
+  require are_raised_before(shape.exit_count(ends), shape, ends, guessed, exits, walls)
+  require 0 <= cell < walls.size
+  claim if shape.is_exit(ends, cell) {
+    any index, level in exits {
+      shape.exit_cell(ends, index) == cell and walls[cell] == level
+    }
+  }
+
+  prove if shape.is_exit(ends, cell) {
+    shape.exit_cell(ends, shape.exit_position(ends, cell)) == cell
+  }
+}
+
 proof fn flood_is_a_bound(
   shape: Shape,
   ends: [Int],
@@ -41,6 +62,10 @@ proof fn flood_is_a_bound(
       is_under(found, truth.levels)
     }
   } by {
+    prove every cell, wall in walls { wall <= truth.walls(shape, ends)[cell] } by {
+      wall_is_raised(shape, ends, guessed, exits, walls, cell)
+    }
+
     flood.raising_ground_never_lowers_water(shape, ends, walls, truth.walls(shape, ends))
   }
 
@@ -51,6 +76,10 @@ proof fn flood_is_a_bound(
       is_under(truth.levels, found)
     }
   } by {
+    prove every cell, wall in walls { truth.walls(shape, ends)[cell] <= wall } by {
+      wall_is_raised(shape, ends, guessed, exits, walls, cell)
+    }
+
     flood.raising_ground_never_lowers_water(shape, ends, truth.walls(shape, ends), walls)
   }
 }
