@@ -153,6 +153,7 @@ fn find_levels(ground: Ground, ends: [Int], guess: Guess, exit_levels: [Level]) 
   var heights = ground.assuming(guess)
   spec guessed = heights
   for index, cell in shape.exits(ends) {
+    // Only the exits are raised, and each to a level that it was given.
     invariant are_raised_before(index, shape, ends, guessed, exit_levels, heights)
 
     heights[cell] = exit_levels[index]

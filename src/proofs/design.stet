@@ -64,21 +64,4 @@ pub spec fn Design.is_exit(self, end: Point) -> Bool {
 pub proof fn ends_are_exits(design: Design, drain: Drain) {
   require design.drains.has(drain)
   claim design.is_exit(drain.from) and design.is_exit(drain.far_end())
-
-  end_is_an_exit(design, drain.from)
-  end_is_an_exit(design, drain.far_end())
-}
-
-proof fn end_is_an_exit(design: Design, end: Point) {
-  require design.places.has(end)
-  claim design.is_exit(end)
-
-  place = design.place_of(end)
-  ends = design.ends_on(place.tile)
-  prove is_place_of(design.layout, ends, place, end)
-  cell_is_on_map(
-    design.layout,
-    place.tile,
-    design.layout.shape_of(place.tile).exit_cell(ends, place.index),
-  )
 }

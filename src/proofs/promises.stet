@@ -118,12 +118,6 @@ proof fn inside_can_change(map: Division, before: Surface, tile: Int, levels: [L
     every index in 0..map.design.exit_count(each) {
       after.at(map.design.exit_spot(each, index)) == before.at(map.design.exit_spot(each, index))
     }
-  } by {
-    cell_is_on_map(
-      map.layout,
-      each,
-      map.layout.shape_of(each).exit_cell(map.design.ends_on(each), index),
-    )
   }
 
   prove every each in 0..map.layout.tile_count() {
@@ -146,7 +140,6 @@ proof fn answer_is_settled(map: Division, answer: Surface, tile: Int) {
   (shape, levels) = (map.layout.shape_of(tile), map.cut(answer, tile))
   walls = truth_on(map, answer, tile).walls(shape, map.design.ends_on(tile))
   division.each_tile_holds(map, answer, tile)
-  division.water_covers_tile(map, answer, tile)
   prove every other: List<Level> {
     if flood.can_hold(shape, map.design.ends_on(tile), walls, other) { is_under(other, levels) }
   } by {
@@ -191,7 +184,6 @@ proof fn level_is_right(
   claim has_level(map.guessed(guess), map.layout.spot(tile, cell), level_at(levels, cell))
 
   guessed = map.divided(design, guess)
-  prove guessed.terrain() == map.guessed(guess)
   prove every each in 0..summaries.size {
     join.drainage_of(summaries, guess, each)
       .stands_for(map.layout.shape_of(each), design.ends_on(each), guessed.heights(each))

@@ -80,6 +80,7 @@ proof fn flood_is_a_bound(
       wall_is_raised(shape, ends, guessed, exits, walls, cell)
     }
 
+    // This is the same argument as above, the other way around.
     flood.raising_ground_never_lowers_water(shape, ends, truth.walls(shape, ends), walls)
   }
 }
