@@ -50,16 +50,25 @@ def run(store, out, *options):
     return pathlib.Path(out, "report.txt").read_text(), usage.ru_utime, usage.ru_maxrss
 
 
+def compare(store, name):
+    """Checks the answers and the memory, and returns the seconds without drains and with them."""
+    report, plain_time, plain_memory = run(store, f"plain-{name}")
+    assert f"Water: {PITS_ACROSS**2} m3\n" in report, report
+
+    report, time, memory = run(store, f"drained-{name}", "--drains", "chain.csv")
+    assert f"Water: {PITS_ACROSS**2 - DRAINS // 2} m3\n" in report, report
+    assert f"Drains: {DRAINS} ({DRAINS - 1} drowned, 0 uncertain)\n" in report, report
+
+    print(f"{store}: {time / plain_time:.2f} times the time, {memory / plain_memory:.2f} the memory")
+    assert memory <= 2 * plain_memory
+    return plain_time, time
+
+
 write_chain()
 for side in [200, SIZE]:
     store = pathlib.Path(f"tiles{side}")
     write_store(store, side)
-    report, plain_time, plain_memory = run(store, f"plain{side}")
-    assert f"Water: {PITS_ACROSS**2} m3\n" in report, report
 
-    report, time, memory = run(store, f"drained{side}", "--drains", "chain.csv")
-    assert f"Water: {PITS_ACROSS**2 - DRAINS // 2} m3\n" in report, report
-    assert f"Drains: {DRAINS} ({DRAINS - 1} drowned, 0 uncertain)\n" in report, report
-
-    print(f"tiles of {side}: {time / plain_time:.2f} times as long, {memory / plain_memory:.2f} as large")
-    assert time <= 2 * plain_time and memory <= 2 * plain_memory
+    # A busy machine can make one run twice as slow as the next, so the best of two is compared.
+    plain_times, times = zip(*(compare(store, f"{side}-{turn}") for turn in range(2)))
+    assert min(times) <= 2 * min(plain_times)
