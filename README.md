@@ -1,6 +1,6 @@
 # Drain the Terrain Tiles
 
-Finds where water would pond across a height map that's too large for memory. It fetches tiles concurrently from a flaky store, summarizes how each one spills toward its edges, joins the summaries, and revisits the tiles to write water depths. Water leaves only at the edge of the map.
+Finds where water would pond across a height map that's too large for memory. It fetches tiles concurrently from a flaky store, summarizes how each one spills toward its edges, joins the summaries, and revisits the tiles to write water depths. Water leaves only at the edge of the map, and by any outlets that you give it.
 
 A missing tile is never taken for a wall or a drain. The map is solved as if the unknown ground were lower than any other, and again as if it were higher. A depth is given where the two agree, and is marked uncertain where they don't.
 
@@ -8,7 +8,7 @@ A missing tile is never taken for a wall or a drain. The map is solved as if the
 
 `stet build` writes the program to tmp/main, beside a TLS helper that has to stay with it.
 
-    tmp/main STORE OUT [--jobs 8] [--attempts 5] [--timeout 60s]
+    tmp/main STORE OUT [--drains FILE] [--jobs 8] [--attempts 5] [--timeout 60s]
 
 STORE is a folder, or an http or https URL. This tries it on two small tiles:
 
@@ -32,7 +32,45 @@ Uncertain area: 0 m2
 
 It exits with 0 if every tile arrived, 3 if it wrote its results without some, 1 if it couldn't finish (102 if memory ran out), and 2 for a wrong command line. **To resume,** or to try the missing tiles again, repeat the command.
 
-STORE and OUT may themselves be links. A link inside either one that leads out of it is denied, so a tile that's such a link is missing, and a work/ that's one fails the run.
+STORE, OUT and FILE may themselves be links. A link inside STORE or OUT that leads out of it is denied, so a tile that's such a link is missing, and a work/ that's one fails the run.
+
+## Outlets and culverts
+
+Heights show a road embankment, but not the culvert under it. `--drains FILE` adds such things from a local CSV file. Here a road that's 8 m high holds back 7 m3, until a culvert lets the water down to the ground on its far side:
+
+```sh
+mkdir -p tmp/road && cd tmp/road
+echo '{"rows": 3, "columns": 5, "tile_rows": 3, "tile_columns": 5,
+  "cell_size": 1, "west": 0, "north": 3}' > map.json
+printf 'ncols 5\nnrows 3\nxllcorner 0\nyllcorner 0\ncellsize 1\n' > r0c0.asc
+printf '9 9 9 9 9\n9 1 8 3 2\n9 9 9 9 9\n' >> r0c0.asc
+sha256sum map.json *.asc > SHA256SUMS
+cd ../..
+echo 'name,kind,x,y,to_x,to_y,level_m
+Mill Lane,culvert,1.5,1.5,3.5,1.5,' > tmp/drains.csv
+tmp/main tmp/road tmp/road-result --drains tmp/drains.csv
+cat tmp/road-result/drain_report.csv
+```
+```text
+Summaries: 0 kept, 1 new
+Tiles: 1 (0 missing)
+Ponds: 1 (0 uncertain)
+Water: 2 m3
+Uncertain area: 0 m2
+Drains: 1 (0 drowned, 0 uncertain)
+name,sill_m,state
+Mill Lane,3.00,clear
+```
+
+- Points are in the map's meters, with any number of decimals. One on a cell's boundary belongs to the cell east or south of it.
+- A drain's sill is the highest of `level_m` and the ground at its ends. `level_m` may be empty, and is rounded and limited like a height.
+- An `outlet`, such as `Pump 2,outlet,1.5,1.5,,,2.4`, has one point. Water above its sill there leaves the map.
+- A `culvert` joins its two cells in both directions, however far apart, like a pass at the height of its sill. It changes no ground, holds no water, and doesn't merge ponds or uncertain areas in their lists.
+- Drains may chain, loop and share cells. An end may be on unknown ground, and whatever depends on that ground is uncertain.
+
+FILE may have quoted fields, CRLF, empty lines and a byte-order mark. A run is refused, with exit 1 and OUT as it was, if FILE can't be read or has another header, broken quoting, the wrong number of fields, an empty or repeated name, another kind, a bad or missing number, a second point for an outlet, or a point off the map. The message names the first bad line.
+
+**To try another design,** edit FILE and run into the same OUT. No kept tile is fetched again, and a summary is only made again if drains now end on other cells of its tile. On 16 million cells, a chain of 10,000 drains took about a tenth more time, and up to a third more memory.
 
 ## The store
 
@@ -52,24 +90,33 @@ That check has a limit. The first copy of SHA256SUMS that has all the map's tile
 |-|-|
 | `depths/r0c0.asc`, … | Depths in whole centimeters. -9999 means uncertain. |
 | `ponds.csv` | A line for each connected stretch of cells where water is sure to stand, with its first cell (`row`, `column`, `x`, `y`), its level, greatest depth, area and volume. If `certain` is `no`, those four are lower bounds, and the level could be up to `max_level_m`. |
-| `uncertain.csv` | A line for each connected stretch of uncertain cells, with its bounding box, its area, how much of that is unknown ground, the least and the most water on the rest, and the tiles that its unknown ground is in. |
+| `uncertain.csv` | A line for each connected stretch of uncertain cells, with its bounding box, its area, how much of that is unknown ground, the least and the most water on the rest, and the tiles that its unknown ground is in. One that's only uncertain through a culvert has no unknown ground, and lists no tiles. |
+| `drain_report.csv` | With `--drains`, each drain's name, sill and state, in FILE's order. It's `drowned` if water stands above the sill at either end, `clear` if not, and `uncertain` if unknown ground could make it either. With an end on unknown ground, it's `uncertain` and has no sill. A run without the option removes this file. |
 | `report.txt` | The totals, and why each missing tile is missing. If this file isn't there, the results are unfinished. |
 | `work/` | The summaries and a copy of each tile, so it's as large as the store. Remove it once you won't resume. |
 
 An empty maximum means that there's no limit.
 
-Memory holds `--jobs` tiles, and data on the edges of the rest. On four cores, 256 tiles of a million cells each (1.7 GB) took 55 seconds and 200 MB.
+Memory holds `--jobs` tiles, and data on the edges and the drains of the rest. On four cores, 256 tiles of a million cells each (1.7 GB) took 55 seconds and 200 MB.
 
 ## What's proved, and what's tested
 
 The proofs are about calls that return. They don't show that a run ends, or that it never panics.
 
-**Depths.** src/terrain.stet defines the right answer without tiles: the highest water that stays on the whole map. src/promises.stet proves these of summarizing, joining and revisiting, for any map, heights and division:
-- Two divisions of the same known heights give every cell the same depth, or both mark it uncertain.
+**Depths.** src/terrain.stet defines the right answer without tiles: the highest water that stays on the whole map, with its outlets and culverts. src/promises.stet proves these of summarizing, joining and revisiting, for any map, heights, drains and division:
+- Two divisions of the same known heights, with the same drains in any order, give every cell the same depth, or both mark it uncertain.
 - Whatever the unknown ground holds, a depth that's given is the right one, and the true level lies between the two that were worked out.
 - If all the ground is known, every cell gets a depth. Otherwise a cell gets one exactly when its ground is known and its two levels agree.
+- Adding drains never raises either of a cell's levels, and so never deepens its water.
 
-That proof calls the program's own three steps, on tiles that are all in memory. It's only tested that a run hands each step the right tile, summary and rim, and that grids are read and written correctly.
+That proof calls the program's own three steps, on tiles that are all in memory. It's only tested that a run hands each step the right tile, ends of drains, summary and levels, and that grids are read and written correctly.
+
+**Drains.** These are proved of the step that judges a drain, when it's given the water that those three steps find at its ends:
+- Whatever the unknown ground holds, a sill that's given is the true one, and so is a state of `drowned` or `clear`.
+- A drain lacks a sill exactly when an end is on unknown ground, and it's then `uncertain`.
+- A drain whose ends both have a depth isn't `uncertain`. So with all the ground known, every drain has its true state, in any division and any order.
+
+It's only tested that FILE is read correctly, that its points land in the right cells, that its first bad line is named, that a run hands that step the right cells, that no other drain is called uncertain without cause, and that drain_report.csv and the report's line say what was found. The same goes for the time and memory that drains take.
 
 **Ponds.** These are proved, each of its own step:
 - On a tile, each cell where water is sure to stand is counted once, and a pond's part there has the area and the water of just its cells.
@@ -81,15 +128,16 @@ No proof joins these steps, from the heights to ponds.csv. It's only tested that
 
 **Fetching and resuming.** These are proved:
 - Heights are only read from a file that has the checksum which was looked up for that tile.
-- A saved summary reads back unchanged, and only for the same version of the same tile. A tile whose summary is found isn't summarized again.
+- A saved summary reads back unchanged, and only for the same version of the same tile, with drains ending on the same cells. A tile whose summary is found isn't summarized again.
 - A new summary of a tile that arrived is saved before it's used, and holds water just as the ground that was read does. A tile that's missing at the join gets the summary of unknown ground.
-- OUT isn't opened until map.json and SHA256SUMS have been fetched and accepted. That no listed tile is beyond the map is checked on every run, on the copies that the run uses. Telling which names are beyond it is only tested.
+- OUT isn't opened until map.json and SHA256SUMS have been fetched and accepted, and any file of drains has been read and accepted. That no listed tile is beyond the map is checked on every run, on the copies that the run uses. Telling which names are beyond it is only tested.
 
-It's only tested that map.json and SHA256SUMS are read and checked correctly, that a resumed run finds its summaries and gives the same answer as a first one, and that few tiles are in memory. Checksums are checked at run time, and a saved summary that has the right ones is trusted.
+It's only tested that map.json and SHA256SUMS are read and checked correctly, that a resumed run finds its summaries and gives the same answer as a first one, even after the drains are edited, and that few tiles are in memory. Checksums are checked at run time, and a saved summary that has the right ones is trusted.
 
 **The tests:**
 - Depths, uncertainty, ponds and volumes are compared with a plain whole-map model, on generated maps, divisions and missing tiles, and on four landscapes of 41 by 53 cells in ten divisions. Heights span the whole range that's allowed. What's called certain is also tried against random ground in the gaps.
+- The model has drains too. Depths, ponds, uncertain areas, sills and states are compared with it on generated drains that chain, loop, share cells and end on unknown ground.
 - The whole command runs against a simulated store with lost replies, redirects, invalid grids, a damaged catalog, a map.json that doesn't fit its tiles, kills, power cuts, a failing disk and a second run at once.
 - It's resumed after generated histories in which tiles change, vanish and come back, and kept work is damaged or lost. Each run is compared with the model, and with a first run that gets every tile.
-- Scripts in test/ kill and resume the built program against a real flaky HTTP server. They measure its memory on first and resumed runs, from a folder and from a server that lacks half the tiles, and with files of absurd size. One tries links, and one needs openssl, and tries an https server.
+- Scripts in test/ kill and resume the built program against a real flaky HTTP server. They measure its memory on first and resumed runs, from a folder and from a server that lacks half the tiles, and with files of absurd size. One times 10,000 drains on 16 million cells, one tries links, and one needs openssl, and tries an https server.
 - slow/million_tiles.py, which the gate doesn't run, gives the built program the most tiles that a map may have. With one cell each, they took about 14 minutes and under 750 MB.
