@@ -70,7 +70,7 @@ Mill Lane,3.00,clear
 
 FILE may have quoted fields, CRLF, empty lines and a byte-order mark. A run is refused, with exit 1 and OUT as it was, if FILE can't be read or has another header, broken quoting, the wrong number of fields, an empty or repeated name, another kind, a bad or missing number, a second point for an outlet, or a point off the map. The message names the first bad line.
 
-**To try another design,** edit FILE and run into the same OUT. No kept tile is fetched again, and a summary is only made again if drains now end on other cells of its tile. On 16 million cells, a chain of 10,000 drains took about a tenth more time, and up to a third more memory.
+**To try another design,** edit FILE and run into the same OUT. No kept tile is fetched again, and a summary is only made again if drains now end on other cells of its tile. On 16 million cells, a chain of 10,000 drains took about a tenth more time, and up to about a third more memory.
 
 ## The store
 
