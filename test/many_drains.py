@@ -69,6 +69,9 @@ for side in [200, SIZE]:
     store = pathlib.Path(f"tiles{side}")
     write_store(store, side)
 
-    # A busy machine can make one run twice as slow as the next, so the best of two is compared.
-    plain_times, times = zip(*(compare(store, f"{side}-{turn}") for turn in range(2)))
-    assert min(times) <= 2 * min(plain_times)
+    plain_time, time = compare(store, side)
+    if time > 2 * plain_time:
+        # A busy machine can make one run twice as slow as the next, so take the best of two.
+        plain_again, again = compare(store, f"{side}-again")
+        plain_time, time = min(plain_time, plain_again), min(time, again)
+    assert time <= 2 * plain_time
