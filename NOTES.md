@@ -1,18 +1,19 @@
 # Notes
 
 ## Open questions
-None.
+- Should `--min-volume` also leave out a pond whose `certain` is `no`? For now it stays listed, however small its `volume_m3`. That's only a lower bound, and a missing tile could make it a lake, so calling it too small would break rule 3. But a survey with much unknown ground then keeps its uncertain puddles in the list.
 
 ## Rules that must always hold
 1. Water stands as high as it can without leaving by the map's edge or an outlet, and no higher. So adding a drain never deepens it.
 2. With all tiles present, I get the same depths, ponds, volumes and drain states however the map is divided, whatever the order of the drains, and whatever was run before.
 3. A depth that's given as a number is right whatever the missing tiles hold. Any other depth is marked uncertain. Nothing that unknown ground could change, even through a culvert, is given as certain.
-4. Each pond is listed once, with all its water, and is only called certain if no unknown ground could change it.
+4. Each pond is listed once, or else counted once as too small for `--min-volume`, with all its water. So the two kinds add up exactly to the `Ponds` and `Water` lines. A pond is only called certain, or too small, if no unknown ground could change it.
 5. A tile that arrives damaged is never taken for ground.
-6. Resuming keeps finished summaries, and gives the same answer as a run that was never interrupted. Editing the drains fetches no kept tile again, and remakes at most the summaries of tiles that hold an end of a drain that was added, changed or removed.
+6. Resuming keeps finished summaries, and gives the same answer as a run that was never interrupted. Editing the drains fetches no kept tile again, and remakes at most the summaries of tiles that hold an end of a drain that was added, changed or removed. Changing `--min-volume` fetches no kept tile again, and remakes no summary.
 7. Only a few tiles are in memory at a time.
 8. A tile that the store lists is never left out of the answer without my being told, within the limit on SHA256SUMS that README.md gives.
 9. A run that's refused leaves my earlier results and summaries as they were.
+10. `--min-volume` only takes lines out of ponds.csv, and adds one to the report. A run without it gives the same answers even in an OUT that was last written with it.
 
 ## Other rules
 - The store is a folder or an HTTP address with no sign-in, in the form that README.md gives.
@@ -33,6 +34,8 @@ None.
 - If a tile has a summary but is gone from both work/ and the store, its own depths are uncertain, and so is any drain with an end on it. The rest of the map still uses its summary, unless that was made for drains that end on other cells of the tile. Then it's missing like any other tile.
 - A pond beside unknown ground isn't certain even if its level is, since it may go on there. Water on both sides of unknown ground is listed as separate ponds.
 - The order of the lines in ponds.csv and uncertain.csv depends on the division: first those inside each tile, and then those that reach a tile's edge.
+- `--min-volume` judges a whole pond, and never its part on one tile. M3 may have any number of leading zeros.
+- The `Too small to list` line never says "at least", since the ponds that it counts are all certain.
 - A run is refused while another uses OUT, or if the store is inside OUT. It removes depth files that are named like tiles which the map no longer has.
 - A number in the drains file is spelled like a height, so it may have a sign or an exponent, but no spaces around it. A `level_m` of -9999 is a level, and not NODATA.
 - Drains' names, their kinds and the header are compared exactly, with their case and spaces. Names are written to drain_report.csv unchanged.
