@@ -10,6 +10,7 @@ import ./grid { Point }
 import ./ground { Ground }
 import ./join { ExitLevels }
 import ./layout { Tile }
+import ./min_volume { MinVolume }
 import ./report { MissingTile, Report, Totals }
 import ./store { Canceled, Store, Unavailable }
 import ./summary { Summary }
@@ -22,6 +23,7 @@ pub data Run {
   catalog: Catalog,
   design: Design,
   reports_drains: Bool,
+  min_volume: MinVolume?,
   workspace: Workspace,
   jobs: Int,
 }
@@ -37,8 +39,9 @@ pub fn Run.finish(self) -> Report {
   tiles = survey.layout().tiles()
   revisits = @write_depths(tiles)
 
-  var report = Report { survey, totals: Totals {}, missing_tiles: [] }, borders = List<Border>()
-  var at_ends = Map<Point, Cell>()
+  has_min_volume = @min_volume is not none
+  var report = Report { survey, totals: Totals {}, has_min_volume, missing_tiles: [] }
+  var borders = List<Border>(), at_ends = Map<Point, Cell>()
   for number, revisit in take revisits {
     if revisit.arrival is :missing(reason) {
       report.missing_tiles.push(MissingTile { name: tiles[number].name(), reason })
@@ -53,7 +56,7 @@ pub fn Run.finish(self) -> Report {
     report.drains = @design.drains.map(drain => findings.judge_drain(drain, at_ends))
   }
 
-  across_tiles = findings.across_tiles(survey, borders)
+  across_tiles = findings.across_tiles(survey, @min_volume, borders)
   report.totals.add(across_tiles.totals)
   @workspace.finish_results(tiles, across_tiles, report)
   report
@@ -121,8 +124,9 @@ fn Run.summarize(self, source: Source, ends: [Int]) -> (Summary, Arrival) {
 
 fn Run.revisit(self, tile: Tile, exits: ExitLevels, first_arrival: Arrival) -> Revisit {
   (ground, arrival) = @reload(tile, first_arrival)
-  (survey, ends) = (@catalog.survey, @design.ends(tile.number))
-  found = compute(() => findings.on_tile(survey, tile, ends, Water.on(ground, ends, exits)))
+  (survey, minimum, ends) = (@catalog.survey, @min_volume, @design.ends(tile.number))
+  found =
+    compute(() => findings.on_tile(survey, minimum, tile, ends, Water.on(ground, ends, exits)))
   @workspace.save_findings(tile, found)
   Revisit { arrival, totals: found.listing.totals, border: found.border, at_ends: found.at_ends }
 }

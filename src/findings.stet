@@ -5,6 +5,7 @@ import ./design { Drain }
 import ./drain_state
 import ./grid { Point }
 import ./layout { Tile }
+import ./min_volume { MinVolume }
 import ./patches { Patches }
 import ./report { JudgedDrain, Listing }
 import ./water { Cell, Water }
@@ -21,10 +22,16 @@ pub data Findings {
   at_ends: List<(Point, Cell)>,
 }
 
-pub fn on_tile(survey: Survey, tile: Tile, ends: [Int], water: Water) -> Findings {
+pub fn on_tile(
+  survey: Survey,
+  minimum: MinVolume?,
+  tile: Tile,
+  ends: [Int],
+  water: Water,
+) -> Findings {
   var listing = Listing {}
   border = Border {
-    ponds: patches.find(:pond, tile, water, pond => listing.add_pond(survey, pond)),
+    ponds: patches.find(:pond, tile, water, pond => listing.add_pond(survey, minimum, pond)),
     uncertain_areas: patches.find(
       :uncertain_area,
       tile,
@@ -38,7 +45,7 @@ pub fn on_tile(survey: Survey, tile: Tile, ends: [Int], water: Water) -> Finding
   Findings { depth_grid, listing, border, at_ends }
 }
 
-pub fn across_tiles(survey: Survey, take borders: List<Border>) -> Listing {
+pub fn across_tiles(survey: Survey, minimum: MinVolume?, take borders: List<Border>) -> Listing {
   var ponds = List<Patches>(), areas = List<Patches>()
   for border in take borders {
     ponds.push(border.ponds)
@@ -46,7 +53,7 @@ pub fn across_tiles(survey: Survey, take borders: List<Border>) -> Listing {
   }
 
   var listing = Listing {}
-  for pond in patches.stitch(survey.layout(), ponds) { listing.add_pond(survey, pond) }
+  for pond in patches.stitch(survey.layout(), ponds) { listing.add_pond(survey, minimum, pond) }
   for area in patches.stitch(survey.layout(), areas) { listing.add_uncertain_area(survey, area) }
   listing
 }

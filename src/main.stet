@@ -1,4 +1,4 @@
-// drain STORE OUT [--drains FILE] [--jobs N] [--attempts N] [--timeout TIME]
+// drain STORE OUT [--drains FILE] [--min-volume M3] [--jobs N] [--attempts N] [--timeout TIME]
 import cli
 import client
 import io
@@ -9,6 +9,7 @@ import ./catalog { BeyondMap, Catalog, Survey }
 import ./design { Design }
 import ./drain { Run }
 import ./drain_file { BadLine }
+import ./min_volume { MinVolume }
 import ./store { Canceled, Location, Store, Unavailable }
 import ./workspace { InUse, Workspace }
 
@@ -20,6 +21,7 @@ data Options {
   store: cli.Setting,      // the folder or URL that has map.json, SHA256SUMS and the tiles
   out: cli.File,           // the folder for the results; give the same one again to resume
   drains: cli.File?,       // a CSV file of outlets and culverts
+  min_volume: MinVolume?,  // leave out of ponds.csv the ponds that hold fewer cubic meters
   jobs: Count = 8,         // work on this many tiles at once
   attempts: Count = 5,     // try this many times to fetch each file
   timeout: Timeout = 60s,  // give a server this long for each attempt
@@ -29,7 +31,11 @@ type Count = Int where it >= 1
 type Timeout = Duration where it > 0s, "must be more than 0s"
 
 Options is cli.Cli {
-  store as "STORE", out as "OUT", drains as "--drains FILE", jobs as "-j --jobs"
+  store as "STORE"
+  out as "OUT"
+  drains as "--drains FILE"
+  min_volume as "--min-volume M3"
+  jobs as "-j --jobs"
 }
 
 fn locate_store(options: Options) -> Location {
@@ -73,6 +79,7 @@ fn run() -> u8 {
     catalog,
     design,
     reports_drains,
+    min_volume: options.min_volume,
     workspace: take workspace,
     jobs: options.jobs,
   }.finish()

@@ -1234,3 +1234,48 @@ test "culverts may loop within a tile or a cell, and a bad file names its line" 
     }
   })
 }
+
+// ## Leaving out small ponds
+
+fn run_with_minimum(volume: Str) -> CommandResult {
+  run_drain("--attempts 1 --min-volume {volume}")
+}
+
+test "a pond is judged by all its water, however the map is divided" {
+  with_store(valley, Tiling { rows: each(1, 3), columns: each(1, 2, 3, 9) }, () => {
+    expect run_with_minimum("4").stdout.lines()[1..4]
+      == ["Ponds: 2 (0 uncertain)", "Water: 5.4 m3", "Too small to list: 1 (1.4 m3)"]
+    expect output("ponds.csv").lines()[1..] == ["1,1,1003,4997,yes,0.50,0.50,40,16,4"]
+  })
+}
+
+test "an uncertain pond stays listed, since the missing tile may make it large enough" {
+  with_store(valley, thirds, () => {
+    Peers.files.swap_remove("r0c1.asc")
+    run = run_with_minimum("2")
+    expect run.exit_code == 3
+    expect run.stdout.lines()[1..4]
+      == ["Ponds: 2 (1 uncertain)", "Water: at least 1.8 m3", "Too small to list: 1 (1.4 m3)"]
+    expect output("ponds.csv").lines()[1..] == ["1,1,1003,4997,no,0.20,0.90,10,4,0.4"]
+
+    Peers.files = store_files(valley, thirds)
+    expect run_with_minimum("2").exit_code == 0
+    expect output("ponds.csv").lines()[1..] == ["1,1,1003,4997,yes,0.50,0.50,40,16,4"]
+  })
+}
+
+test "a wrong --min-volume is named, and leaves OUT as it was" {
+  with_store(valley, thirds, () => {
+    if each(true, false) { expect run_with_minimum("2").exit_code == 0 }
+    before = files_in_out()
+
+    for value in [
+      "", "=", " -1", " -x", " +1", " 1.", " .5", " 1e3", " 1.0000", " 1000000000.001",
+    ] {
+      run = run_drain("--min-volume{value}")
+      expect run.exit_code == 2 and run.stdout == "" and run.stderr.contains("--min-volume")
+    }
+
+    expect files_in_out() == before
+  })
+}

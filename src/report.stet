@@ -5,6 +5,7 @@ import ./ascii_grid { RoundedMeters }
 import ./catalog { Survey }
 import ./drain_state { Verdict }
 import ./grid { Level, above_all }
+import ./min_volume { MinVolume }
 import ./region { Region }
 
 pub table Table | header: Str {
@@ -12,10 +13,13 @@ pub table Table | header: Str {
   uncertain     | "west,south,east,north,area_m2,unknown_m2,min_volume_m3,max_volume_m3,tiles"
 }
 
+// The small ponds are those left out of the list. They're counted among all the ponds too.
 pub data Totals {
   ponds: Int = 0,
   uncertain_ponds: Int = 0,
   least_water: i128 = 0,
+  small_ponds: Int = 0,
+  small_water: i128 = 0,
   uncertain_cells: Int = 0,
 }
 
@@ -23,6 +27,8 @@ pub fn Totals.add(edit self, other: Totals) {
   @ponds += other.ponds
   @uncertain_ponds += other.uncertain_ponds
   @least_water += other.least_water
+  @small_ponds += other.small_ponds
+  @small_water += other.small_water
   @uncertain_cells += other.uncertain_cells
 }
 
@@ -36,13 +42,27 @@ pub fn Listing.lines(self, table: Table) -> Str {
   }
 }
 
-pub fn Listing.add_pond(edit self, survey: Survey, pond: Region) {
+pub fn Listing.add_pond(edit self, survey: Survey, minimum: MinVolume?, pond: Region) {
   @totals.ponds += 1
   @totals.uncertain_ponds += Int(not pond.is_certain())
   @totals.least_water += pond.least_water
 
+  if minimum is some(limit) and is_too_small(survey, limit, pond) {
+    @totals.small_ponds += 1
+    @totals.small_water += pond.least_water
+  } else {
+    @pond_lines.add(pond_line(survey, pond))
+  }
+}
+
+// An uncertain pond may hold far more than the water that it's sure of.
+fn is_too_small(survey: Survey, minimum: MinVolume, pond: Region) -> Bool {
+  pond.is_certain() and cell_area(survey) * pond.least_water < minimum.liters * units_per_liter
+}
+
+fn pond_line(survey: Survey, pond: Region) -> Text {
   (x, y) = survey.center(pond.first)
-  @pond_lines.add(csv_line([
+  csv_line([
     "{pond.first.row}",
     "{pond.first.column}",
     plain(x),
@@ -53,7 +73,7 @@ pub fn Listing.add_pond(edit self, survey: Survey, pond: Region) {
     "{pond.greatest_depth}",
     area(survey, pond.known_cells),
     volume(survey, pond.least_water),
-  ]))
+  ])
 }
 
 pub fn Listing.add_uncertain_area(edit self, survey: Survey, region: Region) {
@@ -93,6 +113,7 @@ pub fn drain_table(drains: [JudgedDrain]) -> Text {
 pub data Report {
   survey: Survey,
   totals: Totals,
+  has_min_volume: Bool,
   drains: List<JudgedDrain>? = none,
   missing_tiles: List<MissingTile>,
 }
@@ -103,9 +124,14 @@ pub fn Report.text(self) -> Text {
     Tiles: {@survey.layout().tile_count()} ({@missing_tiles.size} missing)
     Ponds: {@totals.ponds} ({@totals.uncertain_ponds} uncertain)
     Water: {at_least}{volume(@survey, @totals.least_water)} m3
-    Uncertain area: {area(@survey, @totals.uncertain_cells)} m2
 
     """
+  if @has_min_volume {
+    small_volume = volume(@survey, @totals.small_water)
+    text.add("Too small to list: {@totals.small_ponds} ({small_volume} m3)\n")
+  }
+
+  text.add("Uncertain area: {area(@survey, @totals.uncertain_cells)} m2\n")
   if @drains is some(drains) {
     drowned = drains.count(drain => drain.verdict.state is :drowned)
     uncertain = drains.count(drain => drain.verdict.state is :uncertain)
@@ -123,6 +149,9 @@ fn area(survey: Survey, cells: Int) -> Text { decimal_text(cell_area(survey) * c
 fn volume(survey: Survey, water: i128) -> Text { decimal_text(cell_area(survey) * water, 8) }
 
 fn cell_area(survey: Survey) -> i128 { i128(survey.cell_size.units) * survey.cell_size.units }
+
+// A cell's area times its water is in units of a square millimeter by a centimeter.
+const units_per_liter = 100_000
 
 // These amounts can be too large for a Decimal.
 fn decimal_text(units: i128, places: Int) -> Text {
