@@ -1135,11 +1135,11 @@ fn run_design(file: Str) -> CommandResult {
   run_command("tiles out --attempts 1 --drains drains.csv")
 }
 
-fn expect_hollows(run: CommandResult, tiles: Int, water: Str, drains: Str) {
+fn expect_hollows(run: CommandResult, tiles: Int, water: Str, drains: Str, too_small: Str = "") {
   expect run.exit_code == 0
   expect run.stdout
     == "Tiles: {tiles} (0 missing)\nPonds: 3 (0 uncertain)\nWater: {water} m3\n"
-      + "Uncertain area: 0 m2\n{drains}"
+      + "{too_small}Uncertain area: 0 m2\n{drains}"
 }
 
 const mill_lane = "Mill Lane,culvert,101.5,201.5,107.5,201.5,\n"
@@ -1277,5 +1277,96 @@ test "a wrong --min-volume is named, and leaves OUT as it was" {
     }
 
     expect files_in_out() == before
+  })
+}
+
+// ## The owner's examples of small ponds
+
+// Fills tiles/ with a row of tiles of one size, given each one's rows of heights.
+fn write_row_of_tiles(
+  tiles: [List<Text>],
+  cell_size: Hundredths,
+  west: Hundredths,
+  south: Hundredths,
+) {
+  (rows, columns) = (tiles[0].size, tiles[0][0].words().count())
+  var checksums = ""
+  for number, heights in tiles {
+    text = "ncols {columns}\nnrows {rows}\nxllcorner {west + cell_size * (number * columns)}\n"
+      + "yllcorner {south}\ncellsize {cell_size}\nNODATA_value -9999\n{heights.join("\n")}\n"
+    write_file("tiles/r0c{number}.asc", text)
+    checksums.add(checksum_line("r0c{number}.asc", text))
+  }
+
+  write_file("tiles/SHA256SUMS", checksums)
+  write_file(
+    "tiles/map.json",
+    """
+      \{"rows": {rows}, "columns": {tiles.size * columns}, "tile_rows": {rows}, "tile_columns": {columns},
+      "cell_size": {cell_size}, "west": {west}, "north": {south + cell_size * rows}\}
+      """,
+  )
+}
+
+// The pits hold 0.04, 1 and 7 m3.
+fn write_pits() {
+  tiles = List<List<Text>>.filled_by(3, i => ["9 9 9", "9 {["8.96", "8", "2"][i]} 9", "9 9 9"])
+  write_row_of_tiles(tiles, cell_size: 1, west: 100, south: 200)
+}
+
+fn run_folder(options: Str) -> CommandResult { run_command("tiles out --attempts 1 {options}") }
+
+test "minimums are tried one after another, in the same OUT" {
+  scenarios.run(main, autostart: false, () => {
+    write_pits()
+    ponds: List<Text> = [
+      "1,1,101.5,201.5,yes,9.00,9.00,4,1,0.04",
+      "1,4,104.5,201.5,yes,9.00,9.00,100,1,1",
+      "1,7,107.5,201.5,yes,9.00,9.00,700,1,7",
+    ]
+    trials = [("1", 1, "0.04"), ("1.001", 2, "1.04"), ("0", 0, "0"), ("1000000000", 3, "8.04")]
+    for turn, (minimum, count, volume) in trials {
+      run = run_folder("--min-volume {minimum}")
+      expect_hollows(run, 3, "8.04", "", too_small: "Too small to list: {count} ({volume} m3)\n")
+      expect run.stderr.contains(if turn == 0 { "3 new" } else { "3 kept" })
+      expect output("ponds.csv").lines()[1..].join(" ") == ponds[count..].join(" ")
+    }
+
+    refused = run_folder("--min-volume 0.0005")
+    expect refused.exit_code == 2
+      and refused.stdout == ""
+      and refused.stderr.contains("--min-volume")
+
+    expect_hollows(run_folder(""), 3, "8.04", "")
+    expect output("ponds.csv").lines()[1..].join(" ") == ponds.join(" ")
+  })
+}
+
+test "it's the water that's left after draining that counts" {
+  scenarios.run(main, autostart: false, () => {
+    write_pits()
+    write_file("drains.csv", drains_header + "Pump,outlet,107.5,201.5,,,2.5\n")
+    expect_hollows(
+      run_folder("--drains drains.csv --min-volume 1"),
+      3,
+      "1.54",
+      "Drains: 1 (0 drowned, 0 uncertain)\n",
+      too_small: "Too small to list: 2 (0.54 m3)\n",
+    )
+  })
+}
+
+test "a pond that holds just the minimum stays, on cells of half a meter" {
+  scenarios.run(main, autostart: false, () => {
+    heights: List<Text> = [
+      "5.00 5.00 5.00 5.00 5.00 5.00 5.00 5.00",
+      "5.00 4.90 4.90 5.00 4.61 5.00 4.99 5.00",
+      "5.00 4.90 4.90 5.00 5.00 5.00 5.00 5.00",
+      "5.00 5.00 5.00 5.00 5.00 5.00 5.00 5.00",
+    ]
+    write_row_of_tiles([heights], cell_size: 0.5, west: 0, south: 0)
+    run = run_folder("--min-volume 0.1")
+    expect_hollows(run, 1, "0.2", "", too_small: "Too small to list: 2 (0.1 m3)\n")
+    expect output("ponds.csv").lines()[1..] == ["1,1,0.75,1.25,yes,5.00,5.00,10,1,0.1"]
   })
 }
