@@ -1280,6 +1280,95 @@ test "a wrong --min-volume is named, and leaves OUT as it was" {
   })
 }
 
+type Thousandths = Decimal(3)
+type Nudge = Int where -1 <= it <= 1
+
+// On cells that are 2 m wide, each centimeter of depth is 40 liters.
+fn liters_in(pond: model.Pond) -> Int? { pond.water.map(water => 40 * water) }
+
+// Runs without the option, with it and without it again, in the same OUT.
+fn expect_model_minimum(ponds: [model.Pond], liters: Int) {
+  plain = run_drain("--drains drains.csv")
+  (plain_files, plain_lines) = (files_in_out(), output("ponds.csv"))
+
+  Peers.requested = []
+  run = run_drain("--drains drains.csv --min-volume {Thousandths.units(liters)}")
+  expect run.exit_code == plain.exit_code and run.stdout == output("report.txt")
+  expect run.stderr.ends_with(" kept, 0 new\n") and Peers.requested == ["map.json", "SHA256SUMS"]
+
+  small = ponds.filter(pond => liters_in(pond) is some(held) and held < liters)
+  expect output("ponds.csv").lines() == plain_lines.lines().filter(line => {
+    not small.any(pond => line.starts_with("{pond.first.0},{pond.first.1},"))
+  })
+
+  small_volume = Thousandths.units(small.filter_map(pond => liters_in(pond)).sum())
+  small_line = "Too small to list: {small.size} ({small_volume.text().without_trailing_zeros()} m3)"
+  expect run.stdout == plain.stdout.replace("\nUncertain area", "\n{small_line}\nUncertain area")
+
+  // What's listed and what's left out add up to the totals.
+  listed = output("ponds.csv").lines()[1..].map(line => {
+    Thousandths.read(line.split(',').last() else "") else panic("a line ends with a volume")
+  })
+
+  water = (listed.sum(volume => volume) + small_volume).text().without_trailing_zeros()
+  expect run.stdout.lines()[1].starts_with("Ponds: {listed.size + small.size} (")
+  expect run.stdout.lines()[2].ends_with(" {water} m3")
+
+  changed = files_in_out().filter(file => not plain_files.has(file))
+  expect changed.all(file => file.0 is "out/ponds.csv" | "out/report.txt")
+
+  expect run_drain("--drains drains.csv").stdout == plain.stdout
+  expect files_in_out().sorted() == plain_files.sorted()
+}
+
+test "a minimum leaves out the model's small ponds, and changes nothing else" (
+  recipe: Recipe,
+  tiling: Tiling,
+  losses: Losses,
+  count: PipeCount,
+  choice: u8,
+  nudge: Nudge,
+) {
+  (survey, pipes) = (fixtures.survey(recipe, tiling, losses), recipe.pipes(count))
+  ponds = model.ponds(survey, pipes)
+
+  // The minimum is within a liter of some pond's volume, or else of a cubic meter.
+  volumes = ponds.filter_map(pond => liters_in(pond)) + [1000]
+  with_store(survey, tiling, () => {
+    write_pipes(pipes)
+    expect_model_minimum(ponds, volumes[choice % volumes.size] + nudge)
+  })
+}
+
+// Generated maps seldom have many ponds.
+test "a minimum at or just over any pond's volume gives the model's list, on a larger map" {
+  recipe = Recipe { rows: 12, columns: 12, relief: 30, seed: 5 }
+  tiling = Tiling { rows: 6, columns: 5 }
+  survey = fixtures.survey(recipe, tiling, each(:nothing, :few_cells))
+  ponds = model.ponds(survey, [])
+  volumes = ponds.filter_map(pond => liters_in(pond))
+  expect volumes.size >= 3
+  with_store(survey, tiling, () => {
+    write_pipes([])
+    expect_model_minimum(ponds, volumes[each(0..volumes.size)] + each(0, 1))
+  })
+}
+
+test "whatever fails, a report is never left beside another minimum's list" {
+  with_store(valley, thirds, () => {
+    expect run_with_minimum("5").exit_code == 0
+    _ = simulate(() => run_drain("--min-volume 2"))
+    if read_file("out/report.txt") is some(text) and text.contains("(0 missing)") {
+      listed = output("ponds.csv").lines().size - 1
+      expect text.contains("\nToo small to list: {2 - listed} (")
+    }
+
+    expect run_drain().exit_code == 0
+    expect_whole_valley()
+    expect not output("report.txt").contains("Too small")
+  })
+}
+
 // ## The owner's examples of small ponds
 
 // Fills tiles/ with a row of tiles of one size, given each one's rows of heights.

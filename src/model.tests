@@ -133,6 +133,21 @@ pub fn pipe_states(survey: [List<Int?>], pipes: [Pipe]) -> List<(Int?, Text)> {
   })
 }
 
+// `water` is the sum of its depths, and it's none if unknown ground could change the pond.
+pub data Pond { first: (Int, Int), water: Int? }
+
+pub fn ponds(survey: [List<Int?>], pipes: [Pipe]) -> List<Pond> {
+  (rows, columns) = (survey.size, survey[0].size)
+  (low, known) = (levels_if(survey, pit, pipes), depths(survey, pipes))
+  groups(rows, columns, (r, c) => survey[r][c] is some(height) and low[r][c] > height)
+    .map(group => {
+      nearby = group + group.flat_map(((r, c)) => around(rows, columns, r, c))
+      is_sure = nearby.all(((r, c)) => known[r][c] is not none)
+      water = group.filter_map(((r, c)) => known[r][c]).sum()
+      Pond { first: group[0], water: if is_sure { water } else { none } }
+    })
+}
+
 // The connected groups of the places that pass `is_in`. Both they and their places are in reading
 // order.
 pub fn groups(rows: Int, columns: Int, is_in: fn(Int, Int) -> Bool) -> List<List<(Int, Int)>> {
