@@ -42,7 +42,31 @@ pub fn Listing.lines(self, table: Table) -> Str {
   }
 }
 
+// Both sides are in cubic millimeters.
+spec fn holds_less(survey: Survey, pond: Region, minimum: MinVolume) -> Bool {
+  survey.cell_size.units * survey.cell_size.units * pond.least_water * 10
+    < minimum.liters * 1_000_000
+}
+
 pub fn Listing.add_pond(edit self, survey: Survey, minimum: MinVolume?, pond: Region) {
+  spec before = old @totals
+  spec is_small = minimum is some(limit) and pond.is_certain() and holds_less(survey, pond, limit)
+
+  // The totals count every pond, whatever the minimum.
+  claim @totals.ponds == before.ponds + 1
+  claim @totals.least_water == before.least_water + pond.least_water
+
+  // It either gets its line, or is counted as small with all its water, and never both.
+  claim @pond_lines
+    == if is_small { old @pond_lines } else { old @pond_lines + pond_line(survey, pond) }
+  claim @totals.small_ponds == before.small_ponds + Int(is_small)
+  claim @totals.small_water == before.small_water + if is_small { pond.least_water } else { 0 }
+
+  // A pond that could rise, or go on over unknown ground, is never hidden.
+  claim if pond.lowest_level < pond.highest_level or not pond.gaps.is_empty() {
+    @pond_lines.size > (old @pond_lines).size
+  }
+
   @totals.ponds += 1
   @totals.uncertain_ponds += Int(not pond.is_certain())
   @totals.least_water += pond.least_water
