@@ -1,6 +1,6 @@
 #!/usr/bin/env python3
 """Checks that the built program needs less memory than the map's heights would take: on a first
-run, on a resumed one, and from a server that lacks tiles or holds one back."""
+run, on a resumed one, with --min-volume, and from a server that lacks tiles or holds one back."""
 import hashlib
 import http.server
 import json
@@ -33,9 +33,9 @@ survey = dict(rows=SIZE, columns=SIZE, tile_rows=SIDE, tile_columns=SIDE)
 (store / "map.json").write_text(json.dumps(dict(survey, cell_size=1, west=0, north=0)))
 
 
-def run(title, location, out, exit_code, summaries):
+def run(title, location, out, exit_code, summaries, *options):
     """Checks one run's peak memory, and returns its report."""
-    command = [os.environ["PROGRAM"], location, out, "--jobs", "4", "--attempts", "1"]
+    command = [os.environ["PROGRAM"], location, out, "--jobs", "4", "--attempts", "1", *options]
     with open("printed", "w") as printed:
         child = subprocess.Popen(command + ["--timeout", "5m"], stdout=printed, stderr=printed)
         _, status, usage = os.wait4(child.pid, 0)
@@ -73,6 +73,12 @@ class Server(http.server.SimpleHTTPRequestHandler):
 whole_report = run("first run", "tiles", "a", 0, "0 kept, 144 new")
 pits = (SIZE // 5) ** 2
 assert f"Ponds: {pits} (0 uncertain)\nWater: {pits} m3\n" in whole_report, whole_report
+
+report = run("every pond too small", "tiles", "a", 0, "144 kept, 0 new", "--min-volume", "1.001")
+too_small = f"Too small to list: {pits} ({pits} m3)\n"
+assert report == whole_report.replace("Uncertain area", too_small + "Uncertain area"), report
+assert pathlib.Path("a", "ponds.csv").read_text().count("\n") == 1
+
 assert run("every summary kept", "tiles", "a", 0, "144 kept, 0 new") == whole_report
 
 server = http.server.ThreadingHTTPServer(("127.0.0.1", 0), Server)
