@@ -8,7 +8,7 @@ A missing tile is never taken for a wall or a drain. The map is solved as if the
 
 `stet build` writes the program to tmp/main, beside a TLS helper that has to stay with it.
 
-    tmp/main STORE OUT [--drains FILE] [--jobs 8] [--attempts 5] [--timeout 60s]
+    tmp/main STORE OUT [--drains FILE] [--min-volume M3] [--jobs 8] [--attempts 5] [--timeout 60s]
 
 STORE is a folder, or an http or https URL. This tries it on two small tiles:
 
@@ -72,6 +72,40 @@ FILE may have quoted fields, CRLF, empty lines and a byte-order mark. A run is r
 
 **To try another design,** edit FILE and run into the same OUT. No kept tile is fetched again, and a summary is only made again if drains now end on other cells of its tile. On 16 million cells, a chain of 10,000 drains took about a tenth more time, and up to about a third more memory.
 
+## Leaving out puddles
+
+Survey noise makes a great many tiny ponds. `--min-volume M3` leaves out of ponds.csv those that hold less than M3 cubic meters. Here the pits hold 0.04, 1 and 7 m3:
+
+```sh
+mkdir -p tmp/pits && cd tmp/pits
+echo '{"rows": 3, "columns": 7, "tile_rows": 3, "tile_columns": 7,
+  "cell_size": 1, "west": 0, "north": 3}' > map.json
+printf 'ncols 7\nnrows 3\nxllcorner 0\nyllcorner 0\ncellsize 1\n' > r0c0.asc
+printf '9 9 9 9 9 9 9\n9 8.96 9 8 9 2 9\n9 9 9 9 9 9 9\n' >> r0c0.asc
+sha256sum map.json *.asc > SHA256SUMS
+cd ../..
+tmp/main tmp/pits tmp/pits-result --min-volume 1
+cat tmp/pits-result/ponds.csv
+```
+```text
+Summaries: 0 kept, 1 new
+Tiles: 1 (0 missing)
+Ponds: 3 (0 uncertain)
+Water: 8.04 m3
+Too small to list: 1 (0.04 m3)
+Uncertain area: 0 m2
+row,column,x,y,certain,level_m,max_level_m,depth_cm,area_m2,volume_m3
+1,3,3.5,1.5,yes,9.00,9.00,100,1,1
+1,5,5.5,1.5,yes,9.00,9.00,700,1,7
+```
+
+- M3 is from 0 to 1000000000, in digits with at most three after a point. The comparison is exact, and a pond that holds just M3 stays.
+- With `--drains`, it's the water that's left after draining that counts.
+- A pond whose `certain` is `no` always stays, since it may hold far more than its `volume_m3`.
+- The `Ponds` and `Water` lines still count every pond, and the other results don't change.
+
+**To try another value,** run into the same OUT. No kept tile is fetched again, and no summary is made again.
+
 ## The store
 
 | File | What it holds |
@@ -89,7 +123,7 @@ That check has a limit. The first copy of SHA256SUMS that has all the map's tile
 | In OUT | What it holds |
 |-|-|
 | `depths/r0c0.asc`, … | Depths in whole centimeters. -9999 means uncertain. |
-| `ponds.csv` | A line for each connected stretch of cells where water is sure to stand, with its first cell (`row`, `column`, `x`, `y`), its level, greatest depth, area and volume. If `certain` is `no`, those four are lower bounds, and the level could be up to `max_level_m`. |
+| `ponds.csv` | A line for each connected stretch of cells where water is sure to stand, with its first cell (`row`, `column`, `x`, `y`), its level, greatest depth, area and volume. If `certain` is `no`, those four are lower bounds, and the level could be up to `max_level_m`. With `--min-volume`, small ponds are left out. |
 | `uncertain.csv` | A line for each connected stretch of uncertain cells, with its bounding box, its area, how much of that is unknown ground, the least and the most water on the rest, and the tiles that its unknown ground is in. One that's only uncertain through a culvert has no unknown ground, and lists no tiles. |
 | `drain_report.csv` | With `--drains`, each drain's name, sill and state, in FILE's order. It's `drowned` if water stands above the sill at either end, `clear` if not, and `uncertain` if unknown ground could make it either. With an end on unknown ground, it's `uncertain` and has no sill. A run without the option removes this file. |
 | `report.txt` | The totals, and why each missing tile is missing. If this file isn't there, the results are unfinished. |
@@ -123,8 +157,9 @@ It's only tested that FILE is read correctly, that its points land in the right 
 - A part is only certain if each of its depths is, and none of the tile's ground beside it is unknown. Known ground beside water of a certain depth is certain too, so the shore can't move.
 - Stitching puts each part that it's given in just one pond, and parts that touch across a seam in the same one. Each pond that it returns has the area and the water of just its own parts, so none is lost or counted twice.
 - A pond that stitching returns is only certain if none of its parts could have a higher level, or is beside unknown ground, on its own tile or across a seam.
+- The step that lists a pond adds it to the totals, and then either adds its line or counts it as too small, with all its water, but never both. It's too small exactly when there's a minimum, and the pond is certain and holds less than that.
 
-No proof joins these steps, from the heights to ponds.csv. It's only tested that each part is handed on as it was found, with its own cells on the tile's rim, that stitching gets every tile's parts in order, and that each pond then reaches the list. It's also only tested that the list is the same in every division, that separate ponds are never merged, and that none is called uncertain without cause. The same goes for a pond's position, levels and greatest depth, the uncertain areas, the conversion of cells and centimeters to m2 and m3, and the text of the tables and the report.
+No proof joins these steps, from the heights to ponds.csv. It's only tested that each part is handed on as it was found, with its own cells on the tile's rim, that stitching gets every tile's parts in order, and that each pond then reaches the list. It's also only tested that the list is the same in every division, that separate ponds are never merged, and that none is called uncertain without cause. The same goes for a pond's position, levels and greatest depth, the uncertain areas, the m2 and m3 that are written, and the text of the tables and the report. That M3 is read correctly, and that a whole run's listed and small ponds add up to its `Ponds` and `Water` lines, are only tested too.
 
 **Fetching and resuming.** These are proved:
 - Heights are only read from a file that has the checksum which was looked up for that tile.
@@ -137,6 +172,7 @@ It's only tested that map.json and SHA256SUMS are read and checked correctly, th
 **The tests:**
 - Depths, uncertainty, ponds and volumes are compared with a plain whole-map model, on generated maps, divisions and missing tiles, and on four landscapes of 41 by 53 cells in ten divisions. Heights span the whole range that's allowed. What's called certain is also tried against random ground in the gaps.
 - The model has drains too. Depths, ponds, uncertain areas, sills and states are compared with it on generated drains that chain, loop, share cells and end on unknown ground.
+- `--min-volume` is compared with the model's ponds, at and just beside their volumes, and with runs without it before and after, in the same OUT.
 - The whole command runs against a simulated store with lost replies, redirects, invalid grids, a damaged catalog, a map.json that doesn't fit its tiles, kills, power cuts, a failing disk and a second run at once.
 - It's resumed after generated histories in which tiles change, vanish and come back, and kept work is damaged or lost. Each run is compared with the model, and with a first run that gets every tile.
 - Scripts in test/ kill and resume the built program against a real flaky HTTP server. They measure its memory on first and resumed runs, from a folder and from a server that lacks half the tiles, and with files of absurd size. One times 10,000 drains on 16 million cells, one tries links, and one needs openssl, and tries an https server.
