@@ -176,4 +176,4 @@ It's only tested that map.json and SHA256SUMS are read and checked correctly, th
 - The whole command runs against a simulated store with lost replies, redirects, invalid grids, a damaged catalog, a map.json that doesn't fit its tiles, kills, power cuts, a failing disk and a second run at once.
 - It's resumed after generated histories in which tiles change, vanish and come back, and kept work is damaged or lost. Each run is compared with the model, and with a first run that gets every tile.
 - Scripts in test/ kill and resume the built program against a real flaky HTTP server. They measure its memory on first and resumed runs, from a folder and from a server that lacks half the tiles, and with files of absurd size. One times 10,000 drains on 16 million cells, one tries links, and one needs openssl, and tries an https server.
-- slow/million_tiles.py, which the gate doesn't run, gives the built program the most tiles that a map may have. With one cell each, they took about 14 minutes and under 750 MB.
+- slow/million_tiles.py, which the gate doesn't run, gives the built program the most tiles that a map may have. With one cell each, they took 11 to 14 minutes and about 840 MB.
