@@ -135,39 +135,53 @@ Memory holds `--jobs` tiles, and data on the edges and the drains of the rest. O
 
 ## What's proved, and what's tested
 
-The proofs are about calls that return. They don't show that a run ends, or that it never panics.
+The proofs are about the steps of a run, and not the whole command. These are only tested, for every rule below:
+- That a run hands each step the right tile, drains, summary and levels.
+- That grids, map.json, SHA256SUMS, FILE and M3 are read correctly.
+- That the depth files, the tables and the report say what was found, with the right m2 and m3.
+- That a run ends and never panics, and the time and memory that it takes.
 
-**Depths.** src/terrain.stet defines the right answer without tiles: the highest water that stays on the whole map, with its outlets and culverts. src/promises.stet proves these of summarizing, joining and revisiting, for any map, heights, drains and division:
-- Two divisions of the same known heights, with the same drains in any order, give every cell the same depth, or both mark it uncertain.
-- Whatever the unknown ground holds, a depth that's given is the right one, and the true level lies between the two that were worked out.
-- If all the ground is known, every cell gets a depth. Otherwise a cell gets one exactly when its ground is known and its two levels agree.
+**Depths.** The right answer is the highest water that stays on the whole map, with its outlets and culverts. Water passes between cells that share a side or just a corner. The program works out two levels for each cell, one with the unknown ground very low and one with it very high.
+
+These are proved of summarizing, joining and revisiting together, for any map, heights, drains and division into tiles:
+- Whatever the unknown ground holds, a depth that's given is the right one, and the true level lies between the cell's two levels.
+- A cell gets a depth exactly when its ground is known and its two levels agree. If all the ground is known, every cell gets one.
+- However the same known heights are divided, and whatever the order of the drains, each cell gets the same depth, or is always uncertain.
 - Adding drains never raises either of a cell's levels, and so never deepens its water.
 
-That proof calls the program's own three steps, on tiles that are all in memory. It's only tested that a run hands each step the right tile, ends of drains, summary and levels, and that grids are read and written correctly.
+src/terrain.stet defines the right answer, and src/promises.stet has these rules.
 
-**Drains.** These are proved of the step that judges a drain, when it's given the water that those three steps find at its ends:
+**Drains.** These are proved of judging a drain by the levels at its ends:
 - Whatever the unknown ground holds, a sill that's given is the true one, and so is a state of `drowned` or `clear`.
 - A drain lacks a sill exactly when an end is on unknown ground, and it's then `uncertain`.
-- A drain whose ends both have a depth isn't `uncertain`. So with all the ground known, every drain has its true state, in any division and any order.
+- A drain whose ends both have a depth isn't `uncertain`. So with all the ground known, every drain has its true state.
 
-It's only tested that FILE is read correctly, that its points land in the right cells, that its first bad line is named, that a run hands that step the right cells, that no other drain is called uncertain without cause, and that drain_report.csv and the report's line say what was found. The same goes for the time and memory that drains take.
+It's only tested that no other drain is called uncertain without cause, that FILE's points land in the right cells, and that its first bad line is named.
 
-**Ponds.** These are proved, each of its own step:
-- On a tile, each cell where water is sure to stand is counted once, and a pond's part there has the area and the water of just its cells.
+**Ponds.** The program finds each pond's part on each tile, stitches together the parts that touch across tiles, and then lists the pond. Each of those steps is proved by itself:
+- On a tile, each cell where water is sure to stand is counted once, and a part has the area and the water of just its own cells.
 - A part is only certain if each of its depths is, and none of the tile's ground beside it is unknown. Known ground beside water of a certain depth is certain too, so the shore can't move.
-- Stitching puts each part that it's given in just one pond, and parts that touch across a seam in the same one. Each pond that it returns has the area and the water of just its own parts, so none is lost or counted twice.
-- A pond that stitching returns is only certain if none of its parts could have a higher level, or is beside unknown ground, on its own tile or across a seam.
-- The step that lists a pond adds it to the totals, and then either adds its line or counts it as too small, with all its water, but never both. It's too small exactly when there's a minimum, and the pond is certain and holds less than that.
+- Stitching puts each part in just one pond, and parts that touch in the same one. A pond has the area and the water of just its own parts.
+- A stitched pond is only certain if none of its parts could have a higher level, or is beside unknown ground on any tile.
+- Listing a pond adds it to the number of ponds and to their water. It then either gets its line or is counted as too small, with all its water, but never both.
+- A pond is too small exactly when there's a minimum, and the pond is certain and holds less than that.
 
-No proof joins these steps, from the heights to ponds.csv. It's only tested that each part is handed on as it was found, with its own cells on the tile's rim, that stitching gets every tile's parts in order, and that each pond then reaches the list. It's also only tested that the list is the same in every division, that separate ponds are never merged, and that none is called uncertain without cause. The same goes for a pond's position, levels and greatest depth, the uncertain areas, the m2 and m3 that are written, and the text of the tables and the report. That M3 is read correctly, and that a whole run's listed and small ponds add up to its `Ponds` and `Water` lines, are only tested too.
+No proof leads all the way from the heights to ponds.csv. These are only tested:
+- That every part and every pond reaches the next step as it was found, and so that the listed and small ponds add up to the `Ponds` and `Water` lines.
+- That the ponds are the same in every division, that separate ones are never merged, and that none is called uncertain without cause.
+- A pond's position, levels and greatest depth, the number of uncertain ponds, and all of uncertain.csv.
 
 **Fetching and resuming.** These are proved:
 - Heights are only read from a file that has the checksum which was looked up for that tile.
-- A saved summary reads back unchanged, and only for the same version of the same tile, with drains ending on the same cells. A tile whose summary is found isn't summarized again.
-- A new summary of a tile that arrived is saved before it's used, and holds water just as the ground that was read does. A tile that's missing at the join gets the summary of unknown ground.
-- OUT isn't opened until map.json and SHA256SUMS have been fetched and accepted, and any file of drains has been read and accepted. That no listed tile is beyond the map is checked on every run, on the copies that the run uses. Telling which names are beyond it is only tested.
+- A tile that's reported missing before the join is joined as unknown ground, and so neither as a wall nor as a drain. That its own depths are then written as uncertain is only tested.
+- A new summary of a tile that arrived is handed over to be saved before the join. What's handed over holds water just as the ground that was read does.
+- The bytes of a summary read back unchanged, and only for the same version of the same tile, with drains ending on the same cells.
+- A tile whose saved summary is found isn't summarized again.
+- OUT isn't opened until map.json, SHA256SUMS and any file of drains have been read and accepted.
 
-It's only tested that map.json and SHA256SUMS are read and checked correctly, that a resumed run finds its summaries and gives the same answer as a first one, even after the drains are edited, and that few tiles are in memory. Checksums are checked at run time, and a saved summary that has the right ones is trusted.
+It's only tested that summaries reach the disk, that a later run finds the right ones, and that it gives the same answer as a first run, even after the drains or `--min-volume` change. A saved summary that has the right checksums is trusted.
+
+Every run checks that its copy of SHA256SUMS lists no tile beyond the map. Telling which names are beyond it is only tested.
 
 **The tests:**
 - Depths, uncertainty, ponds and volumes are compared with a plain whole-map model, on generated maps, divisions and missing tiles, and on four landscapes of 41 by 53 cells in ten divisions. Heights span the whole range that's allowed. What's called certain is also tried against random ground in the gaps.
