@@ -1,5 +1,7 @@
 // These tests run the real main on a simulated machine, against a fake store.
 import codec
+import file_details
+import io
 import random
 import sha256
 import server/scenarios {
@@ -1231,6 +1233,42 @@ test "culverts may loop within a tile or a cell, and a bad file names its line" 
     expect run_design(drains_header + bad) == CommandResult {
       exit_code: 1,
       stderr: "drain: --drains: line 4: its x and y are off the map\n",
+    }
+  })
+}
+
+// ## Replacing OUT during a run
+
+fn move(from: Path, to: Path) { main_host().run_function(() => io.rename(from, to)) }
+
+fn remove_all(path: Path) { main_host().run_function(() => io.remove_tree(path)) }
+
+fn link(target: Path, at: Path) {
+  remove_all(at)
+  main_host().run_function(() => file_details.make_symlink(target, at))
+}
+
+test "a run that has lost its OUT leaves alone the results of a second run there" {
+  with_store(valley, thirds, () => {
+    Peers.delay_ms = 10_000
+    first = start_command(command("--jobs 1"))
+    wait(25s)  // It's waiting for its first tile.
+    is_moved = each(true, false)
+    if is_moved { move("out", "old") } else { remove_all("out") }
+
+    Peers.delay_ms = 0
+    expect run_with_pipes([pump]).exit_code == 0
+    second_results = files_in_out()
+
+    exit_code = first.wait_for_exit(1m)
+    expect files_in_out() == second_results
+    if is_moved {
+      expect exit_code == 0
+      move("out", "second")
+      move("old", "out")
+      expect_whole_valley()
+    } else {
+      expect exit_code == 1 and first.stderr().contains("removed during the run")
     }
   })
 }
