@@ -1,5 +1,6 @@
 // A whole run: summarize each tile, join the summaries, and revisit each tile to write its depths.
 import cores
+import io
 import sha256
 import tasks
 import ./ascii_grid
@@ -35,6 +36,9 @@ type Arrival = kept | arrived | missing(reason: Text)
 data Revisit { arrival: Arrival, totals: Totals, border: Border, at_ends: List<(Point, Cell)> }
 
 pub fn Run.finish(self) -> Report {
+  // Files are only changed through an open folder. A path could lead to another one by now.
+  claim never uses files except [files.read, io.Folder.save, io.Folder.save_with, io.Folder.remove]
+
   survey = @catalog.survey
   tiles = survey.layout().tiles()
   revisits = @write_depths(tiles)

@@ -4,9 +4,10 @@ import file_details
 import io
 import random
 import sha256
+import sim
 import server/scenarios {
-  CommandResult, FakeResponse, PeerRequest, Peers, main_host, peer_address, read_file, run_command,
-  set_peer, check_concurrent, power_loss, remove_file, start_command, wait, write_file,
+  CommandResult, FakeResponse, HostProcess, PeerRequest, Peers, main_host, peer_address, read_file,
+  run_command, set_peer, check_concurrent, power_loss, remove_file, start_command, wait, write_file,
 }
 import ./fixtures { Losses, Tiling }
 import ./grid { Shape }
@@ -739,10 +740,12 @@ test "nothing is written without the catalog" {
   })
 }
 
-fn files_in_out() -> List<(Text, List<u8>)> {
+fn files_in_out() -> List<(Text, List<u8>)> { files_in("out") }
+
+fn files_in(folder: Str) -> List<(Text, List<u8>)> {
   main_host()
     .edit_disk(disk => disk.files.map((path, contents) => (copy path, copy contents)))
-    .filter(file => file.0.starts_with("out/"))
+    .filter(file => file.0.starts_with("{folder}/"))
 }
 
 type CatalogFault = absent | empty | cut_early | cut_late | error_page | redirected
@@ -1268,8 +1271,89 @@ test "a run that has lost its OUT leaves alone the results of a second run there
       move("old", "out")
       expect_whole_valley()
     } else {
-      expect exit_code == 1 and first.stderr().contains("removed during the run")
+      expect exit_code == 1 and first.stderr().contains("was removed")
     }
+  })
+}
+
+type Upheaval = removed | moved | repointed
+
+// Takes OUT from a run, and gives a second run the new OUT. Returns the files that it leaves there.
+fn start_afresh(upheaval: Upheaval) -> List<(Text, List<u8>)> {
+  match upheaval {
+    :removed => remove_all("out")
+    :moved => move("out", "old")
+    :repointed => link("new", "out")
+  }
+
+  expect run_with_pipes([pump]).exit_code == 0
+  files_in_new_out()
+}
+
+fn files_in_new_out() -> List<(Text, List<u8>)> { (files_in("out") + files_in("new")).sorted() }
+
+// The first run has finished in the folder that it began in, or has said why it couldn't.
+fn expect_kept_to_old_folder(first: HostProcess, upheaval: Upheaval, old_report: Str) {
+  if first.exit_code() != 0 {
+    expect first.exit_code() == 1 and first.stderr().contains("drain: OUT")
+  }
+
+  if upheaval is :removed { return }
+  remove_all("out")
+  move("old", "out")
+  if first.exit_code() == 0 {
+    expect_whole_valley()
+  } else {
+    expect output("report.txt") == old_report
+    expect_model_depths(breached_valley(), thirds)
+  }
+}
+
+const most_file_operations = 160
+
+test "whenever OUT is removed, moved or repointed, a run changes only the folder that it began in" {
+  set_time_limit(120s)
+  with_store(breached_valley(), thirds, () => {
+    upheaval = each(Upheaval.all)
+    old_report = run_drain().stdout
+    if upheaval is :repointed {
+      move("out", "old")
+      link("old", "out")
+      write_file("new/notes.txt", "mine")
+    }
+
+    Peers.files = store_files(valley, thirds)
+    Peers.delay_ms = 10_000
+    first = start_command(command())
+    wait(5s)  // It's waiting for map.json.
+    Peers.delay_ms = 0
+
+    operation = each(1..=most_file_operations)
+    (_, second_results) = sim.pause_at_file_operation(
+      operation,
+      1m,
+      () => first.wait_for_exit(2m),
+      _ => start_afresh(upheaval),
+    )
+    if operation == most_file_operations { expect second_results is none }  // None was left out.
+    if second_results is some(files) {
+      expect files_in_new_out() == files
+      expect_kept_to_old_folder(first, upheaval, old_report)
+    }
+  })
+}
+
+test "a run that began with no OUT leaves alone a folder that takes its place" {
+  with_store(valley, thirds, () => {
+    Peers.delay_ms = 10_000
+    first = start_command(command())
+    wait(5s)  // It's waiting for map.json.
+
+    Peers.delay_ms = 0
+    expect run_with_pipes([pump]).exit_code == 0
+    second_results = files_in_out()
+    expect first.wait_for_exit(1m) == 1 and first.stderr().starts_with("drain: OUT")
+    expect files_in_out() == second_results
   })
 }
 
