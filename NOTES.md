@@ -14,6 +14,7 @@
 8. A tile that the store lists is never left out of the answer without my being told, within the limit on SHA256SUMS that README.md gives.
 9. A run that's refused leaves my earlier results and summaries as they were.
 10. `--min-volume` only takes lines out of ponds.csv, and adds one to the report. A run without it gives the same answers even in an OUT that was last written with it.
+11. A report.txt and the results beside it come from one run, even if OUT is removed, moved or repointed meanwhile.
 
 ## Other rules
 - The store is a folder or an HTTP address with no sign-in, in the form that README.md gives.
@@ -37,6 +38,8 @@
 - `--min-volume` judges a whole pond, and never its part on one tile. M3 may have any number of leading zeros.
 - The `Too small to list` line never says "at least", since the ponds that it counts are all certain.
 - A run is refused while another uses OUT, or if the store is inside OUT. It removes depth files that are named like tiles which the map no longer has.
+- If OUT is moved or repointed while map.json and SHA256SUMS are being fetched, the run stops, and after that it finishes in the old folder. A run that began with no OUT stops if it then finds one that isn't empty.
+- depths/ and work/ may be links to other folders in OUT. A link in place of a file that the run saves there fails the run.
 - A number in the drains file is spelled like a height, so it may have a sign or an exponent, but no spaces around it. A `level_m` of -9999 is a level, and not NODATA.
 - Drains' names, their kinds and the header are compared exactly, with their case and spaces. Names are written to drain_report.csv unchanged.
 - The drains file has to be UTF-8. A bad drain that spans lines, by a line break within quotes, is named by its first line.

@@ -32,6 +32,8 @@ Uncertain area: 0 m2
 
 It exits with 0 if every tile arrived, 3 if it wrote its results without some, 1 if it couldn't finish (102 if memory ran out), and 2 for a wrong command line. **To resume,** or to try the missing tiles again, repeat the command.
 
+A run changes only the folder that it began in. If OUT is removed, moved or repointed meanwhile, the run either finishes in that folder, or exits with 1 and says why. So a second run can start in the new OUT at once.
+
 STORE, OUT and FILE may themselves be links. A link inside STORE or OUT that leads out of it is denied, so a tile that's such a link is missing, and a work/ that's one fails the run.
 
 ## Outlets and culverts
@@ -177,7 +179,8 @@ No proof leads all the way from the heights to ponds.csv. These are only tested:
 - A new summary of a tile that arrived is handed over to be saved before the join. What's handed over holds water just as the ground that was read does.
 - The bytes of a summary read back unchanged, and only for the same version of the same tile, with drains ending on the same cells.
 - A tile whose saved summary is found isn't summarized again.
-- OUT isn't opened until map.json, SHA256SUMS and any file of drains have been read and accepted.
+- OUT isn't set up for the results until map.json, SHA256SUMS and any file of drains have been read and accepted.
+- From then on, files are only changed through an open folder, and never by a path. That it's the folder which the run began in is only tested.
 
 It's only tested that summaries reach the disk, that a later run finds the right ones, and that it gives the same answer as a first run, even after the drains or `--min-volume` change. A saved summary that has the right checksums is trusted.
 
@@ -188,6 +191,7 @@ Every run checks that its copy of SHA256SUMS lists no tile beyond the map. Telli
 - The model has drains too. Depths, ponds, uncertain areas, sills and states are compared with it on generated drains that chain, loop, share cells and end on unknown ground.
 - `--min-volume` is compared with the model's ponds, at and just beside their volumes, and with runs without it before and after, in the same OUT.
 - The whole command runs against a simulated store with lost replies, redirects, invalid grids, a damaged catalog, a map.json that doesn't fit its tiles, kills, power cuts, a failing disk and a second run at once.
+- OUT is removed, moved or repointed before each of a run's file operations in turn, and a second run starts in its place.
 - It's resumed after generated histories in which tiles change, vanish and come back, and kept work is damaged or lost. Each run is compared with the model, and with a first run that gets every tile.
-- Scripts in test/ kill and resume the built program against a real flaky HTTP server. They measure its memory on first and resumed runs, from a folder and from a server that lacks half the tiles, and with files of absurd size. One times 10,000 drains on 16 million cells, one tries links, and one needs openssl, and tries an https server.
+- Scripts in test/ kill and resume the built program against a real flaky HTTP server. They measure its memory on first and resumed runs, from a folder and from a server that lacks half the tiles, and with files of absurd size. One times 10,000 drains on 16 million cells, one tries links, one replaces OUT during a run, and one needs openssl, and tries an https server.
 - slow/million_tiles.py, which the gate doesn't run, gives the built program the most tiles that a map may have. With one cell each, they took 11 to 14 minutes and about 840 MB.

@@ -11,7 +11,7 @@ import ./drain { Run }
 import ./drain_file { BadLine }
 import ./min_volume { MinVolume }
 import ./store { Canceled, Location, Store, Unavailable }
-import ./workspace { InUse, Workspace }
+import ./workspace { Destination, InUse, Replaced, Workspace }
 
 const exit_failed: u8 = 1
 const exit_tiles_missing: u8 = 3
@@ -38,6 +38,9 @@ Options is cli.Cli {
   jobs as "-j --jobs"
 }
 
+// Something that the run needs in OUT is gone. A save whose draft is gone fails as `busy`.
+data Removed { cause: io.Error }
+
 fn locate_store(options: Options) -> Location {
   setting = options.store.setting()
   if options.store.text().contains("://") {
@@ -62,27 +65,29 @@ fn read_design(file: cli.File?, survey: Survey) -> Design {
 }
 
 fn run() -> u8 {
-  // Without the catalog, OUT isn't opened.
+  // Without the catalog, OUT isn't created or changed.
   claim before Workspace.open(_) { Catalog.fetch returned _ }
 
-  // Nor is it opened if there's a file of drains that can't be read, or is bad.
+  // Nor is it if there's a file of drains that can't be read, or is bad.
   claim before Workspace.open(_) { read_design returned _ }
 
   options = cli.read<Options>("drain")
+  destination = Destination.find(options.out.path())
   store = Store { location: locate_store(options), attempts: options.attempts }
   catalog = Catalog.fetch(store)
   design = read_design(options.drains, catalog.survey)
-  workspace = Workspace.open(options.out.path())
-  reports_drains = options.drains is not none
   report = Run {
     store,
     catalog,
     design,
-    reports_drains,
+    reports_drains: options.drains is not none,
     min_volume: options.min_volume,
-    workspace: take workspace,
+    workspace: Workspace.open(destination),
     jobs: options.jobs,
-  }.finish()
+  }.finish() catch io.Error(e) {
+    if e.reason is :missing | :busy { fail Removed { cause: e } }
+    fail e
+  }
 
   io.write_stdout(report.text())
   if report.missing_tiles.is_empty() { 0 } else { exit_tiles_missing }
@@ -101,6 +106,9 @@ fn main() -> u8 {
         }
         BadLine(e) => report_failure("--drains: line {e.line}: {e.reason}")
         InUse(_) => report_failure("another run is using OUT")
+        Replaced(_) => report_failure("OUT was moved, removed, repointed or filled by another run")
+        Removed(e) =>
+          report_failure("OUT, or a part of it, was removed or changed: {e.cause.unquoted()}")
         Canceled(_) => report_failure("the run was canceled")
         io.Error(e) => report_failure(e.unquoted())
       }

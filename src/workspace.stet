@@ -8,15 +8,54 @@ import ./report { Listing, Report, Table, drain_table }
 import ./summary { Summary }
 import ./summary_file
 
-pub unique type Workspace { folder: Path, _lock: io.Lock }
+// OUT as the run found it. The folder is held open, so that no other can be mistaken for it.
+pub unique type Destination { path: Path, folder: io.Folder? }
+
+pub fn Destination.find(path: Path) -> Destination {
+  folder: io.Folder? = io.Folder.open_to_edit(path) catch io.Error { reason: :missing, .. } { none }
+  Destination { path, folder: take folder }
+}
+
+// This has no path to OUT, which may come to name another folder. `depths` and `work` are what the
+// names of the files in those two folders begin with.
+pub unique type Workspace { folder: io.Folder, depths: Text, work: Text, _lock: io.Lock }
 
 pub data InUse {}
 
-pub fn Workspace.open(folder: Path) -> Workspace {
-  io.make_folders("{folder}/depths")
-  io.make_folders("{folder}/work")
-  lock = io.lock("{folder}/", wait: 0s) catch io.Error { reason: :busy, .. } { fail InUse {} }
-  Workspace { folder, _lock: lock }
+// OUT isn't the folder that it was when the run began.
+pub data Replaced {}
+
+pub fn Workspace.open(destination: Destination) -> Workspace {
+  path = destination.path
+  destination.check_is(io.stat(path))  // An OUT that has gone isn't made again.
+  folder = io.Folder.open_or_create(path)
+  destination.check_is(folder.stat())
+
+  lock = folder.lock(wait: 0s) catch io.Error { reason: :busy, .. } { fail InUse {} }
+  if destination.folder is none and not folder.list_names().is_empty() { fail Replaced {} }
+
+  depths = make_subfolder(folder, "depths", path, "{path}/depths")
+  work = make_subfolder(folder, "work", path, "{path}/work")
+  Workspace { folder: take folder, depths, work, _lock: take lock }
+}
+
+fn Destination.check_is(self, current: io.Stat?) {
+  if @folder is some(found) and identity(found.stat()) != identity(current) { fail Replaced {} }
+}
+
+fn identity(stat: io.Stat?) -> (Int, Int)? { stat.map(file => (file.device, file.inode)) }
+
+// Returns what the names of its files begin with. It may be a link to elsewhere in OUT, which an
+// open folder doesn't follow.
+fn make_subfolder(folder: io.Folder, name: Str, out: Path, path: Path) -> Text {
+  if folder.stat(name)?.kind != :link {
+    folder.make_folders(name)
+    return "{name}/"
+  }
+
+  target = io.real_path(path) + "/"
+  if identity(io.stat(out)) != identity(folder.stat()) { fail Replaced {} }
+  copy target.strip_prefix(io.real_path(out) + "/") else fail Replaced {}
 }
 
 // The copy of a tile that was fetched earlier, unless it's damaged or out of date.
@@ -28,7 +67,7 @@ pub fn Workspace.kept_tile(self, source: Source) -> List<u8>? {
 }
 
 pub fn Workspace.keep_tile(self, source: Source, file: [u8]) {
-  io.save("{@folder}/work/{source.file_name}", file)
+  @folder.save("{@work}{source.file_name}", file)
 }
 
 pub fn Workspace.kept_summary(self, source: Source, ends: [Int]) -> Summary? {
@@ -36,51 +75,51 @@ pub fn Workspace.kept_summary(self, source: Source, ends: [Int]) -> Summary? {
 }
 
 pub fn Workspace.keep_summary(self, source: Source, ends: [Int], summary: Summary) {
-  io.save("{@folder}/work/{source.file_name}.summary", summary_file.encode(source, ends, summary))
+  @folder.save("{@work}{source.file_name}.summary", summary_file.encode(source, ends, summary))
 }
 
 fn Workspace.read_work(self, name: Str) -> List<u8>? {
-  io.read("{@folder}/work/{name}") catch io.Error { reason: :missing, .. } { none }
+  @folder.read("{@work}{name}") catch io.Error { reason: :missing, .. } { none }
 }
 
 // report.txt is removed first and saved last, so while it's there, all the results are from the run
 // that it describes.
 pub fn Workspace.begin_results(self, tiles: [Tile]) {
-  io.remove("{@folder}/report.txt")
-  io.remove("{@folder}/drain_report.csv")
+  @folder.remove("report.txt")
+  @folder.remove("drain_report.csv")
 
   // An earlier run may have divided the map into more tiles.
   current = Set.of(tiles.map(tile => tile.file_name()))
-  for name in io.list_names("{@folder}/depths") {
+  for name in @folder.list_names(@depths.trim_suffix("/")) {
     if layout.is_tile_file_name(name) and not current.has(name) {
-      io.remove("{@folder}/depths/{name}")
+      @folder.remove("{@depths}{name}")
     }
   }
 }
 
 // The tile's lines of the tables wait in work/ until all the tiles are done.
 pub fn Workspace.save_findings(self, tile: Tile, findings: Findings) {
-  io.save("{@folder}/depths/{tile.file_name()}", findings.depth_grid)
+  @folder.save("{@depths}{tile.file_name()}", findings.depth_grid)
   for table in Table.all {
-    io.save(@lines_path(tile, table), findings.listing.lines(table), durable: false)
+    @folder.save(@lines_path(tile, table), findings.listing.lines(table), durable: false)
   }
 }
 
 pub fn Workspace.finish_results(self, tiles: [Tile], across_tiles: Listing, report: Report) {
   for table in Table.all {
-    io.save_with("{@folder}/{table.name}.csv", add => {
+    @folder.save_with("{table.name}.csv", add => {
       add("{table.header}\n")
-      for tile in tiles { add(io.read(@lines_path(tile, table))) }
+      for tile in tiles { add(@folder.read(@lines_path(tile, table))) }
       add(across_tiles.lines(table))
     })
 
-    for tile in tiles { io.remove(@lines_path(tile, table), durable: false) }
+    for tile in tiles { @folder.remove(@lines_path(tile, table), durable: false) }
   }
 
-  if report.drains is some(drains) { io.save("{@folder}/drain_report.csv", drain_table(drains)) }
-  io.save("{@folder}/report.txt", report.text())
+  if report.drains is some(drains) { @folder.save("drain_report.csv", drain_table(drains)) }
+  @folder.save("report.txt", report.text())
 }
 
-fn Workspace.lines_path(self, tile: Tile, table: Table) -> Path {
-  "{@folder}/work/{tile.name()}.{table.name}"
+fn Workspace.lines_path(self, tile: Tile, table: Table) -> Text {
+  "{@work}{tile.name()}.{table.name}"
 }

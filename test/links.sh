@@ -21,6 +21,13 @@ ln -s out out_link
 expect_exit 0 store_link out_link
 grep -qx 'Water: 8 m3' out/report.txt
 
+mkdir -p inner_links/cache
+ln -s cache inner_links/work
+ln -s . inner_links/depths
+expect_exit 0 tiles inner_links
+test -f inner_links/cache/r0c0.asc.summary
+grep -qx '0 800 0' inner_links/r0c0.asc
+
 mkdir linked_work
 ln -s ../elsewhere linked_work/work
 expect_exit 1 tiles linked_work
