@@ -1357,6 +1357,47 @@ test "a run that began with no OUT leaves alone a folder that takes its place" {
   })
 }
 
+// ## Drains that are kept in OUT
+
+const pump_in_pit = "{drains_header}Pump,outlet,1.5,1.5,,,3\n"
+
+const pumped_report =
+  "Tiles: 1 (0 missing)\nPonds: 1 (0 uncertain)\nWater: 2 m3\nUncertain area: 0 m2\n"
+    + "Drains: 1 (0 drowned, 0 uncertain)\n"
+
+// Fills tiles/ with one tile, whose pit holds 8 m3.
+fn write_pit() {
+  write_row_of_tiles([["9 9 9", "9 1 9", "9 9 9"]], cell_size: 1, west: 0, south: 0)
+}
+
+fn expect_drains_refused(file: Str) {
+  before = files_in_out()
+  run = run_folder("--drains {file}")
+  expect run.exit_code == 2 and run.stdout == "" and run.stderr.contains("--drains")
+  expect files_in_out() == before
+}
+
+fn expect_drains_served(file: Str, out: Str = "out") {
+  run = run_command("tiles {out} --attempts 1 --drains {file}")
+  expect run.exit_code == 0 and run.stdout == pumped_report
+}
+
+test "drains that a result would replace are refused, but serve for another OUT" {
+  scenarios.run(main, autostart: false, () => {
+    write_pit()
+    write_file("out/drain_report.csv", pump_in_pit)
+    expect_drains_refused("out/drain_report.csv")
+    expect_drains_served("out/drain_report.csv", out: "other")
+
+    write_file("out/ponds.csv", pump_in_pit)
+    write_file("out/work/notes.txt", "hi\n")
+    expect_drains_refused("./out/work/../ponds.csv")
+
+    write_file("out/work-plan.csv", pump_in_pit)
+    expect_drains_served("out/work-plan.csv")
+  })
+}
+
 // ## Leaving out small ponds
 
 fn run_with_minimum(volume: Str) -> CommandResult {
