@@ -5,6 +5,7 @@ import io
 import random
 import sha256
 import sim
+import system
 import server/scenarios {
   CommandResult, FakeResponse, HostProcess, PeerRequest, Peers, main_host, peer_address, read_file,
   run_command, set_peer, check_concurrent, power_loss, remove_file, start_command, wait, write_file,
@@ -1395,6 +1396,100 @@ test "drains that a result would replace are refused, but serve for another OUT"
 
     write_file("out/work-plan.csv", pump_in_pit)
     expect_drains_served("out/work-plan.csv")
+  })
+}
+
+type Route = plain | dotted | absolute | by_link | by_two_links | by_linked_folder | by_hard_link
+
+// Returns a path that leads this way to a file in OUT.
+fn Route.to(self, name: Str) -> Text {
+  path = system.any_path("/here/out/{name}")
+  match self {
+    :plain => "out/{name}"
+    :dotted => "./tiles/../out//./{name}"
+    :absolute => "/here/out/{name}"
+    :by_link | :by_two_links => {
+      link(path, "near")
+      link("near", "far")
+      if self is :by_link { "near" } else { "far" }
+    }
+    :by_linked_folder => {
+      link("out", "linked")
+      "linked/{name}"
+    }
+    :by_hard_link => {
+      main_host().run_function(() => file_details.make_hard_link(path, "twin"))
+      "twin"
+    }
+  }
+}
+
+test "drains in any file that a run writes or removes are refused, by any route" {
+  scenarios.run(main, autostart: false, () => {
+    write_pit()
+    write_file("drains.csv", pump_in_pit)
+    expect_drains_served("drains.csv")
+
+    names = files_in_out().map(file => copy file.0.trim_prefix("out/")) + [
+      "depths/r5c5.asc", "depths/plans/a.csv", "work/r0c0.ponds", "work/plans/a.csv",
+      ".ponds.csv.d71d3c01ad4f8099.saving~",  // A save removes such drafts.
+    ]
+    name = names[each(0..names.size)]
+    write_file("out/{name}", pump_in_pit)
+    expect_drains_refused(each(Route.all).to(name))
+  })
+}
+
+test "drains in any other file of OUT serve and stay as they are, by any route" {
+  scenarios.run(main, autostart: false, () => {
+    write_pit()
+    name = each("drains.csv", "ponds.csv.old", "workshop/a.csv", "old/ponds.csv", "old/work/a.csv")
+    write_file("out/{name}", pump_in_pit)
+    file = each(Route.all).to(name)
+    for _ in 0..2 {
+      expect_drains_served(file)
+      expect output(name) == pump_in_pit
+    }
+  })
+}
+
+test "drains are refused if the way to them is by a link that's among the results" {
+  scenarios.run(main, autostart: false, () => {
+    write_pit()
+    for path in ["out/mine.csv", "out/depths/notes.txt", "out/work/notes.txt"] {
+      write_file(path, pump_in_pit)
+    }
+
+    name = each("report.txt", "drain_report.csv", "depths/r5c5.asc", "work/a.csv")
+    link("/here/out/mine.csv", system.any_path("out/{name}"))
+    expect_drains_refused(each(Route.plain, :by_link, :by_linked_folder).to(name))
+  })
+}
+
+test "drains are refused in the folder that depths/ or work/ is a link to" {
+  scenarios.run(main, autostart: false, () => {
+    write_pit()
+    write_file("out/cache/r0c0.asc", pump_in_pit)
+    link("cache", system.any_path("out/{each("depths", "work")}"))
+    expect_drains_refused("out/cache/r0c0.asc")
+  })
+}
+
+test "a result that isn't there yet is refused as the drains too" {
+  scenarios.run(main, autostart: false, () => {
+    write_pit()
+    if each(true, false) { write_file("out/notes.txt", "") }
+    expect_drains_refused(each("out/drain_report.csv", "out/work/a.csv"))
+  })
+}
+
+test "whatever fails, drains among the results stay as they are" {
+  scenarios.run(main, autostart: false, () => {
+    write_pit()
+    name = each("drain_report.csv", "work/r0c0.asc")
+    write_file("out/{name}", pump_in_pit)
+    _ = simulate(() => run_folder("--drains out/{name}"))
+    expect output(name) == pump_in_pit
   })
 }
 

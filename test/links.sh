@@ -34,6 +34,22 @@ expect_exit 1 tiles linked_work
 grep -qx 'drain: linked_work/work: access is denied' printed
 test -z "$(ls -A elsewhere)"
 
+# The drains can't be one of the results, even if that's a link which leads out of OUT.
+printf 'name,kind,x,y,to_x,to_y,level_m\nPump,outlet,1.5,1.5,,,3\n' > pump.csv
+ln -s ../pump.csv out/drain_report.csv
+ln -s ../../pump.csv out/work/pump.csv
+ln -s out/drain_report.csv pump_link
+for file in out/drain_report.csv out/work/pump.csv pump_link; do
+  expect_exit 2 tiles out_link --drains "$file"
+  grep -q '^drain: .*--drains' printed
+done
+cp pump.csv out/ponds.csv
+expect_exit 2 tiles out --drains /dev/stdin < out/ponds.csv
+cmp pump.csv out/ponds.csv
+expect_exit 0 tiles out --drains pump.csv
+cat pump.csv | expect_exit 0 tiles out --drains /dev/stdin
+grep -qx 'Water: 2 m3' out/report.txt
+
 mv tiles/r0c0.asc elsewhere
 ln -s ../elsewhere/r0c0.asc tiles/r0c0.asc
 expect_exit 3 tiles linked_tile
