@@ -15,6 +15,7 @@
 9. A run that's refused leaves my earlier results and summaries as they were.
 10. `--min-volume` only takes lines out of ponds.csv, and adds one to the report. A run without it gives the same answers even in an OUT that was last written with it.
 11. A report.txt and the results beside it come from one run, even if OUT is removed, moved or repointed meanwhile.
+12. A run never changes or removes the drains file that I give it.
 
 ## Other rules
 - The store is a folder or an HTTP address with no sign-in, in the form that README.md gives.
@@ -42,6 +43,7 @@
 - depths/ and work/ may be links to other folders in OUT. A link in place of a file that the run saves there fails the run.
 - A number in the drains file is spelled like a height, so it may have a sign or an exponent, but no spaces around it. A `level_m` of -9999 is a level, and not NODATA.
 - Drains' names, their kinds and the header are compared exactly, with their case and spaces. Names are written to drain_report.csv unchanged.
+- A drains file counts as one of OUT's results or its work if it's the same file as one, as by a hard link, or if a link there leads to it within OUT. So does one at the top of OUT that's named like the hidden draft of a save, such as `.ponds.csv.d71d3c01ad4f8099.saving~`, since a run would remove it.
 - The drains file has to be UTF-8. A bad drain that spans lines, by a line break within quotes, is named by its first line.
 - On 16 million cells, 10,000 drains at most double the time and the memory, even in one long chain.
 - A map.json that makes more than 1,000,000 tiles, or is beyond any other limit, counts as a failed fetch.

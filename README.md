@@ -72,6 +72,8 @@ Mill Lane,3.00,clear
 
 FILE may have quoted fields, CRLF, empty lines and a byte-order mark. A run is refused, with exit 1 and OUT as it was, if FILE can't be read or has another header, broken quoting, the wrong number of fields, an empty or repeated name, another kind, a bad or missing number, a second point for an outlet, or a point off the map. The message names the first bad line.
 
+FILE may be kept in OUT, but not where a run would overwrite it. A run is refused, with exit 2 and OUT as it was, if FILE is, or leads by links to, OUT's report.txt, ponds.csv, uncertain.csv or drain_report.csv, or anything in its depths/ or work/.
+
 **To try another design,** edit FILE and run into the same OUT. No kept tile is fetched again, and a summary is only made again if drains now end on other cells of its tile. On 16 million cells, a chain of 10,000 drains took about a tenth more time, and up to about a third more memory.
 
 ## Leaving out puddles
@@ -158,7 +160,7 @@ src/terrain.stet defines the right answer, and src/promises.stet has these rules
 - A drain lacks a sill exactly when an end is on unknown ground, and it's then `uncertain`.
 - A drain whose ends both have a depth isn't `uncertain`. So with all the ground known, every drain has its true state.
 
-It's only tested that no other drain is called uncertain without cause, that FILE's points land in the right cells, and that its first bad line is named.
+It's only tested that no other drain is called uncertain without cause, that FILE's points land in the right cells, that its first bad line is named, and that it's never overwritten.
 
 **Ponds.** The program finds each pond's part on each tile, stitches together the parts that touch across tiles, and then lists the pond. Each of those steps is proved by itself:
 - On a tile, each cell where water is sure to stand is counted once, and a part has the area and the water of just its own cells.
@@ -189,6 +191,7 @@ Every run checks that its copy of SHA256SUMS lists no tile beyond the map. Telli
 **The tests:**
 - Depths, uncertainty, ponds and volumes are compared with a plain whole-map model, on generated maps, divisions and missing tiles, and on four landscapes of 41 by 53 cells in ten divisions. Heights span the whole range that's allowed. What's called certain is also tried against random ground in the gaps.
 - The model has drains too. Depths, ponds, uncertain areas, sills and states are compared with it on generated drains that chain, loop, share cells and end on unknown ground.
+- FILE is put in place of each file that a run writes, and in other files of OUT, and is named by seven kinds of path and link.
 - `--min-volume` is compared with the model's ponds, at and just beside their volumes, and with runs without it before and after, in the same OUT.
 - The whole command runs against a simulated store with lost replies, redirects, invalid grids, a damaged catalog, a map.json that doesn't fit its tiles, kills, power cuts, a failing disk and a second run at once.
 - OUT is removed, moved or repointed before each of a run's file operations in turn, and a second run starts in its place.

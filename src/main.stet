@@ -57,10 +57,10 @@ fn locate_store(options: Options) -> Location {
   :folder("{setting}")
 }
 
-fn read_design(file: cli.File?, survey: Survey) -> Design {
+fn read_design(file: Path?, survey: Survey) -> Design {
   claim if succeeds and file is not none { drain_file.read_drains returned _ }
 
-  path = file?.path() else return Design.of(survey.layout(), [])
+  path = file else return Design.of(survey.layout(), [])
   Design.of(survey.layout(), drain_file.read_drains(io.read(path), survey))
 }
 
@@ -73,14 +73,19 @@ fn run() -> u8 {
 
   options = cli.read<Options>("drain")
   destination = Destination.find(options.out.path())
+  drains = options.drains?.path()
+  if drains is some(file) and destination.owns(file) {
+    fail cli.invalid("drain", "--drains is among OUT's results or work, which a run overwrites")
+  }
+
   store = Store { location: locate_store(options), attempts: options.attempts }
   catalog = Catalog.fetch(store)
-  design = read_design(options.drains, catalog.survey)
+  design = read_design(drains, catalog.survey)
   report = Run {
     store,
     catalog,
     design,
-    reports_drains: options.drains is not none,
+    reports_drains: drains is not none,
     min_volume: options.min_volume,
     workspace: Workspace.open(destination),
     jobs: options.jobs,

@@ -1,5 +1,6 @@
 // The output folder. The results are at its top and in depths/, and what a later run can reuse is
 // in work/.
+import file_trees
 import io
 import ./catalog { Source }
 import ./findings { Findings }
@@ -14,6 +15,56 @@ pub unique type Destination { path: Path, folder: io.Folder? }
 pub fn Destination.find(path: Path) -> Destination {
   folder: io.Folder? = io.Folder.open_to_edit(path) catch io.Error { reason: :missing, .. } { none }
   Destination { path, folder: take folder }
+}
+
+data Identity { device: Int, inode: Int }
+
+fn identity(stat: io.Stat?) -> Identity? {
+  stat.map(file => Identity { device: file.device, inode: file.inode })
+}
+
+// All that a run may replace or remove is at or below these names, apart from the drafts of saves.
+const own_names: List<Text> = [
+  "report.txt", "ponds.csv", "uncertain.csv", "drain_report.csv", "depths", "work",
+]
+
+// Whether `file` is, or leads by links to, something that a run may replace or remove.
+pub fn Destination.owns(self, file: Path) -> Bool {
+  // Spelled out, these two follow any link that `make_subfolder` does. A name from a list doesn't.
+  if is_within(file, "{@path}/depths") or is_within(file, "{@path}/work") { return true }
+  if own_names.any(name => is_within(file, "{@path}/{name}")) { return true }
+
+  // That only looks at where a path ends. It misses a hard link, and a link that's on the way.
+  folder = @folder else return false
+  target = identity(follow(file))
+  names_in(folder, "")
+    .filter(name => own_names.has(name) or file_trees.is_unfinished(name))
+    .any(name => @has_way_to(folder, name, target))
+}
+
+// A link that can't be followed counts as a way to any file that can't be reached.
+fn Destination.has_way_to(self, folder: io.Folder, name: Str, target: Identity?) -> Bool {
+  entry = folder.stat(name) else return false
+  match entry.kind {
+    :folder => names_in(folder, name).any(below => @has_way_to(folder, "{name}/{below}", target))
+    :link => @path.inside(name) is some(link) and identity(follow(link)) == target
+    else => identity(entry) == target
+  }
+}
+
+// These three pass over what's out of reach, since a run can't change that either.
+fn is_within(file: Path, place: Path) -> Bool {
+  io.is_within(file, place) catch io.Error { reason: :denied | :invalid | :not_folder, .. } {
+    false
+  }
+}
+
+fn follow(path: Path) -> io.Stat? {
+  io.stat(path) catch io.Error { reason: :denied | :invalid, .. } { none }
+}
+
+fn names_in(folder: io.Folder, name: Str) -> List<Text> {
+  folder.list_names(name) catch io.Error { reason: :denied | :missing, .. } { [] }
 }
 
 // This has no path to OUT, which may come to name another folder. `depths` and `work` are what the
@@ -42,8 +93,6 @@ pub fn Workspace.open(destination: Destination) -> Workspace {
 fn Destination.check_is(self, current: io.Stat?) {
   if @folder is some(found) and identity(found.stat()) != identity(current) { fail Replaced {} }
 }
-
-fn identity(stat: io.Stat?) -> (Int, Int)? { stat.map(file => (file.device, file.inode)) }
 
 // Returns what the names of its files begin with. It may be a link to elsewhere in OUT, which an
 // open folder doesn't follow.
