@@ -146,6 +146,22 @@ test "a folder can be the store" {
   })
 }
 
+test "the NODATA mark may be the lowest 64-bit float, as it's printed to 15 digits" {
+  scenarios.run(main, autostart: false, () => {
+    mark = "-1.79769313486232e+308"
+    write_row_of_tiles([["9 9 9", "9 1 9", "9 9 9"]], cell_size: 1, west: 0, south: 0, mark: mark)
+    run = run_folder("")
+    expect run.exit_code == 0 and run.stdout == pit_report
+
+    (wall, middle) = ("9 9 9 9 9 9 9 9", "9 1 9 9 {mark} 9 -1.7976931348623157e+308 9")
+    write_row_of_tiles([[wall, middle, wall]], cell_size: 1, west: 0, south: 0, mark: mark)
+    with_gaps = run_folder("")
+    expect with_gaps.exit_code == 0
+    expect with_gaps.stdout
+      == "Tiles: 1 (0 missing)\nPonds: 1 (0 uncertain)\nWater: at least 8 m3\nUncertain area: 2 m2\n"
+  })
+}
+
 fn as_on_windows(text: Str) -> Text { "\u{feff}{text.replace("\n", "\r\n")}" }
 
 test "any file of the store may have a byte-order mark, and CR LF" {
@@ -1362,6 +1378,9 @@ test "a run that began with no OUT leaves alone a folder that takes its place" {
 
 const pump_in_pit = "{drains_header}Pump,outlet,1.5,1.5,,,3\n"
 
+const pit_report =
+  "Tiles: 1 (0 missing)\nPonds: 1 (0 uncertain)\nWater: 8 m3\nUncertain area: 0 m2\n"
+
 const pumped_report =
   "Tiles: 1 (0 missing)\nPonds: 1 (0 uncertain)\nWater: 2 m3\nUncertain area: 0 m2\n"
     + "Drains: 1 (0 drowned, 0 uncertain)\n"
@@ -1635,12 +1654,13 @@ fn write_row_of_tiles(
   cell_size: Hundredths,
   west: Hundredths,
   south: Hundredths,
+  mark: Str = "-9999",
 ) {
   (rows, columns) = (tiles[0].size, tiles[0][0].words().count())
   var checksums = ""
   for number, heights in tiles {
     text = "ncols {columns}\nnrows {rows}\nxllcorner {west + cell_size * (number * columns)}\n"
-      + "yllcorner {south}\ncellsize {cell_size}\nNODATA_value -9999\n{heights.join("\n")}\n"
+      + "yllcorner {south}\ncellsize {cell_size}\nNODATA_value {mark}\n{heights.join("\n")}\n"
     write_file("tiles/r0c{number}.asc", text)
     checksums.add(checksum_line("r0c{number}.asc", text))
   }
