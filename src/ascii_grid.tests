@@ -71,6 +71,47 @@ test "NODATA may lie beyond every height, but no other value may" {
     == "value 2 isn't a height within 100 km"
 }
 
+// A number that's far beyond every height. The largest 32-bit float is 3.4e38.
+data Huge { is_negative: Bool, digit: Digit, power: Power, has_exponent: Bool }
+type Digit = Int where 1 <= it <= 9
+type Power = Int where 30 <= it <= 700
+
+fn Huge.spell(self) -> Text {
+  zeros = if @has_exponent { "e+{@power}" } else { "0".repeat(@power) }
+  "{if @is_negative { "-" } else { "" }}{@digit}{zeros}"
+}
+
+fn Huge.is_too_large(self) -> Bool { (@power, @digit) >= (38, 4) }
+
+fn Huge.is_same_mark(self, other: Huge) -> Bool {
+  is_same_size = (@power, @digit) == (other.power, other.digit)
+  @is_negative == other.is_negative and (is_same_size or (@is_too_large() and other.is_too_large()))
+}
+
+test "a mark may be of any size, and matches what's the same as a 32-bit float" (
+  mark: Huge,
+  value: Huge,
+) {
+  header = "{usual_header}NODATA_value {mark.spell()}\n"
+  expect heights_in("{header}0 1 2 {mark.spell()}") == [0, 100, 200, none]
+  if mark.is_same_mark(value) {
+    expect heights_in("{header}{value.spell()} 1 2 3") == [none, 100, 200, 300]
+  } else {
+    expect refusal("{header}{value.spell()} 1 2 3") == "value 1 isn't a height within 100 km"
+  }
+}
+
+test "numbers that are too large for a 32-bit float are one mark for each sign" {
+  too_large = ["3.5e38", "1e308", "1.79769313486232E+308", "1e{"9".repeat(30)}", "inf"]
+  (mark, value) = (too_large[each(0..too_large.size)], too_large[each(0..too_large.size)])
+  (sign, other_sign) = each(("", "-"), ("+", "-"), ("-", ""))
+  header = "{usual_header}NODATA_value {sign}{mark}\n"
+  expect heights_in("{header}{sign}{value} 1 2 3") == [none, 100, 200, 300]
+  for grid in ["{header}{other_sign}{value} 1 2 3", "{usual_header}{sign}{value} 1 2 3"] {
+    expect refusal(grid) == "value 1 isn't a height within 100 km"
+  }
+}
+
 test "a header may be in capitals, and give the center of a cell" {
   text =
     "NCOLS 2\r\nNROWS 2\r\nXLLCENTER 101.0000001\r\nYLLCENTER -19.5\r\nCELLSIZE 2\r\n1 2 3 4\r\n"
