@@ -23,7 +23,7 @@
 - NODATA is unknown ground, just like a missing tile. So a survey that's ringed by NODATA is uncertain everywhere, until its sea is given a height or its river an outlet.
 - The results describe the latest run. One that lacks tiles replaces earlier results, and exits with 3. The summaries stay, so the next good run restores them.
 - Heights are rounded to the nearest centimeter as they're read, with halves away from zero.
-- A value is NODATA if it's the same 32-bit float as the header's mark, which is -9999 if there's none.
+- A value is NODATA if it's the same 32-bit float as the header's mark, which is -9999 if there's none. A mark may be of any size, and all numbers that are too large for such a float are the same if they have the same sign. One that isn't the mark makes its tile missing.
 - A tile is missing if SHA256SUMS doesn't list it, if no attempt brings a copy that matches, or if it isn't a valid grid of the size and in the place that map.json gives it.
 - Any failed fetch is tried again, even "not found". A Retry-After of up to five minutes is obeyed, and a longer one ends that file's attempts. Redirects aren't followed.
 - A file that's too large counts as a failed fetch. A tile may take 1 MiB and 64 bytes a cell, map.json 1 MiB, and SHA256SUMS 16 MiB and 1 KiB a tile.

@@ -71,8 +71,16 @@ pub fn read_heights(file: [u8], frame: Frame) -> Ground {
   Ground { shape: frame.shape, heights }
 }
 
-// GDAL writes "nan" where a grid of floats has no data.
-fn parse_number(word: Str) -> F64? { word.to_float() else word.to_inf_or_nan() }
+// GDAL writes "nan" where a grid of floats has no data. A number that's too large is infinite, as
+// it would be in 32 bits.
+fn parse_number(word: Str) -> F64? {
+  word.parse_float() catch e {
+    match e {
+      :too_large => if word.starts_with("-") { -F64.infinity() } else { F64.infinity() }
+      :malformed => try word.to_inf_or_nan()
+    }
+  }
+}
 
 // A grid of 32-bit floats may have -9999.9 in its header and -9999.900390625 in its cells. That
 // precision still tells apart any two heights that differ by a centimeter.
