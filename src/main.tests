@@ -474,6 +474,39 @@ test "if any attempt brings all of SHA256SUMS, the others make no difference" (
   })
 }
 
+// ## Other files in SHA256SUMS
+
+fn pit_checksums() -> Text {
+  read_file("tiles/SHA256SUMS") else panic("the pit is written")
+}
+
+test "other files may have backslashes, line breaks or Latin-1 in their names, or be listed twice" {
+  scenarios.run(main, autostart: false, () => {
+    write_pit()
+    (ones, twos) = ("01".repeat(32), "02".repeat(32))
+    others = each(
+      concat(["\\{ones}  docs\\\\notes.txt\n\\{ones}  a\\nb.txt\n"]),
+      concat(["{ones}  H", [0xf6], "he.txt\n{twos}  H", [0xfc], "he.txt\n"]),
+      concat(["{ones}  notes.txt\n{twos}  notes.txt\n"]),
+    )
+    write_file("tiles/SHA256SUMS", concat([others, pit_checksums()]))
+    run = run_folder("")
+    expect run.exit_code == 0 and run.stdout == pit_report
+  })
+}
+
+test "two checksums for map.json or a tile make a failed fetch" {
+  scenarios.run(main, autostart: false, () => {
+    write_pit()
+    map = read_file("tiles/map.json") else panic("the pit is written")
+    wrong = checksum_line(each("r0c0.asc", "./r0c0.asc", "map.json"), "")
+    write_file("tiles/SHA256SUMS", checksum_line("map.json", map) + pit_checksums() + wrong)
+    run = run_folder("")
+    expect run.exit_code == 1 and run.stdout == ""
+    expect run.stderr.contains("SHA256SUMS: line 3 contradicts an earlier line")
+  })
+}
+
 // ## Resuming
 
 fn expect_whole_valley() {
