@@ -16,6 +16,7 @@
 10. `--min-volume` only takes lines out of ponds.csv, and adds one to the report. A run without it gives the same answers even in an OUT that was last written with it.
 11. A report.txt and the results beside it come from one run, even if OUT is removed, moved or repointed meanwhile.
 12. A run never changes or removes the drains file that I give it.
+13. Within its size limit, other files that SHA256SUMS lists never change the answer.
 
 ## Other rules
 - The store is a folder or an HTTP address with no sign-in, in the form that README.md gives.
@@ -29,8 +30,9 @@
 - A file that's too large counts as a failed fetch. A tile may take 1 MiB and 64 bytes a cell, map.json 1 MiB, and SHA256SUMS 16 MiB and 1 KiB a tile.
 - Every run needs map.json and SHA256SUMS from the store. Without them it fails, and leaves OUT as it was.
 - If SHA256SUMS lists map.json and the copy that arrived doesn't match, map.json gets a new set of attempts to bring one that does.
-- A SHA256SUMS that lacks a tile is fetched again, and if no attempt brings every tile, the longest copy is used. A copy that lacks a tile is never used if it's empty or breaks off within a line.
+- A SHA256SUMS that lacks a tile is fetched again, and if no attempt brings every tile, the longest copy is used, not counting its other files. A copy that lacks a tile is never used if it's empty or breaks off within a line.
 - A tile beyond the map is looked for in the copies of map.json and SHA256SUMS that the run would use, once all their attempts are over. The refusal names the first, by row number and then by column number.
+- A name in SHA256SUMS is all that follows the checksum, its space and one more space or star, less any `./` before it and CR after it. So with a further space or star, or a space at its end, it's another file's name, as it is to `sha256sum -c`.
 - A listed name such as `r01c02.asc` is judged by its numbers. It refuses the run if it's beyond the map, and otherwise it's ignored, since that tile's name is `r1c2.asc`.
 - A summary is made again if it was saved by a version of the program that read tiles differently.
 - If a tile has a summary but is gone from both work/ and the store, its own depths are uncertain, and so is any drain with an end on it. The rest of the map still uses its summary, unless that was made for drains that end on other cells of the tile. Then it's missing like any other tile.

@@ -118,7 +118,7 @@ row,column,x,y,certain,level_m,max_level_m,depth_cm,area_m2,volume_m3
 | `r0c0.asc`, `r0c1.asc`, … | Esri ASCII grids of heights in meters, named by row and column from the north-west. NODATA is unknown ground. |
 | `SHA256SUMS` | The tiles' checksums. Write it again when a tile changes, and the next run fetches just that tile. List map.json too, or a wrong copy of it may be believed. |
 
-A run is refused, with exit 1 and OUT as it was, if SHA256SUMS lists a tile whose row or column map.json doesn't have. Enlarge map.json, or to crop the map, take the tile out of SHA256SUMS. Files that aren't listed are ignored, and so are other listed names, such as `old/r0c1.asc` or `r0c1.prj`.
+A run is refused, with exit 1 and OUT as it was, if SHA256SUMS lists a tile whose row or column map.json doesn't have. Enlarge map.json, or to crop the map, take the tile out of SHA256SUMS. Files that aren't listed are ignored, and so are other listed names, such as `old/r0c1.asc` or `r0c1.prj`, whatever bytes they have and however often they're listed. Two different checksums for map.json or a tile make a failed fetch, and so does a line that isn't a checksum and a name.
 
 That check has a limit. The first copy of SHA256SUMS that has all the map's tiles is used, so if it broke off before a tile that's beyond the map, that tile is never seen and the run isn't refused. It takes a server that gives no length, or a list that's still being written, as well as a map.json that's too small.
 
@@ -194,6 +194,7 @@ Every run checks that its copy of SHA256SUMS lists no tile beyond the map. Telli
 - FILE is put in place of each file that a run writes, and in other files of OUT, and is named by seven kinds of path and link.
 - `--min-volume` is compared with the model's ponds, at and just beside their volumes, and with runs without it before and after, in the same OUT.
 - The whole command runs against a simulated store with lost replies, redirects, invalid grids, a damaged catalog, a map.json that doesn't fit its tiles, kills, power cuts, a failing disk and a second run at once.
+- Files with generated names are added to SHA256SUMS, and the results are compared with a run without them.
 - OUT is removed, moved or repointed before each of a run's file operations in turn, and a second run starts in its place.
 - It's resumed after generated histories in which tiles change, vanish and come back, and kept work is damaged or lost. Each run is compared with the model, and with a first run that gets every tile.
 - Scripts in test/ kill and resume the built program against a real flaky HTTP server. They measure its memory on first and resumed runs, from a folder and from a server that lacks half the tiles, and with files of absurd size. One times 10,000 drains on 16 million cells, one tries links, one replaces OUT during a run, and one needs openssl, and tries an https server.

@@ -85,6 +85,7 @@ pub fn Source.max_bytes(self) -> Int {
   max_header_bytes + max_bytes_per_cell * @frame.shape.cell_count()
 }
 
+// Only map.json and the names that are like a tile's are here.
 type Checksums = Map<Text, Checksum>
 
 pub data Catalog { survey: Survey, checksums: Checksums }
@@ -135,12 +136,21 @@ fn fetch_checksums(store: Store, layout: Layout) -> Checksums {
   fetch_file(store, "SHA256SUMS", max_bytes, file => {
     checksums = parse_checksums(file, layout)
     if has_every_tile(checksums, layout) { return checksums }
-    if checksums.size >= (longest?.size else 0) { longest = checksums }
+    if length(checksums, layout) >= (longest.map(kept => length(kept, layout)) else 0) {
+      longest = checksums
+    }
+
     fail Unavailable { reason: "it lacks a tile" }
   }) catch Unavailable(e) {
     longest else fail e
   }
 }
+
+fn length(checksums: Checksums, layout: Layout) -> Int {
+  checksums.count((name, _) => is_store_file(name) or layout.is_beyond(name))
+}
+
+fn is_store_file(name: Str) -> Bool { name == "map.json" or layout.is_exact_tile_name(name) }
 
 fn has_every_tile(checksums: Checksums, layout: Layout) -> Bool {
   for number in 0..layout.tile_count() {
@@ -184,8 +194,9 @@ fn parse_checksums(file: [u8], layout: Layout) -> Checksums {
     if line.is_blank() { continue }
     (name, checksum) = parse_checksum_line(line)
       else fail Unavailable { reason: "line {index + 1} isn't a checksum and a name" }
-    if checksums.get_or_insert(name, checksum) != checksum {
-      fail Unavailable { reason: "line {index + 1} contradicts an earlier line" }
+    if not is_wanted(name) { continue }
+    if checksums.get_or_insert(name, checksum) != checksum and is_store_file(name) {
+      fail Unavailable { reason: "line {index + 1} contradicts an earlier line about {name}" }
     }
   }
 
@@ -198,12 +209,19 @@ fn parse_checksums(file: [u8], layout: Layout) -> Checksums {
   checksums
 }
 
+// A name such as r01c02.asc is no tile's, but it still refuses the run if it's beyond the map.
+fn is_wanted(name: Str) -> Bool { name == "map.json" or layout.is_like_tile_name(name) }
+
+// Any further space or star is part of the name. A line begins with a backslash if its name has
+// escapes, which needn't be undone, since no name that's wanted has any.
 fn parse_checksum_line(line: Str) -> (Str, Checksum)? {
-  (digits, rest) = line.cut(' ')
-  name = (try rest).trim().trim_prefix("*").trim_prefix("./")
+  (digits, some(rest)) = line.trim_prefix("\\").trim_suffix("\r").cut(' ') else return none
+  name = rest.strip_prefix(" ") else rest.trim_prefix("*")
+  if name.is_empty() { return none }
+
   decoded = try codec.from_hex(digits)
   var checksum: Checksum = [0; 32]
   if decoded.size != checksum.size { return none }
   checksum.copy_from(decoded)
-  (name, checksum)
+  (name.trim_prefix("./"), checksum)
 }

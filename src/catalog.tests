@@ -50,7 +50,26 @@ test "checksums are read as sha256sum writes them" {
   expect checksums.values() == [[1; 32], [2; 32]]
 
   expect parse_checksums("0102  r0c0.asc", row_of_tiles(1)) fails Unavailable { .. }
-  expect parse_checksums("{ones}  a\n{twos}  a\n", row_of_tiles(1)) fails Unavailable { .. }
+  expect parse_checksums(
+    "{ones}  r0c0.asc\n{twos}  r0c0.asc\n",
+    row_of_tiles(1),
+  ) fails Unavailable { .. }
+}
+
+test "a tile's line may have one space, or a backslash that it doesn't need" {
+  ones = "01".repeat(32)
+  line: Text = each("{ones} r0c0.asc\n", "\\{ones}  r0c0.asc\n", "{ones}  r0c0.asc\r")
+  expect parse_checksums(line, row_of_tiles(1)).keys() == ["r0c0.asc"]
+}
+
+test "a line that isn't a checksum and a name is refused, even if it's about another file" {
+  ones = "01".repeat(32)
+  bad: Text =
+    each("notes.txt", "0102  notes.txt", "\\\\{ones}  a", ones, "{ones} ", "{ones}  ", "{ones} *")
+  expect parse_checksums("{ones}  r0c0.asc\n{bad}\n", row_of_tiles(1)) fails Unavailable {
+    reason: "line 2 isn't a checksum and a name",
+    ..,
+  }
 }
 
 test "checksums that break off within a line are refused" {

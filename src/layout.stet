@@ -36,6 +36,14 @@ fn is_digits(text: Str) -> Bool {
   not text.is_empty() and text.bytes.all(byte => byte.is_digit())
 }
 
+pub fn is_like_tile_name(name: Str) -> Bool { position_digits(name) is not none }
+
+// A tile's own name has no leading zeros.
+pub fn is_exact_tile_name(name: Str) -> Bool {
+  (row, column) = position_digits(name) else return false
+  [row, column].all(digits => digits == "0" or not digits.starts_with("0"))
+}
+
 pub fn is_tile_file_name(name: Str) -> Bool {
   (row, column) = position_digits(name) else return false
   row.to_u64() is not none and column.to_u64() is not none

@@ -45,7 +45,10 @@ with Peers = FakeStore {}
 
 type Hundredths = Decimal(2)
 
-fn checksum_line(name: Str, text: Str) -> Text { "{codec.hex(sha256.sha256(text))}  {name}\n" }
+// A star before the name takes the place of the second space, as with sha256sum --binary.
+fn checksum_line(name: Str, text: Str) -> Text {
+  "{codec.hex(sha256.sha256(text))} {if name.starts_with("*") { "" } else { " " }}{name}\n"
+}
 
 // The cells are 2 m wide, and the map's north-west corner is at (1000, 5000).
 fn store_files(survey: [List<Int?>], tiling: Tiling) -> Map<Text, Text> {
