@@ -362,6 +362,22 @@ test "a flaky store only delays the answer" {
   })
 }
 
+test "Retry-After is obeyed when the error page is larger than the tile may be" {
+  with_store(valley, thirds, () => {
+    busy = FakeResponse {
+      status: 503,
+      headers: [("retry-after", "8")],
+      body: "x".repeat(1_100_000),
+    }
+
+    Peers.first_replies.push(("r0c1.asc", busy))
+    start = Clock.monotonic()
+    expect run_drain().exit_code == 0
+    expect Clock.monotonic() - start >= 8s
+    expect_whole_valley()
+  })
+}
+
 test "each tile is fetched once, and as many at a time as --jobs allows" {
   with_store(valley, Tiling { rows: 1, columns: 3 }, () => {
     Peers.delay_ms = 10_000
