@@ -378,6 +378,32 @@ test "Retry-After is obeyed when the error page is larger than the tile may be" 
   })
 }
 
+// What a run prints if the middle tile first gets this error, and the whole seconds that it takes.
+fn outcome_of_error(status: Int, wait_seconds: Int, page_size: Int) -> (Text, Int) {
+  headers: List<(Text, Text)> = [("retry-after", "{wait_seconds}")]
+  Peers.first_replies = [
+    ("r0c1.asc", FakeResponse { status, headers, body: "x".repeat(page_size) }),
+  ]
+  start = Clock.monotonic()
+  run = run_command("{peer_address("store")} out{page_size} --attempts 2")
+  (run.stdout, (Clock.monotonic() - start).seconds())
+}
+
+test "an error is treated alike whatever the size of its page" {
+  set_time_limit(120s)
+  with_store(valley, thirds, () => {
+    (status, wait_seconds) = (each(302, 404, 429, 500, 503), each(30, 3600))
+    with_no_page = outcome_of_error(status, wait_seconds, 0)
+    if status is 429 | 503 { expect (with_no_page.1 >= 30) == (wait_seconds == 30) }
+
+    largest_tile = 1_048_576 + 64 * 9
+    for page_size in [largest_tile, largest_tile + 1, 17 << 20] {
+      (printed, seconds) = outcome_of_error(status, wait_seconds, page_size)
+      expect printed == with_no_page.0 and (seconds >= 30) == (with_no_page.1 >= 30)
+    }
+  })
+}
+
 test "each tile is fetched once, and as many at a time as --jobs allows" {
   with_store(valley, Tiling { rows: 1, columns: 3 }, () => {
     Peers.delay_ms = 10_000

@@ -8,6 +8,7 @@ import pathlib
 import subprocess
 import sys
 import threading
+import time
 
 MB = 1 << 20
 ABSURD_SIZE, MAX_PEAK = 400 * MB, 150 * MB
@@ -33,6 +34,8 @@ class Server(http.server.BaseHTTPRequestHandler):
         self.send_response(status)
         if length:
             self.send_header("Content-Length", length)
+        if status == 503:
+            self.send_header("Retry-After", 2)
         self.end_headers()
         try:
             for piece in [b"x" * MB] * (ABSURD_SIZE // MB) if is_faulty else [FILES[name]]:
@@ -69,6 +72,12 @@ for name in FILES:
             assert "Water: 8 m3\n" in run(f"{name} {status} {length}", url, 0)
             assert not Server.faults
 
+for name, length in zip(FILES, (None, 10**15, ABSURD_SIZE)):
+    Server.faults = {name: (503, length)}
+    start = time.monotonic()
+    assert "Water: 8 m3\n" in run(f"{name} is busy", url, 0)
+    assert time.monotonic() - start >= 2, f"{name}: Retry-After was ignored"
+
 for name in FILES:
     store = pathlib.Path(f"store with a huge {name}")
     store.mkdir()
@@ -76,3 +85,10 @@ for name in FILES:
         (store / each).write_bytes(contents)
     os.truncate(store / name, ABSURD_SIZE)
     assert "it's too large" in run(f"huge {name}", store, 3 if name == "r0c0.asc" else 1)
+
+# SHA256SUMS may take 1 GB for a million tiles, but an error page in its place may not.
+FILES["map.json"] = json.dumps(dict(survey, rows=3000, columns=3000)).encode()
+FILES["SHA256SUMS"] = b"damaged"
+for length in (None, ABSURD_SIZE, 10**15):
+    Server.faults = {"SHA256SUMS": (500, length)}
+    assert "line 1 isn't a checksum" in run(f"a million tiles {length}", url, 1)
