@@ -26,8 +26,8 @@
 - Heights are rounded to the nearest centimeter as they're read, with halves away from zero.
 - A value is NODATA if it's the same 32-bit float as the header's mark, which is -9999 if there's none. A mark may be of any size, and all numbers that are too large for such a float are the same if they have the same sign. One that isn't the mark makes its tile missing.
 - A tile is missing if SHA256SUMS doesn't list it, if no attempt brings a copy that matches, or if it isn't a valid grid of the size and in the place that map.json gives it.
-- Any failed fetch is tried again, even "not found". A Retry-After of up to five minutes is obeyed, and a longer one ends that file's attempts. Redirects aren't followed.
-- A file that's too large counts as a failed fetch. A tile may take 1 MiB and 64 bytes a cell, map.json 1 MiB, and SHA256SUMS 16 MiB and 1 KiB a tile.
+- Any failed fetch is tried again, even "not found". A Retry-After of up to five minutes is obeyed, even if its error page is huge or breaks off, and a longer one ends that file's attempts. Redirects aren't followed.
+- A file that's too large counts as a failed fetch. A tile may take 1 MiB and 64 bytes a cell, map.json 1 MiB, and SHA256SUMS 16 MiB and 1 KiB a tile. No more than 16 MiB of an error page is read.
 - Every run needs map.json and SHA256SUMS from the store. Without them it fails, and leaves OUT as it was.
 - If SHA256SUMS lists map.json and the copy that arrived doesn't match, map.json gets a new set of attempts to bring one that does.
 - A SHA256SUMS that lacks a tile is fetched again, and if no attempt brings every tile, the longest copy is used, not counting its other files. A copy that lacks a tile is never used if it's empty or breaks off within a line.

@@ -193,7 +193,7 @@ Every run checks that its copy of SHA256SUMS lists no tile beyond the map. Telli
 - The model has drains too. Depths, ponds, uncertain areas, sills and states are compared with it on generated drains that chain, loop, share cells and end on unknown ground.
 - FILE is put in place of each file that a run writes, and in other files of OUT, and is named by seven kinds of path and link.
 - `--min-volume` is compared with the model's ponds, at and just beside their volumes, and with runs without it before and after, in the same OUT.
-- The whole command runs against a simulated store with lost replies, redirects, invalid grids, a damaged catalog, a map.json that doesn't fit its tiles, kills, power cuts, a failing disk and a second run at once.
+- The whole command runs against a simulated store with lost replies, redirects, huge error pages, invalid grids, a damaged catalog, a map.json that doesn't fit its tiles, kills, power cuts, a failing disk and a second run at once.
 - Files with generated names are added to SHA256SUMS, and the results are compared with a run without them.
 - OUT is removed, moved or repointed before each of a run's file operations in turn, and a second run starts in its place.
 - It's resumed after generated histories in which tiles change, vanish and come back, and kept work is damaged or lost. Each run is compared with the model, and with a first run that gets every tile.

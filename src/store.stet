@@ -45,13 +45,23 @@ fn Location.read(self, name: Str, max_bytes: Int) -> List<u8> {
 }
 
 fn download(client: web.Client, name: Str, max_bytes: Int) -> List<u8> {
-  // A body with no length may have broken off, which `accept` has to notice in any case.
-  request = web.Request { max_body: max_bytes, allow_close_delimited: true }
-  reply = client.send("/{name}", request)
-  reason = own_reason(reply)
-  reply.require_success(request).full_body() catch e {
-    fail Unavailable { reason: reason else e.operator_message(), retry_after: e.wait() }
+  // A body with no length may have broken off, which `accept` has to notice in any case. An error
+  // page that's too large is cut short, so that its Retry-After isn't lost with it.
+  request = web.Request { max_body: max_bytes, allow_close_delimited: true, truncate_body: true }
+  read_body(client, name, request) catch reply {
+    reason = own_reason(reply)
+    reply.require_success(request).full_body() catch e {
+      fail Unavailable { reason: reason else e.operator_message(), retry_after: e.wait() }
+    }
   }
+}
+
+// Unlike `send`, `open` holds at most 16 MiB of an error page, however large the file may be.
+fn read_body(client: web.Client, name: Str, request: web.Request) -> List<u8> {
+  var call = client.open("/{name}", request, time_limit: client.timeout else forever)
+  var body = List<u8>(), piece = List<u8>()
+  while call.next(edit piece) { body.extend(piece) }
+  body
 }
 
 // The library explains these failures by its own settings, which a user can't reach.
@@ -62,7 +72,8 @@ fn own_reason(reply: web.SendResult) -> Text? {
 
   match reply {
     :too_large(200..=299, _) | :too_large(_, :headers) => "it's too large"
-    :truncated(200..=299, :timed_out) => "it didn't all arrive within --timeout"
+    :truncated(200..=299, :timed_out | :stalled | :out_of_time) =>
+      "it didn't all arrive within --timeout"
     else => none
   }
 }

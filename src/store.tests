@@ -53,5 +53,6 @@ test "no reason names a setting that's only in the code" {
 }
 
 test "a body that comes too slowly is put down to --timeout" {
-  expect reason_for(:truncated(200, :timed_out)) == "it didn't all arrive within --timeout"
+  cause: web.Truncation = each(:timed_out, :stalled, :out_of_time)
+  expect reason_for(:truncated(200, cause)) == "it didn't all arrive within --timeout"
 }
