@@ -1,13 +1,10 @@
 # Notes
 
-## Open questions
-- Should `--min-volume` also leave out a pond whose `certain` is `no`? For now it stays listed, however small its `volume_m3`. That's only a lower bound, and a missing tile could make it a lake, so calling it too small would break rule 3. But a survey with much unknown ground then keeps its uncertain puddles in the list.
-
 ## Rules that must always hold
 1. Water stands as high as it can without leaving by the map's edge or an outlet, and no higher. So adding a drain never deepens it.
 2. With all tiles present, I get the same depths, ponds, volumes and drain states however the map is divided, whatever the order of the drains, and whatever was run before.
 3. A depth that's given as a number is right whatever the missing tiles hold. Any other depth is marked uncertain. Nothing that unknown ground could change, even through a culvert, is given as certain.
-4. Each pond is listed once, or else counted once as too small for `--min-volume`, with all its water. So the two kinds add up exactly to the `Ponds` and `Water` lines. A pond is only called certain, or too small, if no unknown ground could change it.
+4. Each pond is listed once, or else counted once as too small for `--min-volume`, with all its water. So the two kinds add up exactly to the `Ponds` and `Water` lines. A pond is only called certain, or too small, if no unknown ground could change it. So an uncertain pond stays listed, however small it is.
 5. A tile that arrives damaged is never taken for ground.
 6. Resuming keeps finished summaries, and gives the same answer as a run that was never interrupted. Editing the drains fetches no kept tile again, and remakes at most the summaries of tiles that hold an end of a drain that was added, changed or removed. Changing `--min-volume` fetches no kept tile again, and remakes no summary.
 7. Only a few tiles are in memory at a time.
@@ -23,8 +20,7 @@
 - Water crosses the corners of cells, so a diagonal levee that's one cell thick leaks.
 - NODATA is unknown ground, just like a missing tile. So a survey that's ringed by NODATA is uncertain everywhere, until its sea is given a height or its river an outlet.
 - The results describe the latest run. One that lacks tiles replaces earlier results, and exits with 3. The summaries stay, so the next good run restores them.
-- Heights are rounded to the nearest centimeter as they're read, with halves away from zero.
-- A value is NODATA if it's the same 32-bit float as the header's mark, which is -9999 if there's none. A mark may be of any size, and all numbers that are too large for such a float are the same if they have the same sign. One that isn't the mark makes its tile missing.
+- A value is NODATA if it's the same 32-bit float as the mark. A mark may be of any size, and all numbers that are too large for such a float are the same if they have the same sign. One that isn't the mark makes its tile missing.
 - A tile is missing if SHA256SUMS doesn't list it, if no attempt brings a copy that matches, or if it isn't a valid grid of the size and in the place that map.json gives it.
 - Any failed fetch is tried again, even "not found". A Retry-After of up to five minutes is obeyed, even if its error page is huge or breaks off, and a longer one ends that file's attempts. Redirects aren't followed.
 - A file that's too large counts as a failed fetch. A tile may take 1 MiB and 64 bytes a cell, map.json 1 MiB, and SHA256SUMS 16 MiB and 1 KiB a tile. No more than 16 MiB of an error page is read.

@@ -118,6 +118,10 @@ row,column,x,y,certain,level_m,max_level_m,depth_cm,area_m2,volume_m3
 | `r0c0.asc`, `r0c1.asc`, … | Esri ASCII grids of heights in meters, named by row and column from the north-west. NODATA is unknown ground. |
 | `SHA256SUMS` | The tiles' checksums. Write it again when a tile changes, and the next run fetches just that tile. List map.json too, or a wrong copy of it may be believed. |
 
+Heights are rounded to the nearest centimeter, with halves away from zero. That's exact for heights and levels of up to 15 significant digits. With more, a number may be read as its neighbor: 1.0049999999999999 is how tools print 1.005, and becomes 1.01.
+
+The NODATA mark is the header's `NODATA_value`, or -9999 if it has none. When the header names another mark, -9999 is ground.
+
 A run is refused, with exit 1 and OUT as it was, if SHA256SUMS lists a tile whose row or column map.json doesn't have. Enlarge map.json, or to crop the map, take the tile out of SHA256SUMS. Files that aren't listed are ignored, and so are other listed names, such as `old/r0c1.asc` or `r0c1.prj`, whatever bytes they have and however often they're listed. Two different checksums for map.json or a tile make a failed fetch, and so does a line that isn't a checksum and a name.
 
 That check has a limit. The first copy of SHA256SUMS that has all the map's tiles is used, so if it broke off before a tile that's beyond the map, that tile is never seen and the run isn't refused. It takes a server that gives no length, or a list that's still being written, as well as a map.json that's too small.

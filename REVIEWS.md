@@ -1,5 +1,7 @@
 # Reviews
 
+Bugs 1 to 5 have since been fixed. The owner has settled questions 2 and 7, as README.md and NOTES.md say, and has left the others as they are.
+
 ## 2027-01-08, at 46b7497
 
 I found two small bugs. Each refuses a good store and says so. I found no wrong depth, pond, volume or drain state.

@@ -21,6 +21,21 @@ test "every height in millimeters is rounded exactly" (millimeters: i32) {
   expect heights_in("{usual_header}{Meters.units(units)} 0 0 0")[0] == Height(expected)
 }
 
+type WholeCentimeters = Int where 0 <= it <= 9_999_999
+
+test "rounding is exact just beside a half, with 15 significant digits" (below: WholeCentimeters) {
+  half = "{RoundedMeters.units(below)}5"
+  spare = 15 - "{below * 10 + 5}".size
+  (under, over) =
+    ("{RoundedMeters.units(below)}4{"9".repeat(spare)}", "{half}{"0".repeat(spare - 1)}1")
+  expect heights_in("{usual_header}{under} {half} {over} -{under}")
+    == [Height(below), Height(below + 1), Height(below + 1), Height(-below)]
+}
+
+test "a height with more digits is read as the number that tools print that way" {
+  expect heights_in("{usual_header}1.0049999999999999 0 0 0")[0] == 101
+}
+
 test "NODATA is unknown ground, however it's spelled" {
   expect heights_in("{usual_header}-9999 -9999.00 0 1") == [none, none, 0, 100]
   expect heights_in("{usual_header}NODATA_value 0\n-9999 0.0 0 1") == [-999_900, none, none, 100]
