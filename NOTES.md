@@ -1,5 +1,8 @@
 # Notes
 
+## Open questions
+- Should a SHA256SUMS that lacks a tile be used if its last line is another file's, and has no line ending? For now it isn't, though rule 13 could ask for that, since it looks just like a copy that broke off. sha256sum always ends its lines.
+
 ## Rules that must always hold
 1. Water stands as high as it can without leaving by the map's edge or an outlet, and no higher. So adding a drain never deepens it.
 2. With all tiles present, I get the same depths, ponds, volumes and drain states however the map is divided, whatever the order of the drains, and whatever was run before.

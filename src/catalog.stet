@@ -146,6 +146,7 @@ fn fetch_checksums(store: Store, layout: Layout) -> Checksums {
   }
 }
 
+// How many of its names bear on the answer.
 fn length(checksums: Checksums, layout: Layout) -> Int {
   checksums.count((name, _) => is_store_file(name) or layout.is_beyond(name))
 }

@@ -111,7 +111,8 @@ fn main() -> u8 {
         }
         BadLine(e) => report_failure("--drains: line {e.line}: {e.reason}")
         InUse(_) => report_failure("another run is using OUT")
-        Replaced(_) => report_failure("OUT was moved, removed, repointed or filled by another run")
+        Replaced(_) =>
+          report_failure("OUT was removed, moved or repointed, or another run filled it")
         Removed(e) =>
           report_failure("OUT, or a part of it, was removed or changed: {e.cause.unquoted()}")
         Canceled(_) => report_failure("the run was canceled")
