@@ -1,8 +1,5 @@
 # Notes
 
-## Open questions
-- Should a SHA256SUMS that lacks a tile be used if its last line is another file's, and has no line ending? For now it isn't, though rule 13 could ask for that, since it looks just like a copy that broke off. sha256sum always ends its lines.
-
 ## Rules that must always hold
 1. Water stands as high as it can without leaving by the map's edge or an outlet, and no higher. So adding a drain never deepens it.
 2. With all tiles present, I get the same depths, ponds, volumes and drain states however the map is divided, whatever the order of the drains, and whatever was run before.
@@ -16,7 +13,7 @@
 10. `--min-volume` only takes lines out of ponds.csv, and adds one to the report. A run without it gives the same answers even in an OUT that was last written with it.
 11. A report.txt and the results beside it come from one run, even if OUT is removed, moved or repointed meanwhile.
 12. A run never changes or removes the drains file that I give it.
-13. Within its size limit, other files that SHA256SUMS lists never change the answer.
+13. Other files that SHA256SUMS lists never change the answer, within two limits. The list has to keep to its size limit. And if it lacks a tile and has no last line ending, it's taken to be cut short unless it ends in `.asc`.
 
 ## Other rules
 - The store is a folder or an HTTP address with no sign-in, in the form that README.md gives.
