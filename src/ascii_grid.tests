@@ -133,6 +133,10 @@ test "a header may be in capitals, and give the center of a cell" {
   expect heights_in(text) == [100, 200, 300, 400]
 }
 
+test "the values may be divided into lines in any way" {
+  expect heights_in(usual_header + each("1 2\n3 4\n", "1\n2\n3\n4\n")) == [100, 200, 300, 400]
+}
+
 test "a grid may begin with a byte-order mark" {
   expect heights_in("\u{feff}{usual_header}1 2 3 4") == [100, 200, 300, 400]
 }

@@ -50,15 +50,31 @@ fn checksum_line(name: Str, text: Str) -> Text {
   "{codec.hex(sha256.sha256(text))} {if name.starts_with("*") { "" } else { " " }}{name}\n"
 }
 
-// The cells are 2 m wide, and the map's north-west corner is at (1000, 5000).
-fn store_files(survey: [List<Int?>], tiling: Tiling) -> Map<Text, Text> {
+// A map, and how its store divides it. Each row has its heights in meters, as a grid spells them.
+data StoredMap {
+  rows: List<Text>,
+  tiling: Tiling,
+  cell_size: Hundredths = 1,
+  west: Hundredths = 0,
+  south: Hundredths = 0,
+  nodata_mark: Text? = none,
+}
+
+// The tiles, map.json, and a SHA256SUMS that lists just the tiles.
+fn StoredMap.files(self) -> Map<Text, Text> {
+  heights = @rows.map(row => row.words().map(height => copy height))
+  layout = layout_of(heights, @tiling)
+  north = @south + @cell_size * layout.rows
+
   var files = Map<Text, Text>(), checksums = ""
-  for tile in layout_of(survey, tiling).tiles() {
-    var text = "ncols {tile.shape.columns}\nnrows {tile.shape.rows}\ncellsize 2\n"
-    text.add("xllcorner {1000 + 2 * tile.origin.column}\n")
-    text.add("yllcorner {5000 - 2 * (tile.origin.row + tile.shape.rows)}\n")
-    for height in fixtures.cut(survey, tile) {
-      text.add("{Hundredths.units(height else -999_900)}\n")
+  for tile in layout.tiles() {
+    var text = "ncols {tile.shape.columns}\nnrows {tile.shape.rows}\n"
+    text.add("xllcorner {@west + @cell_size * tile.origin.column}\n")
+    text.add("yllcorner {north - @cell_size * (tile.origin.row + tile.shape.rows)}\n")
+    text.add("cellsize {@cell_size}\n")
+    if @nodata_mark is some(mark) { text.add("NODATA_value {mark}\n") }
+    for row in fixtures.cut(heights, tile).chunks(tile.shape.columns) {
+      text.add("{row.join(" ")}\n")
     }
 
     checksums.add(checksum_line("{tile.name()}.asc", text))
@@ -67,16 +83,40 @@ fn store_files(survey: [List<Int?>], tiling: Tiling) -> Map<Text, Text> {
 
   files["SHA256SUMS"] = checksums
   files["map.json"] = """
-    \{"rows": {survey.size}, "columns": {survey[0].size}, "cell_size": 2, "west": 1000, "north": 5000,
-    "tile_rows": {tiling.rows}, "tile_columns": {tiling.columns}\}
+    \{"rows": {layout.rows}, "columns": {layout.columns},
+    "tile_rows": {@tiling.rows}, "tile_columns": {@tiling.columns},
+    "cell_size": {plain(@cell_size)}, "west": {plain(@west)}, "north": {plain(north)}\}
     """
   files
 }
 
-fn layout_of(survey: [List<Int?>], tiling: Tiling) -> Layout {
+fn plain(number: Hundredths) -> Text { number.text().without_trailing_zeros() }
+
+// The store for heights in centimeters. Its cells are 2 m wide, and its north-west corner is at
+// (1000, 5000).
+fn store_files(survey: [List<Int?>], tiling: Tiling) -> Map<Text, Text> {
+  rows = survey.map(row => row.map(cm => Hundredths.units(cm else -999_900).text()).join(" "))
+  south = Hundredths.units(500_000 - 200 * survey.size)
+  StoredMap { rows, tiling, cell_size: 2, west: 1000, south }.files()
+}
+
+fn write_folder(files: Map<Text, Text>) {
+  for name, text in files { write_file("tiles/{name}", text) }
+}
+
+// Changes a file in tiles/.
+fn replace_in_folder(name: Str, from: Str, to: Str) {
+  text = in_folder(name)
+  expect text.contains(from)
+  write_file("tiles/{name}", text.replace(from, to))
+}
+
+fn in_folder(name: Str) -> Text { read_file("tiles/{name}") else panic("it's in the folder") }
+
+fn layout_of<T>(map: [List<T>], tiling: Tiling) -> Layout {
   Layout {
-    rows: survey.size,
-    columns: survey[0].size,
+    rows: map.size,
+    columns: map[0].size,
     tile_shape: Shape { rows: tiling.rows, columns: tiling.columns },
   }
 }
@@ -96,6 +136,14 @@ fn with_store(survey: [List<Int?>], tiling: Tiling, scene: fn()) {
   Peers.files = store_files(survey, tiling)
   _ = peer_address("store")
   scenarios.run(main, autostart: false, scene)
+}
+
+// Runs a scene whose store is the folder tiles/.
+fn with_folder(map: StoredMap, scene: fn()) {
+  scenarios.run(main, autostart: false, () => {
+    write_folder(map.files())
+    scene()
+  })
 }
 
 fn command(options: Str = "") -> Text { "{peer_address("store")} out {options}" }
@@ -142,7 +190,7 @@ test "the depths and the totals are the model's" (recipe: Recipe, tiling: Tiling
 
 test "a folder can be the store" {
   with_store(valley, thirds, () => {
-    for name, text in store_files(valley, thirds) { write_file("tiles/{name}", text) }
+    write_folder(store_files(valley, thirds))
     expect run_command("tiles out").exit_code == 0
     expect_model_depths(valley, thirds)
     expect output("depths/r0c1.asc").contains("xllcorner 1006.000\nyllcorner 4994.000\n")
@@ -150,15 +198,15 @@ test "a folder can be the store" {
 }
 
 test "the NODATA mark may be the lowest 64-bit float, as it's printed to 15 digits" {
-  scenarios.run(main, autostart: false, () => {
-    mark = "-1.79769313486232e+308"
-    write_row_of_tiles([["9 9 9", "9 1 9", "9 9 9"]], cell_size: 1, west: 0, south: 0, mark: mark)
-    run = run_folder("")
+  mark = "-1.79769313486232e+308"
+  with_folder(StoredMap { ..pit, nodata_mark: mark }, () => {
+    run = run_folder()
     expect run.exit_code == 0 and run.stdout == pit_report
 
     (wall, middle) = ("9 9 9 9 9 9 9 9", "9 1 9 9 {mark} 9 -1.7976931348623157e+308 9")
-    write_row_of_tiles([[wall, middle, wall]], cell_size: 1, west: 0, south: 0, mark: mark)
-    with_gaps = run_folder("")
+    tiling = Tiling { rows: 3, columns: 8 }
+    write_folder(StoredMap { rows: [wall, middle, wall], tiling, nodata_mark: mark }.files())
+    with_gaps = run_folder()
     expect with_gaps.exit_code == 0
     expect with_gaps.stdout
       == "Tiles: 1 (0 missing)\nPonds: 1 (0 uncertain)\nWater: at least 8 m3\nUncertain area: 2 m2\n"
@@ -201,13 +249,15 @@ test "each pond is listed once, however the map is divided" {
 }
 
 test "a pond across a seam is listed once, and is uncertain if either part is" {
-  scenarios.run(main, autostart: false, () => {
-    write_strip(["9 1", "2 3", "-9999 9"])
-    run = run_strip(3, 6)
-    expect run.exit_code == 0
-    expect run.stdout
-      == "Tiles: 3 (0 missing)\nPonds: 1 (1 uncertain)\nWater: at least 21 m3\nUncertain area: 1 m2\n"
-  })
+  with_folder(
+    StoredMap { ..strip, rows: ["9 9 9 9 9 9", "9 1 2 3 -9999 9", "9 9 9 9 9 9"] },
+    () => {
+      run = run_folder()
+      expect run.exit_code == 0
+      expect run.stdout
+        == "Tiles: 3 (0 missing)\nPonds: 1 (1 uncertain)\nWater: at least 21 m3\nUncertain area: 1 m2\n"
+    },
+  )
 }
 
 test "a missing tile is reported with the area that it leaves uncertain" {
@@ -304,7 +354,7 @@ test "a tile that has its checksum but isn't a valid grid is missing until it's 
       ("<html>Sign in</html>", "it has no ncols"),
       (stored("r0c0.asc"), "its xllcorner is 1000, not 1006"),
       (good.replace("ncols 3\nnrows 3", "ncols 9\nnrows 1"), "its ncols is 9, not 3"),
-      (good.replace("0.50\n", ""), "it has 8 values, not 9"),
+      (good.replace("0.50 ", ""), "it has 8 values, not 9"),
       (good.replace("0.50", "0,50"), "value 2 isn't a number"),
       (good.replace("0.50", "1e30"), "value 2 isn't a height within 100 km"),
     ]
@@ -326,7 +376,7 @@ test "a tile may take 1 MiB and 64 bytes a cell, and no more" {
   with_store(valley, thirds, () => {
     excess = each(0, 1)
     publish("r0c1.asc", stored("r0c1.asc").pad_end(1_048_576 + 64 * 9 + excess))
-    for name, text in copy Peers.files { write_file("tiles/{name}", text) }
+    write_folder(Peers.files)
 
     run = run_command("{each(peer_address("store"), "tiles")} out --attempts 1")
     expect run.exit_code == if excess == 0 { 0 } else { 3 }
@@ -521,32 +571,26 @@ test "if any attempt brings all of SHA256SUMS, the others make no difference" (
 
 // ## Other files in SHA256SUMS
 
-fn pit_checksums() -> Text {
-  read_file("tiles/SHA256SUMS") else panic("the pit is written")
-}
-
 test "other files may have backslashes, line breaks or Latin-1 in their names, or be listed twice" {
-  scenarios.run(main, autostart: false, () => {
-    write_pit()
+  with_folder(pit, () => {
     (ones, twos) = ("01".repeat(32), "02".repeat(32))
     others = each(
       concat(["\\{ones}  docs\\\\notes.txt\n\\{ones}  a\\nb.txt\n"]),
       concat(["{ones}  H", [0xf6], "he.txt\n{twos}  H", [0xfc], "he.txt\n"]),
       concat(["{ones}  notes.txt\n{twos}  notes.txt\n"]),
     )
-    write_file("tiles/SHA256SUMS", concat([others, pit_checksums()]))
-    run = run_folder("")
+    write_file("tiles/SHA256SUMS", concat([others, in_folder("SHA256SUMS")]))
+    run = run_folder()
     expect run.exit_code == 0 and run.stdout == pit_report
   })
 }
 
 test "two checksums for map.json or a tile make a failed fetch" {
-  scenarios.run(main, autostart: false, () => {
-    write_pit()
-    map = read_file("tiles/map.json") else panic("the pit is written")
+  with_folder(pit, () => {
+    map = in_folder("map.json")
     wrong = checksum_line(each("r0c0.asc", "./r0c0.asc", "map.json"), "")
-    write_file("tiles/SHA256SUMS", checksum_line("map.json", map) + pit_checksums() + wrong)
-    run = run_folder("")
+    write_file("tiles/SHA256SUMS", checksum_line("map.json", map) + in_folder("SHA256SUMS") + wrong)
+    run = run_folder()
     expect run.exit_code == 1 and run.stdout == ""
     expect run.stderr.contains("SHA256SUMS: line 3 contradicts an earlier line")
   })
@@ -581,7 +625,7 @@ fn run_with_checksums(lines: [List<u8>], out: Str) -> (CommandResult, List<List<
 // Each of the others is listed twice, with different checksums.
 fn expect_no_change_by(others: [(List<u8>, Bool, Int)], lists_middle: Bool) {
   with_store(valley, thirds, () => {
-    for name, text in store_files(valley, thirds) { write_file("tiles/{name}", text) }
+    write_folder(store_files(valley, thirds))
     var lines = stored("SHA256SUMS").lines().map(line => concat([line, "\n"]))
     if not lists_middle { lines.remove(1) }
     without = run_with_checksums(lines, "without")
@@ -961,28 +1005,20 @@ test "a wrong command line exits with 2" {
 
 // ## A map.json that doesn't fit its store
 
-// Fills tiles/ with a row of tiles of 3 by 2 cells, given the heights across the middle of each.
-fn write_strip(middles: [Str], other_names: [Str] = []) {
-  var checksums = ""
-  for column, middle in middles {
-    text = "ncols 2\nnrows 3\nxllcorner {2 * column}\nyllcorner 0\ncellsize 1\n9 9\n{middle}\n9 9\n"
-    write_file("tiles/r0c{column}.asc", text)
-    checksums.add(checksum_line("r0c{column}.asc", text))
-  }
-
-  for name in other_names { checksums.add(checksum_line(name, "")) }
-  write_file("tiles/SHA256SUMS", checksums)
+// Two tiles of 3 by 2 cells, with a pond of 7 m3 across their seam.
+const strip = StoredMap {
+  rows: ["9 9 9 9", "9 1 2 5", "9 9 9 9"],
+  tiling: Tiling { rows: 3, columns: 2 },
 }
 
-fn run_strip(rows: Int, columns: Int) -> CommandResult {
-  write_file(
-    "tiles/map.json",
-    """
-      \{"rows": {rows}, "columns": {columns}, "tile_rows": 3, "tile_columns": 2,
-      "cell_size": 1, "west": 0, "north": 3\}
-      """,
-  )
-  run_command("tiles out --attempts 1")
+// Adds these names to the folder's SHA256SUMS.
+fn list_in_folder(names: [Text]) {
+  lines = names.map(name => checksum_line(name, ""))
+  write_file("tiles/SHA256SUMS", in_folder("SHA256SUMS") + lines.join(""))
+}
+
+fn unlist_in_folder(name: Str) {
+  replace_in_folder("SHA256SUMS", checksum_line(name, in_folder(name)), "")
 }
 
 fn refusal_of(name: Str) -> CommandResult {
@@ -994,12 +1030,13 @@ fn refusal_of(name: Str) -> CommandResult {
 }
 
 test "a tile beyond the map refuses the run, until map.json is enlarged" {
-  scenarios.run(main, autostart: false, () => {
-    write_strip(["9 1", "2 5"])
-    expect run_strip(3, 2) == refusal_of("r0c1.asc")
+  with_folder(strip, () => {
+    replace_in_folder("map.json", `"columns": 4`, `"columns": 2`)
+    expect run_folder() == refusal_of("r0c1.asc")
     expect files_in_out().is_empty()
 
-    run = run_strip(3, 4)
+    replace_in_folder("map.json", `"columns": 2`, `"columns": 4`)
+    run = run_folder()
     expect run.exit_code == 0
     expect run.stdout
       == "Tiles: 2 (0 missing)\nPonds: 1 (0 uncertain)\nWater: 7 m3\nUncertain area: 0 m2\n"
@@ -1007,17 +1044,18 @@ test "a tile beyond the map refuses the run, until map.json is enlarged" {
 }
 
 test "the tile that's named is the first by row number, and then by column number" {
-  scenarios.run(main, autostart: false, () => {
-    write_strip(["9 1", "2 5"], ["r10c0.asc", "r2c10.asc", "*./r2c3.asc"])
-    expect run_strip(3, 4) == refusal_of("r2c3.asc")
+  with_folder(strip, () => {
+    list_in_folder(["r10c0.asc", "r2c10.asc", "*./r2c3.asc"])
+    expect run_folder() == refusal_of("r2c3.asc")
   })
 }
 
 test "other names in SHA256SUMS are ignored, and so are files that it doesn't list" {
-  scenarios.run(main, autostart: false, () => {
-    write_strip(["9 1", "2 5"])
-    write_strip(["9 1"], ["old/r0c1.asc", "r0c1.prj", "r0c1.asc.bak"])
-    run = run_strip(3, 2)
+  with_folder(strip, () => {
+    replace_in_folder("map.json", `"columns": 4`, `"columns": 2`)
+    unlist_in_folder("r0c1.asc")
+    list_in_folder(["old/r0c1.asc", "r0c1.prj", "r0c1.asc.bak"])
+    run = run_folder()
     expect run.exit_code == 0
     expect run.stdout
       == "Tiles: 1 (0 missing)\nPonds: 0 (0 uncertain)\nWater: 0 m3\nUncertain area: 0 m2\n"
@@ -1064,7 +1102,7 @@ test "whatever size map.json gives, a listed tile is in the results or the run i
 }
 
 test "a tile's number is judged by its value, however many digits it has" {
-  scenarios.run(main, autostart: false, () => {
+  with_folder(strip, () => {
     nines = "9".repeat(30)
     ascending = [
       "r0c02.asc",
@@ -1077,8 +1115,8 @@ test "a tile's number is judged by its value, however many digits it has" {
     ]
     first = each(0..ascending.size)
     names = ascending[first..].reversed() + ["r00c0{"0".repeat(30)}1.asc"]
-    write_strip(["9 1", "2 5"], names.map(name => name[..]))
-    expect run_strip(3, 4) == refusal_of(ascending[first])
+    list_in_folder(names)
+    expect run_folder() == refusal_of(ascending[first])
   })
 }
 
@@ -1115,13 +1153,14 @@ test "a map.json that's garbled into too many tiles is fetched again" {
 }
 
 test "a map of more than a million tiles is invalid" {
-  scenarios.run(main, autostart: false, () => {
-    write_strip(["9 1", "2 5"])
-    expect run_strip(3, 4).exit_code == 0
+  with_folder(strip, () => {
+    expect run_folder().exit_code == 0
     before = files_in_out()
 
     (rows, columns) = each((1_000_000_000, 1_000_000_000), (301, 19_801))
-    expect run_strip(rows, columns) == CommandResult {
+    size = "\"rows\": {rows}, \"columns\": {columns}"
+    replace_in_folder("map.json", `"rows": 3, "columns": 4`, size)
+    expect run_folder() == CommandResult {
       exit_code: 1,
       stderr: "drain: can't read the store's map.json: it makes more than 1000000 tiles\n",
     }
@@ -1286,33 +1325,17 @@ test "whatever fails, a report is never left beside another design's results" {
 
 // ## The owner's examples of drains
 
-// Fills tiles/ with a map of 3 by 9 cells, which has three hollows in a row.
-fn write_hollows(tile_columns: Int, listed: Int) {
-  middle = [9, 1, 9, 9, 2, 9, 9, 3, 5]
-  wall = "9 ".repeat(tile_columns)
-  var checksums = ""
-  for column in 0..listed {
-    west = column * tile_columns
-    heights = middle[west..west + tile_columns].map(height => "{height}").join(" ")
-    text = "ncols {tile_columns}\nnrows 3\nxllcorner {100 + west}\nyllcorner 200\ncellsize 1\n"
-      + "{wall}\n{heights}\n{wall}\n"
-    write_file("tiles/r0c{column}.asc", text)
-    checksums.add(checksum_line("r0c{column}.asc", text))
-  }
-
-  write_file("tiles/SHA256SUMS", checksums)
-  write_file(
-    "tiles/map.json",
-    """
-      \{"rows": 3, "columns": 9, "tile_rows": 3, "tile_columns": {tile_columns},
-      "cell_size": 1, "west": 100, "north": 203\}
-      """,
-  )
+// Three hollows in a row, which hold 8, 7 and 2 m3.
+const hollows = StoredMap {
+  rows: ["9 9 9 9 9 9 9 9 9", "9 1 9 9 2 9 9 3 5", "9 9 9 9 9 9 9 9 9"],
+  tiling: thirds,
+  west: 100,
+  south: 200,
 }
 
 fn run_design(file: Str) -> CommandResult {
   write_file("drains.csv", file)
-  run_command("tiles out --attempts 1 --drains drains.csv")
+  run_folder("--drains drains.csv")
 }
 
 fn expect_hollows(run: CommandResult, tiles: Int, water: Str, drains: Str, too_small: Str = "") {
@@ -1325,8 +1348,7 @@ fn expect_hollows(run: CommandResult, tiles: Int, water: Str, drains: Str, too_s
 const mill_lane = "Mill Lane,culvert,101.5,201.5,107.5,201.5,\n"
 
 test "designs are tried one after another, in the same OUT" {
-  scenarios.run(main, autostart: false, () => {
-    write_hollows(tile_columns: 3, listed: 3)
+  with_folder(hollows, () => {
     expect_hollows(
       run_design(drains_header + mill_lane),
       3,
@@ -1351,13 +1373,14 @@ test "designs are tried one after another, in the same OUT" {
       + "Ford,culvert,101.5,201.5,104.5,201.5,-1\n"
       + "On the bank,outlet,106.5,201.5,,,0\n"
     expect_hollows(run_design(pumped), 3, "3.8", "Drains: 3 (1 drowned, 0 uncertain)\n")
-    expect_hollows(run_command("tiles out --attempts 1"), 3, "17", "")
+    expect_hollows(run_folder(), 3, "17", "")
   })
 }
 
 test "a culvert to a missing tile leaves its other end uncertain" {
-  scenarios.run(main, autostart: false, () => {
-    write_hollows(tile_columns: 3, listed: 2)
+  with_folder(hollows, () => {
+    unlist_in_folder("r0c2.asc")
+    remove_file("tiles/r0c2.asc")
     run = run_design(drains_header + mill_lane)
     expect run.exit_code == 3
     expect run.stdout.lines() == [
@@ -1398,8 +1421,7 @@ test "an outlet makes a survey that's ringed by NODATA certain" {
 }
 
 test "culverts may loop within a tile or a cell, and a bad file names its line" {
-  scenarios.run(main, autostart: false, () => {
-    write_hollows(tile_columns: 9, listed: 1)
+  with_folder(StoredMap { ..hollows, tiling: Tiling { rows: 3, columns: 9 } }, () => {
     looped = drains_header
       + "Short,culvert,104.2,201.5,104.8,201.5,\n"
       + "Back,culvert,107.5,201.5,101.5,201.5,8\n"
@@ -1543,10 +1565,8 @@ const pumped_report =
   "Tiles: 1 (0 missing)\nPonds: 1 (0 uncertain)\nWater: 2 m3\nUncertain area: 0 m2\n"
     + "Drains: 1 (0 drowned, 0 uncertain)\n"
 
-// Fills tiles/ with one tile, whose pit holds 8 m3.
-fn write_pit() {
-  write_row_of_tiles([["9 9 9", "9 1 9", "9 9 9"]], cell_size: 1, west: 0, south: 0)
-}
+// One tile, whose pit holds 8 m3.
+const pit = StoredMap { rows: ["9 9 9", "9 1 9", "9 9 9"], tiling: thirds, nodata_mark: "-9999" }
 
 fn expect_drains_refused(file: Str) {
   before = files_in_out()
@@ -1561,8 +1581,7 @@ fn expect_drains_served(file: Str, out: Str = "out") {
 }
 
 test "drains that a result would replace are refused, but serve for another OUT" {
-  scenarios.run(main, autostart: false, () => {
-    write_pit()
+  with_folder(pit, () => {
     write_file("out/drain_report.csv", pump_in_pit)
     expect_drains_refused("out/drain_report.csv")
     expect_drains_served("out/drain_report.csv", out: "other")
@@ -1602,8 +1621,7 @@ fn Route.to(self, name: Str) -> Text {
 }
 
 test "drains in any file that a run writes or removes are refused, by any route" {
-  scenarios.run(main, autostart: false, () => {
-    write_pit()
+  with_folder(pit, () => {
     write_file("drains.csv", pump_in_pit)
     expect_drains_served("drains.csv")
 
@@ -1618,8 +1636,7 @@ test "drains in any file that a run writes or removes are refused, by any route"
 }
 
 test "drains in any other file of OUT serve and stay as they are, by any route" {
-  scenarios.run(main, autostart: false, () => {
-    write_pit()
+  with_folder(pit, () => {
     name = each("drains.csv", "ponds.csv.old", "workshop/a.csv", "old/ponds.csv", "old/work/a.csv")
     write_file("out/{name}", pump_in_pit)
     file = each(Route.all).to(name)
@@ -1631,8 +1648,7 @@ test "drains in any other file of OUT serve and stay as they are, by any route" 
 }
 
 test "drains are refused if the way to them is by a link that's among the results" {
-  scenarios.run(main, autostart: false, () => {
-    write_pit()
+  with_folder(pit, () => {
     for path in ["out/mine.csv", "out/depths/notes.txt", "out/work/notes.txt"] {
       write_file(path, pump_in_pit)
     }
@@ -1644,8 +1660,7 @@ test "drains are refused if the way to them is by a link that's among the result
 }
 
 test "drains are refused in the folder that depths/ or work/ is a link to" {
-  scenarios.run(main, autostart: false, () => {
-    write_pit()
+  with_folder(pit, () => {
     write_file("out/cache/r0c0.asc", pump_in_pit)
     link("cache", system.any_path("out/{each("depths", "work")}"))
     expect_drains_refused("out/cache/r0c0.asc")
@@ -1653,16 +1668,14 @@ test "drains are refused in the folder that depths/ or work/ is a link to" {
 }
 
 test "a result that isn't there yet is refused as the drains too" {
-  scenarios.run(main, autostart: false, () => {
-    write_pit()
+  with_folder(pit, () => {
     if each(true, false) { write_file("out/notes.txt", "") }
     expect_drains_refused(each("out/drain_report.csv", "out/work/a.csv"))
   })
 }
 
 test "whatever fails, drains among the results stay as they are" {
-  scenarios.run(main, autostart: false, () => {
-    write_pit()
+  with_folder(pit, () => {
     name = each("drain_report.csv", "work/r0c0.asc")
     write_file("out/{name}", pump_in_pit)
     _ = simulate(() => run_folder("--drains out/{name}"))
@@ -1806,44 +1819,21 @@ test "whatever fails, a report is never left beside another minimum's list" {
 
 // ## The owner's examples of small ponds
 
-// Fills tiles/ with a row of tiles of one size, given each one's rows of heights.
-fn write_row_of_tiles(
-  tiles: [List<Text>],
-  cell_size: Hundredths,
-  west: Hundredths,
-  south: Hundredths,
-  mark: Str = "-9999",
-) {
-  (rows, columns) = (tiles[0].size, tiles[0][0].words().count())
-  var checksums = ""
-  for number, heights in tiles {
-    text = "ncols {columns}\nnrows {rows}\nxllcorner {west + cell_size * (number * columns)}\n"
-      + "yllcorner {south}\ncellsize {cell_size}\nNODATA_value {mark}\n{heights.join("\n")}\n"
-    write_file("tiles/r0c{number}.asc", text)
-    checksums.add(checksum_line("r0c{number}.asc", text))
-  }
-
-  write_file("tiles/SHA256SUMS", checksums)
-  write_file(
-    "tiles/map.json",
-    """
-      \{"rows": {rows}, "columns": {tiles.size * columns}, "tile_rows": {rows}, "tile_columns": {columns},
-      "cell_size": {cell_size}, "west": {west}, "north": {south + cell_size * rows}\}
-      """,
-  )
-}
-
 // The pits hold 0.04, 1 and 7 m3.
-fn write_pits() {
-  tiles = List<List<Text>>.filled_by(3, i => ["9 9 9", "9 {["8.96", "8", "2"][i]} 9", "9 9 9"])
-  write_row_of_tiles(tiles, cell_size: 1, west: 100, south: 200)
+const three_pits = StoredMap {
+  rows: ["9 9 9 9 9 9 9 9 9", "9 8.96 9 9 8 9 9 2 9", "9 9 9 9 9 9 9 9 9"],
+  tiling: thirds,
+  west: 100,
+  south: 200,
+  nodata_mark: "-9999",
 }
 
-fn run_folder(options: Str) -> CommandResult { run_command("tiles out --attempts 1 {options}") }
+fn run_folder(options: Str = "") -> CommandResult {
+  run_command("tiles out --attempts 1 {options}")
+}
 
 test "minimums are tried one after another, in the same OUT" {
-  scenarios.run(main, autostart: false, () => {
-    write_pits()
+  with_folder(three_pits, () => {
     ponds: List<Text> = [
       "1,1,101.5,201.5,yes,9.00,9.00,4,1,0.04",
       "1,4,104.5,201.5,yes,9.00,9.00,100,1,1",
@@ -1862,14 +1852,13 @@ test "minimums are tried one after another, in the same OUT" {
       and refused.stdout == ""
       and refused.stderr.contains("--min-volume")
 
-    expect_hollows(run_folder(""), 3, "8.04", "")
+    expect_hollows(run_folder(), 3, "8.04", "")
     expect output("ponds.csv").lines()[1..].join(" ") == ponds.join(" ")
   })
 }
 
 test "it's the water that's left after draining that counts" {
-  scenarios.run(main, autostart: false, () => {
-    write_pits()
+  with_folder(three_pits, () => {
     write_file("drains.csv", drains_header + "Pump,outlet,107.5,201.5,,,2.5\n")
     expect_hollows(
       run_folder("--drains drains.csv --min-volume 1"),
@@ -1882,14 +1871,13 @@ test "it's the water that's left after draining that counts" {
 }
 
 test "a pond that holds just the minimum stays, on cells of half a meter" {
-  scenarios.run(main, autostart: false, () => {
-    heights: List<Text> = [
-      "5.00 5.00 5.00 5.00 5.00 5.00 5.00 5.00",
-      "5.00 4.90 4.90 5.00 4.61 5.00 4.99 5.00",
-      "5.00 4.90 4.90 5.00 5.00 5.00 5.00 5.00",
-      "5.00 5.00 5.00 5.00 5.00 5.00 5.00 5.00",
-    ]
-    write_row_of_tiles([heights], cell_size: 0.5, west: 0, south: 0)
+  rows: List<Text> = [
+    "5.00 5.00 5.00 5.00 5.00 5.00 5.00 5.00",
+    "5.00 4.90 4.90 5.00 4.61 5.00 4.99 5.00",
+    "5.00 4.90 4.90 5.00 5.00 5.00 5.00 5.00",
+    "5.00 5.00 5.00 5.00 5.00 5.00 5.00 5.00",
+  ]
+  with_folder(StoredMap { rows, tiling: Tiling { rows: 4, columns: 8 }, cell_size: 0.5 }, () => {
     run = run_folder("--min-volume 0.1")
     expect_hollows(run, 1, "0.2", "", too_small: "Too small to list: 2 (0.1 m3)\n")
     expect output("ponds.csv").lines()[1..] == ["1,1,0.75,1.25,yes,5.00,5.00,10,1,0.1"]
