@@ -201,7 +201,7 @@ test "the NODATA mark may be the lowest 64-bit float, as it's printed to 15 digi
   mark = "-1.79769313486232e+308"
   with_folder(StoredMap { ..pit, nodata_mark: mark }, () => {
     run = run_folder()
-    expect run.exit_code == 0 and run.stdout == pit_report
+    expect_certain_report(run, tiles: 1, ponds: 1, water_m3: "8")
 
     (wall, middle) = ("9 9 9 9 9 9 9 9", "9 1 9 9 {mark} 9 -1.7976931348623157e+308 9")
     tiling = Tiling { rows: 3, columns: 8 }
@@ -581,7 +581,7 @@ test "other files may have backslashes, line breaks or Latin-1 in their names, o
     )
     write_file("tiles/SHA256SUMS", concat([others, in_folder("SHA256SUMS")]))
     run = run_folder()
-    expect run.exit_code == 0 and run.stdout == pit_report
+    expect_certain_report(run, tiles: 1, ponds: 1, water_m3: "8")
   })
 }
 
@@ -1037,9 +1037,7 @@ test "a tile beyond the map refuses the run, until map.json is enlarged" {
 
     replace_in_folder("map.json", `"columns": 2`, `"columns": 4`)
     run = run_folder()
-    expect run.exit_code == 0
-    expect run.stdout
-      == "Tiles: 2 (0 missing)\nPonds: 1 (0 uncertain)\nWater: 7 m3\nUncertain area: 0 m2\n"
+    expect_certain_report(run, tiles: 2, ponds: 1, water_m3: "7")
   })
 }
 
@@ -1056,9 +1054,7 @@ test "other names in SHA256SUMS are ignored, and so are files that it doesn't li
     unlist_in_folder("r0c1.asc")
     list_in_folder(["old/r0c1.asc", "r0c1.prj", "r0c1.asc.bak"])
     run = run_folder()
-    expect run.exit_code == 0
-    expect run.stdout
-      == "Tiles: 1 (0 missing)\nPonds: 0 (0 uncertain)\nWater: 0 m3\nUncertain area: 0 m2\n"
+    expect_certain_report(run, tiles: 1, ponds: 0, water_m3: "0")
   })
 }
 
@@ -1338,32 +1334,44 @@ fn run_design(file: Str) -> CommandResult {
   run_folder("--drains drains.csv")
 }
 
-fn expect_hollows(run: CommandResult, tiles: Int, water: Str, drains: Str, too_small: Str = "") {
-  expect run.exit_code == 0
-  expect run.stdout
-    == "Tiles: {tiles} (0 missing)\nPonds: 3 (0 uncertain)\nWater: {water} m3\n"
-      + "{too_small}Uncertain area: 0 m2\n{drains}"
+// Expects the whole report of a run that's certain of everything. The last two are the report's
+// lines for --min-volume and --drains, without their headings.
+fn expect_certain_report(
+  run: CommandResult,
+  tiles: Int,
+  ponds: Int,
+  water_m3: Str,
+  too_small: Str? = none,
+  drains: Str? = none,
+) {
+  var report = "Tiles: {tiles} (0 missing)\nPonds: {ponds} (0 uncertain)\nWater: {water_m3} m3\n"
+  if too_small is some(line) { report.add("Too small to list: {line}\n") }
+  report.add("Uncertain area: 0 m2\n")
+  if drains is some(line) { report.add("Drains: {line}\n") }
+  expect run.exit_code == 0 and run.stdout == report
 }
 
 const mill_lane = "Mill Lane,culvert,101.5,201.5,107.5,201.5,\n"
 
 test "designs are tried one after another, in the same OUT" {
   with_folder(hollows, () => {
-    expect_hollows(
+    expect_certain_report(
       run_design(drains_header + mill_lane),
-      3,
-      "13",
-      "Drains: 1 (1 drowned, 0 uncertain)\n",
+      tiles: 3,
+      ponds: 3,
+      water_m3: "13",
+      drains: "1 (1 drowned, 0 uncertain)",
     )
 
     fords = drains_header
       + "\"Ford, upper\",culvert,104.5,201.5,101.99999999999999999999,201.5,2.5\n\n"
       + "Ford lower,culvert,107.5,201.5,104.5,201.5,6.005\n"
-    expect_hollows(
+    expect_certain_report(
       run_design(as_on_windows(fords)),
-      3,
-      "11.02",
-      "Drains: 2 (1 drowned, 0 uncertain)\n",
+      tiles: 3,
+      ponds: 3,
+      water_m3: "11.02",
+      drains: "2 (1 drowned, 0 uncertain)",
     )
     expect output("drain_report.csv")
       == "name,sill_m,state\n\"Ford, upper\",2.50,drowned\nFord lower,6.01,clear\n"
@@ -1372,8 +1380,14 @@ test "designs are tried one after another, in the same OUT" {
       + "Pump 2,outlet,104,202,,,2.4\n"
       + "Ford,culvert,101.5,201.5,104.5,201.5,-1\n"
       + "On the bank,outlet,106.5,201.5,,,0\n"
-    expect_hollows(run_design(pumped), 3, "3.8", "Drains: 3 (1 drowned, 0 uncertain)\n")
-    expect_hollows(run_folder(), 3, "17", "")
+    expect_certain_report(
+      run_design(pumped),
+      tiles: 3,
+      ponds: 3,
+      water_m3: "3.8",
+      drains: "3 (1 drowned, 0 uncertain)",
+    )
+    expect_certain_report(run_folder(), tiles: 3, ponds: 3, water_m3: "17")
   })
 }
 
@@ -1427,7 +1441,13 @@ test "culverts may loop within a tile or a cell, and a bad file names its line" 
       + "Back,culvert,107.5,201.5,101.5,201.5,8\n"
       + "Ford lower,culvert,104.5,201.5,107.5,201.5,6.005\n"
       + "Ford upper,culvert,101.5,201.5,104.5,201.5,2.5\n"
-    expect_hollows(run_design(looped), 1, "11.02", "Drains: 4 (2 drowned, 0 uncertain)\n")
+    expect_certain_report(
+      run_design(looped),
+      tiles: 1,
+      ponds: 3,
+      water_m3: "11.02",
+      drains: "4 (2 drowned, 0 uncertain)",
+    )
 
     bad = "Corner,outlet,100,203,,,\n\nEast,outlet,109,201.5,,,\nCorner,weir,101.5,201.5,,,\n"
     expect run_design(drains_header + bad) == CommandResult {
@@ -1558,13 +1578,6 @@ test "a run that began with no OUT leaves alone a folder that takes its place" {
 
 const pump_in_pit = "{drains_header}Pump,outlet,1.5,1.5,,,3\n"
 
-const pit_report =
-  "Tiles: 1 (0 missing)\nPonds: 1 (0 uncertain)\nWater: 8 m3\nUncertain area: 0 m2\n"
-
-const pumped_report =
-  "Tiles: 1 (0 missing)\nPonds: 1 (0 uncertain)\nWater: 2 m3\nUncertain area: 0 m2\n"
-    + "Drains: 1 (0 drowned, 0 uncertain)\n"
-
 // One tile, whose pit holds 8 m3.
 const pit = StoredMap { rows: ["9 9 9", "9 1 9", "9 9 9"], tiling: thirds, nodata_mark: "-9999" }
 
@@ -1577,7 +1590,13 @@ fn expect_drains_refused(file: Str) {
 
 fn expect_drains_served(file: Str, out: Str = "out") {
   run = run_command("tiles {out} --attempts 1 --drains {file}")
-  expect run.exit_code == 0 and run.stdout == pumped_report
+  expect_certain_report(
+    run,
+    tiles: 1,
+    ponds: 1,
+    water_m3: "2",
+    drains: "1 (0 drowned, 0 uncertain)",
+  )
 }
 
 test "drains that a result would replace are refused, but serve for another OUT" {
@@ -1842,7 +1861,13 @@ test "minimums are tried one after another, in the same OUT" {
     trials = [("1", 1, "0.04"), ("1.001", 2, "1.04"), ("0", 0, "0"), ("1000000000", 3, "8.04")]
     for turn, (minimum, count, volume) in trials {
       run = run_folder("--min-volume {minimum}")
-      expect_hollows(run, 3, "8.04", "", too_small: "Too small to list: {count} ({volume} m3)\n")
+      expect_certain_report(
+        run,
+        tiles: 3,
+        ponds: 3,
+        water_m3: "8.04",
+        too_small: "{count} ({volume} m3)",
+      )
       expect run.stderr.contains(if turn == 0 { "3 new" } else { "3 kept" })
       expect output("ponds.csv").lines()[1..].join(" ") == ponds[count..].join(" ")
     }
@@ -1852,7 +1877,7 @@ test "minimums are tried one after another, in the same OUT" {
       and refused.stdout == ""
       and refused.stderr.contains("--min-volume")
 
-    expect_hollows(run_folder(), 3, "8.04", "")
+    expect_certain_report(run_folder(), tiles: 3, ponds: 3, water_m3: "8.04")
     expect output("ponds.csv").lines()[1..].join(" ") == ponds.join(" ")
   })
 }
@@ -1860,12 +1885,13 @@ test "minimums are tried one after another, in the same OUT" {
 test "it's the water that's left after draining that counts" {
   with_folder(three_pits, () => {
     write_file("drains.csv", drains_header + "Pump,outlet,107.5,201.5,,,2.5\n")
-    expect_hollows(
+    expect_certain_report(
       run_folder("--drains drains.csv --min-volume 1"),
-      3,
-      "1.54",
-      "Drains: 1 (0 drowned, 0 uncertain)\n",
-      too_small: "Too small to list: 2 (0.54 m3)\n",
+      tiles: 3,
+      ponds: 3,
+      water_m3: "1.54",
+      too_small: "2 (0.54 m3)",
+      drains: "1 (0 drowned, 0 uncertain)",
     )
   })
 }
@@ -1879,7 +1905,7 @@ test "a pond that holds just the minimum stays, on cells of half a meter" {
   ]
   with_folder(StoredMap { rows, tiling: Tiling { rows: 4, columns: 8 }, cell_size: 0.5 }, () => {
     run = run_folder("--min-volume 0.1")
-    expect_hollows(run, 1, "0.2", "", too_small: "Too small to list: 2 (0.1 m3)\n")
+    expect_certain_report(run, tiles: 1, ponds: 3, water_m3: "0.2", too_small: "2 (0.1 m3)")
     expect output("ponds.csv").lines()[1..] == ["1,1,0.75,1.25,yes,5.00,5.00,10,1,0.1"]
   })
 }
