@@ -1,174 +1,29 @@
 // These tests run the real main on a simulated machine, against a fake store.
 import codec
 import file_details
-import io
 import random
 import sha256
 import sim
 import system
 import server/scenarios {
-  CommandResult, FakeResponse, HostProcess, PeerRequest, Peers, main_host, peer_address, read_file,
-  run_command, set_peer, check_concurrent, power_loss, remove_file, start_command, wait, write_file,
+  CommandResult, FakeResponse, HostProcess, Peers, check_concurrent, main_host, peer_address,
+  power_loss, read_file, remove_file, run_command, set_peer, start_command, wait, write_file,
 }
 import ./fixtures { Losses, Tiling }
-import ./grid { Shape }
-import ./layout { Layout, Tile }
+import ./layout { Tile }
 import ./model { Extent, Pipe, PipeCount, Recipe }
+import ./tests/harness {
+  FakeStore, Hundredths, StoredMap, as_on_windows, breached_valley, checksum_line, command,
+  drains_header, expect_certain_report, expect_depths, expect_model_depths, expect_whole_valley,
+  files_in, files_in_out, hollows, in_folder, layout_of, link, list_in_folder, list_map_checksum,
+  long_culvert, move, move_file, output, pit, publish, pump, refusal_of, remove_all,
+  replace_in_folder, reply_once, run_drain, run_folder, run_with_pipes, store_files, stored, strip,
+  thirds, three_pits, unlist_in_folder, valley, valley_without_middle, with_folder, with_store,
+  write_folder, write_pipes,
+}
 
 with scenarios
-
-// ## The store
-
-shared type FakeStore {
-  files: Map<Text, Text> = Map(),
-  redirects: Map<Text, FakeResponse> = Map(),
-  first_replies: List<(Text, FakeResponse)> = [],  // Each is sent once, in place of the named file.
-  requested: List<Text> = [],
-  delay_ms: Int = 0,
-}
-
-FakeStore is Peers {
-  fn respond(edit self, request: PeerRequest) -> FakeResponse {
-    ["GET", name] = request.route else return FakeResponse { status: 400 }
-    @requested.push(name)
-    if @first_replies.find_where(reply => reply.0 == name) is some(at) {
-      return @first_replies.remove(at).1
-    }
-
-    if @redirects.get(name) is some(redirect) { return redirect }
-    body = @files.get(name) else return FakeResponse { status: 404 }
-    FakeResponse { body, delay_ms: @delay_ms }
-  }
-}
-
 with Peers = FakeStore {}
-
-type Hundredths = Decimal(2)
-
-// A star before the name takes the place of the second space, as with sha256sum --binary.
-fn checksum_line(name: Str, text: Str) -> Text {
-  "{codec.hex(sha256.sha256(text))} {if name.starts_with("*") { "" } else { " " }}{name}\n"
-}
-
-// A map, and how its store divides it. Each row has its heights in meters, as a grid spells them.
-data StoredMap {
-  rows: List<Text>,
-  tiling: Tiling,
-  cell_size: Hundredths = 1,
-  west: Hundredths = 0,
-  south: Hundredths = 0,
-  nodata_mark: Text? = none,
-}
-
-// The tiles, map.json, and a SHA256SUMS that lists just the tiles.
-fn StoredMap.files(self) -> Map<Text, Text> {
-  heights = @rows.map(row => row.words().map(height => copy height))
-  layout = layout_of(heights, @tiling)
-  north = @south + @cell_size * layout.rows
-
-  var files = Map<Text, Text>(), checksums = ""
-  for tile in layout.tiles() {
-    var text = "ncols {tile.shape.columns}\nnrows {tile.shape.rows}\n"
-    text.add("xllcorner {@west + @cell_size * tile.origin.column}\n")
-    text.add("yllcorner {north - @cell_size * (tile.origin.row + tile.shape.rows)}\n")
-    text.add("cellsize {@cell_size}\n")
-    if @nodata_mark is some(mark) { text.add("NODATA_value {mark}\n") }
-    for row in fixtures.cut(heights, tile).chunks(tile.shape.columns) {
-      text.add("{row.join(" ")}\n")
-    }
-
-    checksums.add(checksum_line("{tile.name()}.asc", text))
-    files["{tile.name()}.asc"] = text
-  }
-
-  files["SHA256SUMS"] = checksums
-  files["map.json"] = """
-    \{"rows": {layout.rows}, "columns": {layout.columns},
-    "tile_rows": {@tiling.rows}, "tile_columns": {@tiling.columns},
-    "cell_size": {plain(@cell_size)}, "west": {plain(@west)}, "north": {plain(north)}\}
-    """
-  files
-}
-
-fn plain(number: Hundredths) -> Text { number.text().without_trailing_zeros() }
-
-// The store for heights in centimeters. Its cells are 2 m wide, and its north-west corner is at
-// (1000, 5000).
-fn store_files(survey: [List<Int?>], tiling: Tiling) -> Map<Text, Text> {
-  rows = survey.map(row => row.map(cm => Hundredths.units(cm else -999_900).text()).join(" "))
-  south = Hundredths.units(500_000 - 200 * survey.size)
-  StoredMap { rows, tiling, cell_size: 2, west: 1000, south }.files()
-}
-
-fn write_folder(files: Map<Text, Text>) {
-  for name, text in files { write_file("tiles/{name}", text) }
-}
-
-// Changes a file in tiles/.
-fn replace_in_folder(name: Str, from: Str, to: Str) {
-  text = in_folder(name)
-  expect text.contains(from)
-  write_file("tiles/{name}", text.replace(from, to))
-}
-
-fn in_folder(name: Str) -> Text { read_file("tiles/{name}") else panic("it's in the folder") }
-
-fn layout_of<T>(map: [List<T>], tiling: Tiling) -> Layout {
-  Layout {
-    rows: map.size,
-    columns: map[0].size,
-    tile_shape: Shape { rows: tiling.rows, columns: tiling.columns },
-  }
-}
-
-// ## Running the tool
-
-// The western pond overflows through the middle tile, and the eastern one off its own edge.
-const valley: List<List<Int?>> = [
-  [90, 90, 90, 90, 50, 90, 90, 90, 90],
-  [90, 10, 20, 30, 40, 90, 90, 25, 60],
-  [90, 90, 90, 90, 90, 90, 90, 90, 90],
-]
-
-const thirds = Tiling { rows: 3, columns: 3 }
-
-fn with_store(survey: [List<Int?>], tiling: Tiling, scene: fn()) {
-  Peers.files = store_files(survey, tiling)
-  _ = peer_address("store")
-  scenarios.run(main, autostart: false, scene)
-}
-
-// Runs a scene whose store is the folder tiles/.
-fn with_folder(map: StoredMap, scene: fn()) {
-  scenarios.run(main, autostart: false, () => {
-    write_folder(map.files())
-    scene()
-  })
-}
-
-fn command(options: Str = "") -> Text { "{peer_address("store")} out {options}" }
-
-fn run_drain(options: Str = "") -> CommandResult { run_command(command(options)) }
-
-fn output(name: Str) -> Text { read_file("out/{name}") else panic("an output is missing") }
-
-fn expect_model_depths(survey: [List<Int?>], tiling: Tiling) {
-  expect_depths(model.depths(survey), tiling)
-}
-
-fn expect_depths(depths: [List<Int?>], tiling: Tiling) {
-  for tile in layout_of(depths, tiling).tiles() {
-    text = output("depths/{tile.name()}.asc")
-    expect text.lines()[6..].join(" ")
-      == fixtures.cut(depths, tile).map(depth => "{depth else -9999}").join(" ")
-  }
-}
-
-fn valley_without_middle() -> List<List<Int?>> {
-  var survey = copy valley
-  for edit line in survey { line[3..6].fill(none) }
-  survey
-}
 
 // ## Depths
 
@@ -212,8 +67,6 @@ test "the NODATA mark may be the lowest 64-bit float, as it's printed to 15 digi
       == "Tiles: 1 (0 missing)\nPonds: 1 (0 uncertain)\nWater: at least 8 m3\nUncertain area: 2 m2\n"
   })
 }
-
-fn as_on_windows(text: Str) -> Text { "\u{feff}{text.replace("\n", "\r\n")}" }
 
 test "any file of the store may have a byte-order mark, and CR LF" {
   with_store(valley, thirds, () => {
@@ -334,16 +187,6 @@ test "a tile that's absent, garbled or unlisted is missing" {
   })
 }
 
-fn stored(name: Str) -> Text { Peers.files.get(name) else panic("it's in the store") }
-
-// Changes a tile in the store, and its checksum to match.
-fn publish(name: Str, text: Str) {
-  checksums =
-    stored("SHA256SUMS").replace(checksum_line(name, stored(name)), checksum_line(name, text))
-  Peers.files["SHA256SUMS"] = checksums
-  Peers.files[name] = text
-}
-
 test "a tile that has its checksum but isn't a valid grid is missing until it's mended" {
   with_store(valley, thirds, () => {
     if each(true, false) { expect run_drain().exit_code == 0 }  // This leaves an outdated summary.
@@ -382,13 +225,6 @@ test "a tile may take 1 MiB and 64 bytes a cell, and no more" {
     expect run.exit_code == if excess == 0 { 0 } else { 3 }
     expect_model_depths(if excess == 0 { copy valley } else { valley_without_middle() }, thirds)
   })
-}
-
-// Moves a file within the store, and leaves a redirect to it.
-fn move_file(name: Str, status: Int) {
-  text = stored(name)
-  Peers.files["moved"] = text
-  Peers.redirects[name] = FakeResponse { status, headers: [("location", "/moved")], body: text }
 }
 
 test "a redirect isn't followed, and its body isn't taken for the tile" {
@@ -467,12 +303,6 @@ test "each tile is fetched once, and as many at a time as --jobs allows" {
 }
 
 // ## A damaged catalog
-
-fn reply_once(name: Str, body: Str) { Peers.first_replies.push((name, FakeResponse { body })) }
-
-fn list_map_checksum() {
-  Peers.files["SHA256SUMS"] = checksum_line("map.json", stored("map.json")) + stored("SHA256SUMS")
-}
 
 test "a map.json that doesn't have its listed checksum is fetched again" {
   with_store(valley, thirds, () => {
@@ -678,14 +508,6 @@ test "other files don't make a copy of SHA256SUMS with fewer tiles the longest" 
 
 // ## Resuming
 
-fn expect_whole_valley() {
-  expect_model_depths(valley, thirds)
-  expect output("ponds.csv").lines()[1..]
-    == ["1,7,1015,4997,yes,0.60,0.60,35,4,1.4", "1,1,1003,4997,yes,0.50,0.50,40,16,4"]
-  expect output("uncertain.csv").lines().size == 1
-  expect output("report.txt").starts_with("Tiles: 3 (0 missing)\nPonds: 2 (0 uncertain)\n")
-}
-
 test "a second run fetches only the tile that was missing" {
   with_store(valley, thirds, () => {
     Peers.files.swap_remove("r0c1.asc")
@@ -709,12 +531,6 @@ test "finished summaries survive a power loss" {
     expect run_drain().stderr == "Summaries: 2 kept, 1 new\n"
     expect_whole_valley()
   })
-}
-
-fn breached_valley() -> List<List<Int?>> {
-  var survey = copy valley
-  survey[0][4] = 35
-  survey
 }
 
 test "a tile that has been surveyed again is summarized again" {
@@ -959,14 +775,6 @@ test "nothing is written without the catalog" {
   })
 }
 
-fn files_in_out() -> List<(Text, List<u8>)> { files_in("out") }
-
-fn files_in(folder: Str) -> List<(Text, List<u8>)> {
-  main_host()
-    .edit_disk(disk => disk.files.map((path, contents) => (copy path, copy contents)))
-    .filter(file => file.0.starts_with("{folder}/"))
-}
-
 type CatalogFault = absent | empty | cut_early | cut_late | error_page | redirected
 
 test "a run that can't get the catalog leaves earlier results as they were" {
@@ -1004,30 +812,6 @@ test "a wrong command line exits with 2" {
 }
 
 // ## A map.json that doesn't fit its store
-
-// Two tiles of 3 by 2 cells, with a pond of 7 m3 across their seam.
-const strip = StoredMap {
-  rows: ["9 9 9 9", "9 1 2 5", "9 9 9 9"],
-  tiling: Tiling { rows: 3, columns: 2 },
-}
-
-// Adds these names to the folder's SHA256SUMS.
-fn list_in_folder(names: [Text]) {
-  lines = names.map(name => checksum_line(name, ""))
-  write_file("tiles/SHA256SUMS", in_folder("SHA256SUMS") + lines.join(""))
-}
-
-fn unlist_in_folder(name: Str) {
-  replace_in_folder("SHA256SUMS", checksum_line(name, in_folder(name)), "")
-}
-
-fn refusal_of(name: Str) -> CommandResult {
-  advice = "enlarge map.json, or take the tile out of SHA256SUMS"
-  CommandResult {
-    exit_code: 1,
-    stderr: "drain: SHA256SUMS lists {name}, which is beyond the map: {advice}\n",
-  }
-}
 
 test "a tile beyond the map refuses the run, until map.json is enlarged" {
   with_folder(strip, () => {
@@ -1167,26 +951,6 @@ test "a map of more than a million tiles is invalid" {
 
 // ## Drains
 
-const drains_header = "name,kind,x,y,to_x,to_y,level_m\n"
-
-// Each pipe is named by its position, and ends in the middle of cells of `store_files`.
-fn write_pipes(pipes: [Pipe]) {
-  var text = copy drains_header
-  for number, pipe in pipes {
-    points = pipe.ends.map(((row, column)) => "{1001 + 2 * column},{4999 - 2 * row}").join(",")
-    level = pipe.level.map(cm => Hundredths.units(cm).text()) else ""
-    place = if pipe.ends.size == 1 { "outlet,{points},," } else { "culvert,{points}" }
-    text.add("{number},{place},{level}\n")
-  }
-
-  write_file("drains.csv", text)
-}
-
-fn run_with_pipes(pipes: [Pipe]) -> CommandResult {
-  write_pipes(pipes)
-  run_drain("--attempts 1 --drains drains.csv")
-}
-
 fn expect_model_drains(survey: [List<Int?>], pipes: [Pipe]) {
   states = model.pipe_states(survey, pipes)
   var table = "name,sill_m,state\n"
@@ -1214,10 +978,6 @@ test "with drains, the results are the model's" (
     expect_model_drains(survey, pipes)
   })
 }
-
-// One joins the valley's two ponds, and the other lowers the western one from the middle tile.
-const long_culvert = Pipe { ends: [(1, 1), (1, 7)], level: none }
-const pump = Pipe { ends: [(1, 4)], level: 45 }
 
 test "editing the drains fetches no tile, and only remakes summaries whose ends have changed" {
   with_store(valley, thirds, () => {
@@ -1321,34 +1081,9 @@ test "whatever fails, a report is never left beside another design's results" {
 
 // ## The owner's examples of drains
 
-// Three hollows in a row, which hold 8, 7 and 2 m3.
-const hollows = StoredMap {
-  rows: ["9 9 9 9 9 9 9 9 9", "9 1 9 9 2 9 9 3 5", "9 9 9 9 9 9 9 9 9"],
-  tiling: thirds,
-  west: 100,
-  south: 200,
-}
-
 fn run_design(file: Str) -> CommandResult {
   write_file("drains.csv", file)
   run_folder("--drains drains.csv")
-}
-
-// Expects the whole report of a run that's certain of everything. The last two are the report's
-// lines for --min-volume and --drains, without their headings.
-fn expect_certain_report(
-  run: CommandResult,
-  tiles: Int,
-  ponds: Int,
-  water_m3: Str,
-  too_small: Str? = none,
-  drains: Str? = none,
-) {
-  var report = "Tiles: {tiles} (0 missing)\nPonds: {ponds} (0 uncertain)\nWater: {water_m3} m3\n"
-  if too_small is some(line) { report.add("Too small to list: {line}\n") }
-  report.add("Uncertain area: 0 m2\n")
-  if drains is some(line) { report.add("Drains: {line}\n") }
-  expect run.exit_code == 0 and run.stdout == report
 }
 
 const mill_lane = "Mill Lane,culvert,101.5,201.5,107.5,201.5,\n"
@@ -1459,15 +1194,6 @@ test "culverts may loop within a tile or a cell, and a bad file names its line" 
 
 // ## Replacing OUT during a run
 
-fn move(from: Path, to: Path) { main_host().run_function(() => io.rename(from, to)) }
-
-fn remove_all(path: Path) { main_host().run_function(() => io.remove_tree(path)) }
-
-fn link(target: Path, at: Path) {
-  remove_all(at)
-  main_host().run_function(() => file_details.make_symlink(target, at))
-}
-
 test "a run that has lost its OUT leaves alone the results of a second run there" {
   with_store(valley, thirds, () => {
     Peers.delay_ms = 10_000
@@ -1577,9 +1303,6 @@ test "a run that began with no OUT leaves alone a folder that takes its place" {
 // ## Drains that are kept in OUT
 
 const pump_in_pit = "{drains_header}Pump,outlet,1.5,1.5,,,3\n"
-
-// One tile, whose pit holds 8 m3.
-const pit = StoredMap { rows: ["9 9 9", "9 1 9", "9 9 9"], tiling: thirds, nodata_mark: "-9999" }
 
 fn expect_drains_refused(file: Str) {
   before = files_in_out()
@@ -1837,19 +1560,6 @@ test "whatever fails, a report is never left beside another minimum's list" {
 }
 
 // ## The owner's examples of small ponds
-
-// The pits hold 0.04, 1 and 7 m3.
-const three_pits = StoredMap {
-  rows: ["9 9 9 9 9 9 9 9 9", "9 8.96 9 9 8 9 9 2 9", "9 9 9 9 9 9 9 9 9"],
-  tiling: thirds,
-  west: 100,
-  south: 200,
-  nodata_mark: "-9999",
-}
-
-fn run_folder(options: Str = "") -> CommandResult {
-  run_command("tiles out --attempts 1 {options}")
-}
 
 test "minimums are tried one after another, in the same OUT" {
   with_folder(three_pits, () => {
