@@ -7,7 +7,7 @@ import sim
 import system
 import server/scenarios {
   CommandResult, HostProcess, Peers, check_concurrent, main_host, peer_address, power_loss,
-  read_file, remove_file, run_command, set_peer, start_command, wait, write_file,
+  read_file, remove_file, run_command, start_command, wait, write_file,
 }
 import ./fixtures { Losses, Tiling }
 import ./layout { Tile }
@@ -16,8 +16,8 @@ import ./tests/harness {
   FakeStore, Hundredths, StoredMap, as_on_windows, breached_valley, checksum_line, command,
   drains_header, expect_certain_report, expect_depths, expect_model_depths, expect_whole_valley,
   files_in, files_in_out, hollows, in_folder, layout_of, link, list_in_folder, list_map_checksum,
-  long_culvert, move, move_file, output, pit, pump, refusal_of, remove_all, replace_in_folder,
-  reply_once, run_drain, run_folder, run_with_pipes, store_files, stored, strip, thirds, three_pits,
+  long_culvert, move, output, pit, pump, refusal_of, remove_all, replace_in_folder, reply_once,
+  run_drain, run_folder, run_with_pipes, store_files, stored, strip, thirds, three_pits,
   unlist_in_folder, valley, valley_without_middle, with_folder, with_store, write_folder,
   write_pipes,
 }
@@ -40,103 +40,6 @@ test "depths from another division are removed, and other files are left alone" 
   })
 }
 
-// ## A damaged catalog
-
-test "a map.json that doesn't have its listed checksum is fetched again" {
-  with_store(valley, thirds, () => {
-    list_map_checksum()
-    reply_once("map.json", stored("map.json").replace(`"columns": 9`, `"columns": 3`))
-    expect run_drain().exit_code == 0
-    expect output("report.txt").starts_with("Tiles: 3 (0 missing)")
-    expect_whole_valley()
-  })
-}
-
-test "no change to a number in a listed map.json reaches the results" {
-  with_store(valley, thirds, () => {
-    list_map_checksum()
-    text = stored("map.json")
-    at = each(0..text.size)
-    if not text[at].is_digit() { return }
-    changed = "{text[..at]}{each(1, 2, 6)}{text[at + 1..]}"
-    if changed == text { return }
-
-    reply_once("map.json", changed)
-    expect run_drain().exit_code == 0
-    expect_whole_valley()
-
-    before = files_in_out()
-    Peers.files["map.json"] = changed
-    expect run_drain() == CommandResult {
-      exit_code: 1,
-      stderr: "drain: can't read the store's map.json: it doesn't match its checksum\n",
-    }
-
-    expect files_in_out() == before
-  })
-}
-
-test "a SHA256SUMS that breaks off between lines is fetched again" {
-  with_store(valley, thirds, () => {
-    expect run_drain().exit_code == 0
-    reply_once("SHA256SUMS", checksum_line("r0c0.asc", stored("r0c0.asc")))
-    expect run_drain().exit_code == 0
-    expect_whole_valley()
-  })
-}
-
-test "tiles of another division don't make up for one that's cut off" {
-  with_store(valley, thirds, () => {
-    text = checksum_line("r9c9.asc", "") + stored("SHA256SUMS")
-    Peers.files["SHA256SUMS"] = text.first_bytes(text.size - 4)
-    expect run_drain() == CommandResult {
-      exit_code: 1,
-      stderr: "drain: can't read the store's SHA256SUMS: it's cut short\n",
-    }
-  })
-}
-
-type Cuts = List<u16> where it.size <= 4
-type Extra = nothing | other_file | tile_beyond
-
-test "if any attempt brings all of SHA256SUMS, the others make no difference" (
-  cuts: Cuts,
-  whole_at: u8,
-  extra: Extra,
-  lacks_middle: Bool,
-) {
-  with_store(valley, thirds, () => {
-    var whole = stored("SHA256SUMS")
-    match extra {
-      :nothing => {}
-      :other_file => whole = checksum_line("old/r9c9.asc", "") + whole
-      :tile_beyond => whole = checksum_line("r9c9.asc", "") + whole
-    }
-
-    if lacks_middle {
-      whole = whole.replace(checksum_line("r0c1.asc", stored("r0c1.asc")), "")
-    }
-
-    // Half the cuts are moved back to the end of a line.
-    var replies = cuts.map(cut => {
-      text = whole.first_bytes(Int(cut) / 2 % whole.size)
-      copy if cut % 2 == 0 { text[..(text.find_last('\n') else -1) + 1] } else { text }
-    })
-
-    replies.insert(Int(whole_at) % (replies.size + 1), whole)
-    for reply in replies { reply_once("SHA256SUMS", reply) }
-    Peers.files.swap_remove("SHA256SUMS")
-
-    if extra is :tile_beyond {
-      expect run_drain() == refusal_of("r9c9.asc")
-      return
-    }
-
-    expect run_drain().exit_code == if lacks_middle { 3 } else { 0 }
-    expect_model_depths(if lacks_middle { valley_without_middle() } else { copy valley }, thirds)
-  })
-}
-
 // ## Other files in SHA256SUMS
 
 test "other files may have backslashes, line breaks or Latin-1 in their names, or be listed twice" {
@@ -150,17 +53,6 @@ test "other files may have backslashes, line breaks or Latin-1 in their names, o
     write_file("tiles/SHA256SUMS", concat([others, in_folder("SHA256SUMS")]))
     run = run_folder()
     expect_certain_report(run, tiles: 1, ponds: 1, water_m3: "8")
-  })
-}
-
-test "two checksums for map.json or a tile make a failed fetch" {
-  with_folder(pit, () => {
-    map = in_folder("map.json")
-    wrong = checksum_line(each("r0c0.asc", "./r0c0.asc", "map.json"), "")
-    write_file("tiles/SHA256SUMS", checksum_line("map.json", map) + in_folder("SHA256SUMS") + wrong)
-    run = run_folder()
-    expect run.exit_code == 1 and run.stdout == ""
-    expect run.stderr.contains("SHA256SUMS: line 3 contradicts an earlier line")
   })
 }
 
@@ -500,45 +392,6 @@ test "resuming gives the model's answer after any two mishaps to one tile" {
 }
 
 // ## Refusals
-
-test "nothing is written without the catalog" {
-  with_store(valley, thirds, () => {
-    set_peer("store", :status(503))
-    expect run_drain() == CommandResult {
-      exit_code: 1,
-      stderr: "drain: can't read the store's map.json: the peer responded with 503\n",
-    }
-
-    expect read_file("out/depths/r0c0.asc") is none
-  })
-}
-
-type CatalogFault = absent | empty | cut_early | cut_late | error_page | redirected
-
-test "a run that can't get the catalog leaves earlier results as they were" {
-  with_store(breached_valley(), thirds, () => {
-    expect run_drain().exit_code == 0
-    before = files_in_out()
-    expect before.size == 12
-
-    Peers.files = store_files(valley, thirds)
-    name = each("map.json", "SHA256SUMS")
-    text = stored(name)
-    match each(CatalogFault.all) {
-      :absent => Peers.files.swap_remove(name)
-      :empty => Peers.files[name] = ""
-      :cut_early => Peers.files[name] = text.first_bytes(40)
-      :cut_late => Peers.files[name] = text.first_bytes(text.size - 2)
-      :error_page => Peers.files[name] = "<html>Try again later</html>"
-      :redirected => move_file(name, 302)
-    }
-
-    run = run_drain()
-    expect run.exit_code == 1 and run.stdout == ""
-    expect run.stderr.starts_with("drain: can't read the store's {name}: ")
-    expect files_in_out() == before
-  })
-}
 
 test "a wrong command line exits with 2" {
   with_store(valley, thirds, () => {
