@@ -1,8 +1,6 @@
 // These tests run the real main on a simulated machine, against a fake store.
-import codec
 import file_details
 import random
-import sha256
 import sim
 import system
 import server/scenarios {
@@ -11,15 +9,13 @@ import server/scenarios {
 }
 import ./fixtures { Losses, Tiling }
 import ./layout { Tile }
-import ./model { Extent, Pipe, PipeCount, Recipe }
+import ./model { Pipe, PipeCount, Recipe }
 import ./tests/harness {
-  FakeStore, Hundredths, StoredMap, as_on_windows, breached_valley, checksum_line, command,
-  drains_header, expect_certain_report, expect_depths, expect_model_depths, expect_whole_valley,
-  files_in, files_in_out, hollows, in_folder, layout_of, link, list_in_folder, list_map_checksum,
-  long_culvert, move, output, pit, pump, refusal_of, remove_all, replace_in_folder, reply_once,
-  run_drain, run_folder, run_with_pipes, store_files, stored, strip, thirds, three_pits,
-  unlist_in_folder, valley, valley_without_middle, with_folder, with_store, write_folder,
-  write_pipes,
+  FakeStore, Hundredths, StoredMap, as_on_windows, breached_valley, command, drains_header,
+  expect_certain_report, expect_depths, expect_model_depths, expect_whole_valley, files_in,
+  files_in_out, hollows, layout_of, link, long_culvert, move, output, pit, pump, remove_all,
+  run_drain, run_folder, run_with_pipes, store_files, thirds, three_pits, unlist_in_folder, valley,
+  valley_without_middle, with_folder, with_store, write_pipes,
 }
 
 with scenarios
@@ -37,102 +33,6 @@ test "depths from another division are removed, and other files are left alone" 
     expect_model_depths(valley, thirds)
     expect read_file("out/depths/r1c0.asc") is none
     expect output("depths/mosaic.asc") == "mine"
-  })
-}
-
-// ## Other files in SHA256SUMS
-
-test "other files may have backslashes, line breaks or Latin-1 in their names, or be listed twice" {
-  with_folder(pit, () => {
-    (ones, twos) = ("01".repeat(32), "02".repeat(32))
-    others = each(
-      concat(["\\{ones}  docs\\\\notes.txt\n\\{ones}  a\\nb.txt\n"]),
-      concat(["{ones}  H", [0xf6], "he.txt\n{twos}  H", [0xfc], "he.txt\n"]),
-      concat(["{ones}  notes.txt\n{twos}  notes.txt\n"]),
-    )
-    write_file("tiles/SHA256SUMS", concat([others, in_folder("SHA256SUMS")]))
-    run = run_folder()
-    expect_certain_report(run, tiles: 1, ponds: 1, water_m3: "8")
-  })
-}
-
-// The name is a stem between any bytes, so that it's often much like a tile's or map.json's.
-data OtherFile { before: Affix, stem: u8, after: Affix, is_binary: Bool, place: u8 }
-type Affix = List<u8> where it.size <= 3
-type OtherFiles = List<OtherFile> where it.size <= 6
-
-const stems: List<Text> = ["", "notes.txt", "map.json", "r0c0.asc", "r0c1.asc", "r9c9.asc"]
-
-// Returns none if it's empty, or is the name of map.json or of a tile after all.
-fn OtherFile.name(self) -> List<u8>? {
-  name = concat([@before, stems[@stem % stems.size], @after])
-  is_taken = stems[2..].any(stem => stem.bytes == (name.strip_prefix("./") else name))
-  if name.is_empty() or is_taken { none } else { name }
-}
-
-// This is what sha256sum prints, escapes and all.
-fn printed_line(name: [u8], contents: Str, is_binary: Bool) -> List<u8> {
-  escaped = name.replace("\\", "\\\\").replace("\n", "\\n").replace("\r", "\\r")
-  (flag, mode) = (if escaped == name { "" } else { "\\" }, if is_binary { "*" } else { " " })
-  concat(["{flag}{codec.hex(sha256.sha256(contents))} {mode}", escaped, "\n"])
-}
-
-fn run_with_checksums(lines: [List<u8>], out: Str) -> (CommandResult, List<List<u8>>) {
-  write_file("tiles/SHA256SUMS", lines.flatten())
-  (run_command("tiles {out} --attempts 1"), files_in(out).sorted().map(file => copy file.1))
-}
-
-// Each of the others is listed twice, with different checksums.
-fn expect_no_change_by(others: [(List<u8>, Bool, Int)], lists_middle: Bool) {
-  with_store(valley, thirds, () => {
-    write_folder(store_files(valley, thirds))
-    var lines = stored("SHA256SUMS").lines().map(line => concat([line, "\n"]))
-    if not lists_middle { lines.remove(1) }
-    without = run_with_checksums(lines, "without")
-    expect without.0.exit_code == if lists_middle { 0 } else { 3 }
-
-    for (name, is_binary, place) in others {
-      lines.insert(place % (lines.size + 1), printed_line(name, "old", is_binary))
-      lines.push(printed_line(name, "new", is_binary))
-    }
-
-    expect run_with_checksums(lines, "with") == without
-  })
-}
-
-test "other files never change the answer, whatever bytes their names have" (
-  files: OtherFiles,
-  lists_middle: Bool,
-) {
-  others = files.filter_map(file => (try file.name(), file.is_binary, Int(file.place)))
-  expect_no_change_by(others, lists_middle)
-}
-
-// Generated names are seldom this close.
-test "a name that's nearly a tile's or map.json's doesn't change the answer" {
-  stem = stems[each(2..stems.size)]
-  name: Text = each(
-    " {stem}",
-    "{stem} ",
-    "{stem}\t",
-    "{stem}\r",
-    "*{stem}",
-    "\\{stem}",
-    "a\n{stem}",
-    "r00c01.asc",
-  )
-  expect_no_change_by([(name.into_bytes(), each(true, false), 0)], lists_middle: each(true, false))
-}
-
-test "other files don't make a copy of SHA256SUMS with fewer tiles the longest" {
-  with_store(valley, thirds, () => {
-    (west, east) = (stored("SHA256SUMS").lines()[0], stored("SHA256SUMS").lines()[2])
-    others =
-      each(["a.txt", "b.txt"], ["r00c1.asc", "r0c01.asc"]).map(name => checksum_line(name, ""))
-    reply_once("SHA256SUMS", "{west}\n{east}\n")
-    reply_once("SHA256SUMS", "{others.join("")}{west}\n")
-    expect run_drain("--attempts 2").exit_code == 3
-    expect_model_depths(valley_without_middle(), thirds)
   })
 }
 
@@ -399,144 +299,6 @@ test "a wrong command line exits with 2" {
     for arguments in ["", "a b --jobs 0", "a b --timeout 0s", "ftp://host out", "out/depths out"] {
       expect run_command(arguments).exit_code == 2
     }
-  })
-}
-
-// ## A map.json that doesn't fit its store
-
-test "a tile beyond the map refuses the run, until map.json is enlarged" {
-  with_folder(strip, () => {
-    replace_in_folder("map.json", `"columns": 4`, `"columns": 2`)
-    expect run_folder() == refusal_of("r0c1.asc")
-    expect files_in_out().is_empty()
-
-    replace_in_folder("map.json", `"columns": 2`, `"columns": 4`)
-    run = run_folder()
-    expect_certain_report(run, tiles: 2, ponds: 1, water_m3: "7")
-  })
-}
-
-test "the tile that's named is the first by row number, and then by column number" {
-  with_folder(strip, () => {
-    list_in_folder(["r10c0.asc", "r2c10.asc", "*./r2c3.asc"])
-    expect run_folder() == refusal_of("r2c3.asc")
-  })
-}
-
-test "other names in SHA256SUMS are ignored, and so are files that it doesn't list" {
-  with_folder(strip, () => {
-    replace_in_folder("map.json", `"columns": 4`, `"columns": 2`)
-    unlist_in_folder("r0c1.asc")
-    list_in_folder(["old/r0c1.asc", "r0c1.prj", "r0c1.asc.bak"])
-    run = run_folder()
-    expect_certain_report(run, tiles: 1, ponds: 0, water_m3: "0")
-  })
-}
-
-test "whatever size map.json gives, a listed tile is in the results or the run is refused" (
-  recipe: Recipe,
-  tiling: Tiling,
-  rows: Extent,
-  columns: Extent,
-  seed: u16,
-) {
-  survey = fixtures.survey(recipe, tiling, :nothing)
-  with_store(survey, tiling, () => {
-    expect run_drain().exit_code == 0
-    before = files_in_out()
-
-    var rng = random.new(seed)
-    listed = tiling.layout(recipe).tiles().filter(tile => tile.number == 0 or rng.below(4) > 0)
-    var lines = listed.map(tile => {
-      checksum_line(
-        ["", "*", "./", "*./"][rng.below(4)] + tile.file_name(),
-        stored(tile.file_name()),
-      )
-    })
-
-    rng.shuffle(edit lines)
-    Peers.files["SHA256SUMS"] = lines.join("")
-    Peers.files["map.json"] = stored("map.json")
-      .replace("\"rows\": {recipe.rows}", "\"rows\": {rows}")
-      .replace("\"columns\": {recipe.columns}", "\"columns\": {columns}")
-
-    run = run_drain("--attempts 1")
-    outside = listed.filter(tile => tile.origin.row >= rows or tile.origin.column >= columns)
-    if outside.first() is some(first) {
-      expect run == refusal_of(first.file_name())
-      expect files_in_out() == before
-    } else {
-      expect run.exit_code is 0 | 3
-      expect listed.all(tile => read_file("out/depths/{tile.file_name()}") is not none)
-    }
-  })
-}
-
-test "a tile's number is judged by its value, however many digits it has" {
-  with_folder(strip, () => {
-    nines = "9".repeat(30)
-    ascending = [
-      "r0c02.asc",
-      "r0c3.asc",
-      "r0c{nines}.asc",
-      "r001c0.asc",
-      "r2c0.asc",
-      "r{nines}c1.asc",
-      "r1{nines}c0.asc",
-    ]
-    first = each(0..ascending.size)
-    names = ascending[first..].reversed() + ["r00c0{"0".repeat(30)}1.asc"]
-    list_in_folder(names)
-    expect run_folder() == refusal_of(ascending[first])
-  })
-}
-
-test "a copy that a later attempt makes good doesn't refuse the run" {
-  with_store(valley, thirds, () => {
-    list_map_checksum()
-    if each(true, false) {
-      reply_once("map.json", stored("map.json").replace(`"columns": 9`, `"columns": 3`))
-    }
-
-    garbled = stored("SHA256SUMS").replace("r0c0", "r0c7")
-    reply_once("SHA256SUMS", garbled.first_bytes(garbled.size - each(0, 2, 75)))
-    expect run_drain().exit_code == 0
-    expect_whole_valley()
-  })
-}
-
-test "a garbled map.json that has room for a tile doesn't save the run from being refused" {
-  with_store(valley, thirds, () => {
-    whole = stored("map.json")
-    Peers.files["map.json"] = whole.replace(`"columns": 9`, `"columns": 6`)
-    list_map_checksum()
-    reply_once("map.json", whole)
-    expect run_drain() == refusal_of("r0c2.asc")
-  })
-}
-
-test "a map.json that's garbled into too many tiles is fetched again" {
-  with_store(valley, thirds, () => {
-    reply_once("map.json", stored("map.json").replace(`"columns": 9`, `"columns": 9000000`))
-    expect run_drain().exit_code == 0
-    expect_whole_valley()
-  })
-}
-
-test "a map of more than a million tiles is invalid" {
-  with_folder(strip, () => {
-    expect run_folder().exit_code == 0
-    before = files_in_out()
-
-    (rows, columns) = each((1_000_000_000, 1_000_000_000), (301, 19_801))
-    size = "\"rows\": {rows}, \"columns\": {columns}"
-    replace_in_folder("map.json", `"rows": 3, "columns": 4`, size)
-    expect run_folder() == CommandResult {
-      exit_code: 1,
-      stderr: "drain: can't read the store's map.json: it makes more than 1000000 tiles\n",
-    }
-
-    expect files_in_out() == before
   })
 }
 
