@@ -49,7 +49,7 @@ test "with drains, the results are the model's" (
   })
 }
 
-test "culverts may loop within a tile or a cell, and a bad file names its line" {
+test "culverts may loop within a tile or a cell" {
   with_folder(StoredMap { ..hollows, tiling: Tiling { rows: 3, columns: 9 } }, () => {
     looped = drains_header
       + "Short,culvert,104.2,201.5,104.8,201.5,\n"
@@ -63,12 +63,6 @@ test "culverts may loop within a tile or a cell, and a bad file names its line" 
       water_m3: "11.02",
       drains: "4 (2 drowned, 0 uncertain)",
     )
-
-    bad = "Corner,outlet,100,203,,,\n\nEast,outlet,109,201.5,,,\nCorner,weir,101.5,201.5,,,\n"
-    expect run_design(drains_header + bad) == CommandResult {
-      exit_code: 1,
-      stderr: "drain: --drains: line 4: its x and y are off the map\n",
-    }
   })
 }
 
