@@ -1,11 +1,11 @@
 // The depths and the totals, from a store whose files may be spelled in several ways.
-import server/scenarios { Peers, run_command }
+import server/scenarios { Peers, run_command, write_file }
 import ../fixtures { Losses, Tiling }
 import ../model { Recipe }
 import ./harness {
-  FakeStore, Hundredths, StoredMap, as_on_windows, expect_certain_report, expect_model_depths,
-  expect_whole_valley, output, pit, publish, run_drain, run_folder, store_files, stored, thirds,
-  valley, with_folder, with_store, write_folder,
+  FakeStore, Hundredths, StoredMap, as_on_windows, checksum_line, expect_certain_report,
+  expect_model_depths, expect_whole_valley, output, pit, publish, run_drain, run_folder,
+  store_files, stored, thirds, valley, with_folder, with_store, write_folder,
 }
 
 with scenarios
@@ -49,6 +49,23 @@ test "the NODATA mark may be the lowest 64-bit float, as it's printed to 15 digi
     expect with_gaps.exit_code == 0
     expect with_gaps.stdout
       == "Tiles: 1 (0 missing)\nPonds: 1 (0 uncertain)\nWater: at least 8 m3\nUncertain area: 2 m2\n"
+  })
+}
+
+test "-9999 is ground if the header names another mark" {
+  map = StoredMap { rows: ["9 9 9", "9 -9999 9", "9 9 9"], tiling: thirds, nodata_mark: "-32768" }
+  with_folder(map, () => {
+    expect_certain_report(run_folder(), tiles: 1, ponds: 1, water_m3: "10008")
+  })
+}
+
+test "a grid may be in capitals, give the center of a cell, and have heights that need rounding" {
+  with_folder(StoredMap { ..pit, cell_size: 2, west: 100, south: 200 }, () => {
+    grid = "NCOLS 3\r\nNROWS 3\r\nXLLCENTER 101\r\nYLLCENTER 201\r\nCELLSIZE 2\r\n"
+      + "0 -1.005 0\r\n0 -2.004 0\r\n0 0 0\r\n"
+    write_file("tiles/r0c0.asc", grid)
+    write_file("tiles/SHA256SUMS", checksum_line("r0c0.asc", grid))
+    expect_certain_report(run_folder(), tiles: 1, ponds: 1, water_m3: "3.96")
   })
 }
 

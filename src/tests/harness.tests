@@ -120,6 +120,12 @@ pub const strip = StoredMap {
   tiling: Tiling { rows: 3, columns: 2 },
 }
 
+// Four tiles, with a pond of 9 m3 that spills from corner to corner, and off the map at r1c1.
+pub const diagonal = StoredMap {
+  rows: ["9 9 9 9 9", "9 1 9 9 9", "9 9 2 9 9", "9 9 9 3 9", "9 9 9 9 5"],
+  tiling: thirds,
+}
+
 // Three hollows in a row, which hold 8, 7 and 2 m3.
 pub const hollows = StoredMap {
   rows: ["9 9 9 9 9 9 9 9 9", "9 1 9 9 2 9 9 3 5", "9 9 9 9 9 9 9 9 9"],

@@ -3,9 +3,9 @@ import codec
 import sha256
 import server/scenarios { CommandResult, Peers, run_command, write_file }
 import ./harness {
-  FakeStore, checksum_line, expect_certain_report, expect_model_depths, files_in, in_folder,
-  list_in_folder, pit, replace_in_folder, reply_once, run_drain, run_folder, store_files, stored,
-  strip, thirds, unlist_in_folder, valley, valley_without_middle, with_folder, with_store,
+  FakeStore, checksum_line, diagonal, expect_certain_report, expect_model_depths, files_in,
+  in_folder, list_in_folder, pit, replace_in_folder, reply_once, run_drain, run_folder, store_files,
+  stored, strip, thirds, unlist_in_folder, valley, valley_without_middle, with_folder, with_store,
   write_folder,
 }
 
@@ -113,5 +113,35 @@ test "other files don't make a copy of SHA256SUMS with fewer tiles the longest" 
     reply_once("SHA256SUMS", "{others.join("")}{west}\n")
     expect run_drain("--attempts 2").exit_code == 3
     expect_model_depths(valley_without_middle(), thirds)
+  })
+}
+
+test "a list that lacks a tile and its last line ending is used if it ends in .asc" {
+  with_folder(diagonal, () => {
+    unlist_in_folder("r1c1.asc")
+    padded = checksum_line("r01c01.asc", in_folder("r1c1.asc")) + checksum_line("r01c01.asc", "")
+    last: Text = each("", checksum_line("mosaic.asc", ""))
+    write_file("tiles/SHA256SUMS", (padded + in_folder("SHA256SUMS") + last).trim_suffix("\n"))
+    run = run_folder()
+    expect run.exit_code == 3
+    expect run.stdout.lines() == [
+      "Tiles: 4 (1 missing)",
+      "Ponds: 1 (1 uncertain)",
+      "Water: at least 1 m3",
+      "Uncertain area: 6 m2",
+      "Missing r1c1: it isn't in SHA256SUMS",
+    ]
+  })
+}
+
+test "a list that lacks a tile and its last line ending is cut short if it ends in another name" {
+  with_folder(diagonal, () => {
+    unlist_in_folder("r1c1.asc")
+    list_in_folder(["notes.txt"])
+    replace_in_folder("SHA256SUMS", "notes.txt\n", "notes.txt")
+    expect run_folder() == CommandResult {
+      exit_code: 1,
+      stderr: "drain: can't read the store's SHA256SUMS: it's cut short\n",
+    }
   })
 }

@@ -1,10 +1,11 @@
 // What a later run keeps, and what it does again. histories.tests tries the same at random.
 import server/scenarios {
-  Peers, power_loss, read_file, remove_file, start_command, wait, write_file,
+  CommandResult, Peers, power_loss, read_file, remove_file, start_command, wait, write_file,
 }
 import ./harness {
-  FakeStore, breached_valley, command, expect_model_depths, expect_whole_valley, output, run_drain,
-  store_files, thirds, valley, with_store,
+  FakeStore, breached_valley, command, diagonal, expect_certain_report, expect_model_depths,
+  expect_whole_valley, output, replace_in_folder, run_drain, run_folder, store_files, thirds,
+  valley, with_folder, with_store, write_folder,
 }
 
 with scenarios
@@ -20,6 +21,26 @@ test "a second run fetches only the tile that was missing" {
     expect run_drain().stderr == "Summaries: 2 kept, 1 new\n"
     expect Peers.requested == ["map.json", "SHA256SUMS", "r0c1.asc"]
     expect_whole_valley()
+  })
+}
+
+test "a tile that fails its checksum is the only one that a later run summarizes" {
+  with_folder(diagonal, () => {
+    replace_in_folder("r1c1.asc", "9 5", "9 4")
+    start = "Tiles: 4 (1 missing)\nPonds: 1 (1 uncertain)\nWater: at least 1 m3\n"
+    end = "Uncertain area: 6 m2\nMissing r1c1: it doesn't match its checksum\n"
+    expect run_folder()
+      == CommandResult { exit_code: 3, stdout: start + end, stderr: "Summaries: 0 kept, 3 new\n" }
+    expect run_folder("--min-volume 5") == CommandResult {
+      exit_code: 3,
+      stdout: "{start}Too small to list: 0 (0 m3)\n{end}",
+      stderr: "Summaries: 3 kept, 0 new\n",
+    }
+
+    write_folder(diagonal.files())
+    run = run_folder("--jobs 1")
+    expect_certain_report(run, tiles: 4, ponds: 1, water_m3: "9")
+    expect run.stderr == "Summaries: 3 kept, 1 new\n"
   })
 }
 
