@@ -4,6 +4,7 @@ import decimal { Unbounded }
 import json { Json }
 import sha256
 import ./ascii_grid { Frame, Meters }
+import ./file_names { kind_of }
 import ./grid { Point, Shape, Side }
 import ./layout { Layout, MapSide, Tile }
 import ./store { Store, Unavailable }
@@ -96,7 +97,7 @@ pub data BeyondMap { file_name: Text }
 pub fn Catalog.fetch(store: Store) -> Catalog {
   // No listed tile is left out, where the edge of the map would drain the water that it holds back.
   claim if succeeds {
-    every name, _ in result.checksums { not result.survey.layout().is_beyond(name) }
+    every name, _ in result.checksums { not kind_of(name).is_beyond(result.survey.layout()) }
   }
 
   var (survey, checksum) = fetch_survey(store, expected: none)
@@ -108,8 +109,8 @@ pub fn Catalog.fetch(store: Store) -> Catalog {
   }
 
   // This waits until both files are settled, since an earlier copy of either may have been garbled.
-  beyond = checksums.keys().filter(name => survey.layout().is_beyond(name))
-  if beyond.min_by(name => layout.reading_order(name)) is some(file_name) {
+  beyond = checksums.keys().filter(name => kind_of(name).is_beyond(survey.layout()))
+  if beyond.min_by(name => kind_of(name).reading_order()) is some(file_name) {
     fail BeyondMap { file_name }
   }
 
@@ -148,10 +149,11 @@ fn fetch_checksums(store: Store, layout: Layout) -> Checksums {
 
 // How many of its names bear on the answer.
 fn length(checksums: Checksums, layout: Layout) -> Int {
-  checksums.count((name, _) => is_store_file(name) or layout.is_beyond(name))
+  checksums.count((name, _) => {
+    kind = kind_of(name)
+    kind.is_fetched() or kind.is_beyond(layout)
+  })
 }
-
-fn is_store_file(name: Str) -> Bool { name == "map.json" or layout.is_exact_tile_name(name) }
 
 fn has_every_tile(checksums: Checksums, layout: Layout) -> Bool {
   for number in 0..layout.tile_count() {
@@ -195,8 +197,9 @@ fn parse_checksums(file: [u8], layout: Layout) -> Checksums {
     if line.is_blank() { continue }
     (name, checksum) = parse_checksum_line(line)
       else fail Unavailable { reason: "line {index + 1} isn't a checksum and a name" }
-    if not is_wanted(name) { continue }
-    if checksums.get_or_insert(name, checksum) != checksum and is_store_file(name) {
+    kind = kind_of(name)
+    if kind is :other { continue }
+    if checksums.get_or_insert(name, checksum) != checksum and kind.is_fetched() {
       fail Unavailable { reason: "line {index + 1} contradicts an earlier line about {name}" }
     }
   }
@@ -210,11 +213,8 @@ fn parse_checksums(file: [u8], layout: Layout) -> Checksums {
   checksums
 }
 
-// A name such as r01c02.asc is no tile's, but it still refuses the run if it's beyond the map.
-fn is_wanted(name: Str) -> Bool { name == "map.json" or layout.is_like_tile_name(name) }
-
 // Any further space or star is part of the name. A line begins with a backslash if its name has
-// escapes, which needn't be undone, since no name that's wanted has any.
+// escapes, which needn't be undone, since only other files' names have any.
 fn parse_checksum_line(line: Str) -> (Str, Checksum)? {
   (digits, some(rest)) = line.trim_prefix("\\").trim_suffix("\r").cut(' ') else return none
   name = rest.strip_prefix(" ") else rest.trim_prefix("*")

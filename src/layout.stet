@@ -25,38 +25,11 @@ pub fn Tile.name(self) -> Text { "r{@position.row}c{@position.column}" }
 
 pub fn Tile.file_name(self) -> Text { "{@name()}.asc" }
 
-// The row and the column in a name like a tile's. They may have too many digits for any number.
-fn position_digits(name: Str) -> (Str, Str)? {
-  position = try name.strip_prefix("r")?.strip_suffix(".asc")
-  (row, some(column)) = position.cut('c') else return none
-  if is_digits(row) and is_digits(column) { (row, column) } else { none }
-}
-
-fn is_digits(text: Str) -> Bool {
-  not text.is_empty() and text.bytes.all(byte => byte.is_digit())
-}
-
-pub fn is_like_tile_name(name: Str) -> Bool { position_digits(name) is not none }
-
-// A tile's own name has no leading zeros.
-pub fn is_exact_tile_name(name: Str) -> Bool {
-  (row, column) = position_digits(name) else return false
-  [row, column].all(digits => digits == "0" or not digits.starts_with("0"))
-}
-
-pub fn is_tile_file_name(name: Str) -> Bool {
-  (row, column) = position_digits(name) else return false
-  row.to_u64() is not none and column.to_u64() is not none
-}
-
-expect is_tile_file_name("r10c2.asc")
-expect ["reach.asc", "r1c2.prj", "r1c2-old.asc"].all(name => not is_tile_file_name(name))
-
 pub fn Tile.map_point(self, cell: Int) -> Point { @origin.plus(@shape.point(cell)) }
 
-fn Layout.tiles_down(self) -> Int { @rows.ceil_div(@tile_shape.rows) }
+pub fn Layout.tiles_down(self) -> Int { @rows.ceil_div(@tile_shape.rows) }
 
-fn Layout.tiles_across(self) -> Int { @columns.ceil_div(@tile_shape.columns) }
+pub fn Layout.tiles_across(self) -> Int { @columns.ceil_div(@tile_shape.columns) }
 
 pub fn Layout.tile(self, number: Int) -> Tile {
   claim result.number == number and @is_tile(result)
@@ -91,25 +64,6 @@ pub fn Layout.locate(self, point: Point) -> (Tile, Int) {
   Shape { rows, columns } = @tile_shape
   tile = @tile(point.row / rows * @tiles_across() + point.column / columns)
   (tile, tile.shape.cell(Point { row: point.row % rows, column: point.column % columns }))
-}
-
-// Whether this is the name of a tile whose row or column the map doesn't have.
-pub fn Layout.is_beyond(self, name: Str) -> Bool {
-  (row, column) = position_digits(name) else return false
-  not (is_below(row, @tiles_down()) and is_below(column, @tiles_across()))
-}
-
-fn is_below(digits: Str, end: Int) -> Bool { digits.to_int() is some(number) and number < end }
-
-// Orders the names of tiles by row number, and then by column number.
-pub fn reading_order(name: Str) -> ((Int, Str), (Int, Str)) {
-  (row, column) = position_digits(name) else panic("it's the name of a tile")
-  (numeric_order(row), numeric_order(column))
-}
-
-fn numeric_order(digits: Str) -> (Int, Str) {
-  significant = digits.trim_start_chars("0")
-  (significant.size, significant)
 }
 
 // A cell on the rim of a tile, by the tile's number and the cell's rim index.

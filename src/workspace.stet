@@ -3,6 +3,7 @@
 import file_trees
 import io
 import ./catalog { Source }
+import ./file_names
 import ./findings { Findings }
 import ./layout { Tile }
 import ./report { Listing, Report, Table, drain_table }
@@ -140,7 +141,7 @@ pub fn Workspace.begin_results(self, tiles: [Tile]) {
   // An earlier run may have divided the map into more tiles.
   current = Set.of(tiles.map(tile => tile.file_name()))
   for name in @folder.list_names(@depths.trim_suffix("/")) {
-    if layout.is_tile_file_name(name) and not current.has(name) {
+    if file_names.kind_of(name).is_depth_grid() and not current.has(name) {
       @folder.remove("{@depths}{name}")
     }
   }
