@@ -2,9 +2,9 @@
 import csv
 import decimal { Unbounded }
 import ./ascii_grid
-import ./catalog { Survey }
 import ./design { Drain }
 import ./grid { Level, Point, below_all }
+import ./survey { Survey }
 
 const header = "name,kind,x,y,to_x,to_y,level_m"
 

@@ -1,5 +1,5 @@
-import ./catalog { CellSize, Coordinate }
 import ./layout { MapSide }
+import ./survey { CellSize, Coordinate }
 
 const strip = Survey {
   rows: 3,

@@ -1,6 +1,5 @@
 // What a revisit finds on one tile, and what's found by stitching the tiles together.
 import ./ascii_grid
-import ./catalog { Survey }
 import ./design { Drain }
 import ./drain_state
 import ./grid { Point }
@@ -8,6 +7,7 @@ import ./layout { Tile }
 import ./min_volume { MinVolume }
 import ./patches { Patches }
 import ./report { JudgedDrain, Listing }
+import ./survey { Survey }
 import ./water { Cell, Water }
 
 // The parts of ponds and uncertain areas that reach a tile's rim.

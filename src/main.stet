@@ -5,12 +5,13 @@ import io
 import settings
 import system
 import web
-import ./catalog { BeyondMap, Catalog, Survey }
+import ./catalog { BeyondMap, Catalog }
 import ./design { Design }
 import ./drain { Run }
 import ./drain_file { BadLine }
 import ./min_volume { MinVolume }
 import ./store { Canceled, Location, Store, Unavailable }
+import ./survey { Survey }
 import ./workspace { Destination, InUse, Replaced, Workspace }
 
 const exit_failed: u8 = 1

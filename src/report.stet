@@ -2,11 +2,11 @@
 // need quoting.
 import csv
 import ./ascii_grid { RoundedMeters }
-import ./catalog { Survey }
 import ./drain_state { Verdict }
 import ./grid { Level, above_all }
 import ./min_volume { MinVolume }
 import ./region { Region }
+import ./survey { Survey }
 
 pub table Table | header: Str {
   ponds         | "row,column,x,y,certain,level_m,max_level_m,depth_cm,area_m2,volume_m3"
