@@ -1,13 +1,12 @@
-// What the store says that it holds: where the map lies, and each tile's checksum.
-import codec
+// Fetches map.json and SHA256SUMS, which say what the store holds, and checks them against each
+// other.
 import sha256
 import ./ascii_grid { Frame }
+import ./checksums { Checksum, Checksums, count_relevant, has_every_tile, parse_checksums }
 import ./file_names { kind_of }
 import ./layout { Layout, Tile }
 import ./store { Store, Unavailable }
 import ./survey { Survey, parse_survey }
-
-pub type Checksum = [u8; 32]
 
 // No file is read beyond a size that's ample for what it has to hold. The lowest 32-bit float, a
 // common NODATA, takes 47 bytes when it's written out in full. SHA256SUMS may list other files too.
@@ -24,9 +23,6 @@ pub fn Source.matches(self, file: [u8]) -> Bool { sha256.sha256(file) == @checks
 pub fn Source.max_bytes(self) -> Int {
   max_header_bytes + max_bytes_per_cell * @frame.shape.cell_count()
 }
-
-// Only map.json and the names that are like a tile's are here.
-type Checksums = Map<Text, Checksum>
 
 pub data Catalog { survey: Survey, checksums: Checksums }
 
@@ -76,30 +72,13 @@ fn fetch_checksums(store: Store, layout: Layout) -> Checksums {
   fetch_file(store, "SHA256SUMS", max_bytes, file => {
     checksums = parse_checksums(file, layout)
     if has_every_tile(checksums, layout) { return checksums }
-    if length(checksums, layout) >= (longest.map(kept => length(kept, layout)) else 0) {
-      longest = checksums
-    }
+    most_so_far = longest.map(kept => count_relevant(kept, layout)) else 0
+    if count_relevant(checksums, layout) >= most_so_far { longest = checksums }
 
     fail Unavailable { reason: "it lacks a tile" }
   }) catch Unavailable(e) {
     longest else fail e
   }
-}
-
-// How many of its names bear on the answer.
-fn length(checksums: Checksums, layout: Layout) -> Int {
-  checksums.count((name, _) => {
-    kind = kind_of(name)
-    kind.is_fetched() or kind.is_beyond(layout)
-  })
-}
-
-fn has_every_tile(checksums: Checksums, layout: Layout) -> Bool {
-  for number in 0..layout.tile_count() {
-    if not checksums.has(layout.tile(number).file_name()) { return false }
-  }
-
-  true
 }
 
 fn fetch_file<T: Owned>(
@@ -117,42 +96,4 @@ pub fn Catalog.source(self, tile: Tile) -> Source {
   file_name = tile.file_name()
   checksum = @checksums.get(file_name) else fail Unavailable { reason: "it isn't in SHA256SUMS" }
   Source { file_name, checksum, frame: @survey.frame(tile) }
-}
-
-// Reads what sha256sum prints: on each line a checksum, a space, a space or a star, and a name.
-fn parse_checksums(file: [u8], layout: Layout) -> Checksums {
-  var checksums: Checksums = Map()
-  text = file.utf8_lossy()
-  for index, line in text.lines() {
-    if line.is_blank() { continue }
-    (name, checksum) = parse_checksum_line(line)
-      else fail Unavailable { reason: "line {index + 1} isn't a checksum and a name" }
-    kind = kind_of(name)
-    if kind is :other { continue }
-    if checksums.get_or_insert(name, checksum) != checksum and kind.is_fetched() {
-      fail Unavailable { reason: "line {index + 1} contradicts an earlier line about {name}" }
-    }
-  }
-
-  // This file has no checksum of its own, and it still parses if it breaks off within a name.
-  is_ended = text.ends_with("\n") or text.ends_with(".asc")
-  if not is_ended and not has_every_tile(checksums, layout) {
-    fail Unavailable { reason: "it's cut short" }
-  }
-
-  checksums
-}
-
-// Any further space or star is part of the name. A line begins with a backslash if its name has
-// escapes, which needn't be undone, since only other files' names have any.
-fn parse_checksum_line(line: Str) -> (Str, Checksum)? {
-  (digits, some(rest)) = line.trim_prefix("\\").trim_suffix("\r").cut(' ') else return none
-  name = rest.strip_prefix(" ") else rest.trim_prefix("*")
-  if name.is_empty() { return none }
-
-  decoded = try codec.from_hex(digits)
-  var checksum: Checksum = [0; 32]
-  if decoded.size != checksum.size { return none }
-  checksum.copy_from(decoded)
-  (name.trim_prefix("./"), checksum)
 }
