@@ -5,12 +5,13 @@ import ./ascii_grid { RoundedMeters }
 import ./drain_state { Verdict }
 import ./grid { Level, above_all }
 import ./min_volume { MinVolume }
+import ./out_names { ResultFile }
 import ./region { Region }
 import ./survey { Survey }
 
-pub table Table | header: Str {
-  ponds         | "row,column,x,y,certain,level_m,max_level_m,depth_cm,area_m2,volume_m3"
-  uncertain     | "west,south,east,north,area_m2,unknown_m2,min_volume_m3,max_volume_m3,tiles"
+pub table Table | file: ResultFile | header: Str {
+  ponds         | :ponds           | "row,column,x,y,certain,level_m,max_level_m,depth_cm,area_m2,volume_m3"
+  uncertain     | :uncertain       | "west,south,east,north,area_m2,unknown_m2,min_volume_m3,max_volume_m3,tiles"
 }
 
 // The small ponds are those left out of the list. They're counted among all the ponds too.

@@ -28,6 +28,13 @@ expect_exit 0 tiles inner_links
 test -f inner_links/cache/r0c0.asc.summary
 grep -qx '0 800 0' inner_links/r0c0.asc
 
+# A link may leave OUT on its way back in, and the drains can't be where it leads.
+mkdir -p round_trip/cache
+ln -s ../round_trip/cache round_trip/work
+expect_exit 0 tiles round_trip
+test -f round_trip/cache/r0c0.asc.summary
+expect_exit 2 tiles round_trip --drains round_trip/cache/pump.csv
+
 mkdir linked_work
 ln -s ../elsewhere linked_work/work
 expect_exit 1 tiles linked_work
