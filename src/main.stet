@@ -10,9 +10,11 @@ import ./design { Design }
 import ./drain { Run }
 import ./drain_file { BadLine }
 import ./min_volume { MinVolume }
+import ./out_folder { Destination, InUse, OutFolder, Replaced }
+import ./overwrite_guard
 import ./store { Canceled, Location, Store, Unavailable }
 import ./survey { Survey }
-import ./workspace { Destination, InUse, Replaced, Workspace }
+import ./workspace { Workspace }
 
 const exit_failed: u8 = 1
 const exit_tiles_missing: u8 = 3
@@ -67,15 +69,15 @@ fn read_design(file: Path?, survey: Survey) -> Design {
 
 fn run() -> u8 {
   // Without the catalog, OUT isn't created or changed.
-  claim before Workspace.open(_) { Catalog.fetch returned _ }
+  claim before OutFolder.open(_) { Catalog.fetch returned _ }
 
   // Nor is it if there's a file of drains that can't be read, or is bad.
-  claim before Workspace.open(_) { read_design returned _ }
+  claim before OutFolder.open(_) { read_design returned _ }
 
   options = cli.read<Options>("drain")
   destination = Destination.find(options.out.path())
   drains = options.drains?.path()
-  if drains is some(file) and destination.owns(file) {
+  if drains is some(file) and overwrite_guard.would_overwrite(destination, file) {
     fail cli.invalid("drain", "--drains is among OUT's results or work, which a run overwrites")
   }
 
@@ -88,7 +90,7 @@ fn run() -> u8 {
     design,
     reports_drains: drains is not none,
     min_volume: options.min_volume,
-    workspace: Workspace.open(destination),
+    workspace: Workspace { out: OutFolder.open(destination) },
     jobs: options.jobs,
   }.finish() catch io.Error(e) {
     if e.reason is :missing | :busy { fail Removed { cause: e } }
