@@ -10,7 +10,7 @@ import ./design { Design }
 import ./drain { Run }
 import ./drain_file { BadLine }
 import ./min_volume { MinVolume }
-import ./out_folder { Destination, InUse, OutFolder, Replaced }
+import ./out_folder { Destination, InUse, Lost, OutFolder }
 import ./overwrite_guard
 import ./store { Canceled, Location, Store, Unavailable }
 import ./survey { Survey }
@@ -40,9 +40,6 @@ Options is cli.Cli {
   min_volume as "--min-volume M3"
   jobs as "-j --jobs"
 }
-
-// Something that the run needs in OUT is gone. A save whose draft is gone fails as `busy`.
-data Removed { cause: io.Error }
 
 fn locate_store(options: Options) -> Location {
   setting = options.store.setting()
@@ -93,7 +90,7 @@ fn run() -> u8 {
     workspace: Workspace { out: OutFolder.open(destination) },
     jobs: options.jobs,
   }.finish() catch io.Error(e) {
-    if e.reason is :missing | :busy { fail Removed { cause: e } }
+    if Lost.from_error(e) is some(lost) { fail lost }
     fail e
   }
 
@@ -114,10 +111,10 @@ fn main() -> u8 {
         }
         BadLine(e) => report_failure("--drains: line {e.line}: {e.reason}")
         InUse(_) => report_failure("another run is using OUT")
-        Replaced(_) =>
+        Lost(:replaced) =>
           report_failure("OUT was removed, moved or repointed, or another run filled it")
-        Removed(e) =>
-          report_failure("OUT, or a part of it, was removed or changed: {e.cause.unquoted()}")
+        Lost(:removed(cause)) =>
+          report_failure("OUT, or a part of it, was removed or changed: {cause.unquoted()}")
         Canceled(_) => report_failure("the run was canceled")
         io.Error(e) => report_failure(e.unquoted())
       }

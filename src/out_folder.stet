@@ -28,8 +28,16 @@ pub fn Place.file(self, name: Str) -> Text {
 
 pub data InUse {}
 
-// OUT isn't the folder that it was when the run began.
-pub data Replaced {}
+// The run no longer has the OUT that it began with.
+pub type Lost =
+  | replaced  // Before the run could lock it, its path came to name another folder, or none.
+  | removed(io.Error)  // Something that the run needs in it is gone.
+
+// Returns none if this error, from a file in OUT, has some other cause. A save whose draft is gone
+// fails as `busy`.
+pub fn Lost.from_error(error: io.Error) -> Lost? {
+  if error.reason is :missing | :busy { :removed(error) } else { none }
+}
 
 pub fn OutFolder.open(destination: Destination) -> OutFolder {
   path = destination.path
@@ -38,7 +46,7 @@ pub fn OutFolder.open(destination: Destination) -> OutFolder {
   destination.check_is(folder.stat())
 
   lock = folder.lock(wait: 0s) catch io.Error { reason: :busy, .. } { fail InUse {} }
-  if destination.folder is none and not folder.list_names().is_empty() { fail Replaced {} }
+  if destination.folder is none and not folder.list_names().is_empty() { fail Lost.replaced }
 
   depths = make_subfolder(folder, :depths, path)
   work = make_subfolder(folder, :work, path)
@@ -46,7 +54,7 @@ pub fn OutFolder.open(destination: Destination) -> OutFolder {
 }
 
 fn Destination.check_is(self, current: io.Stat?) {
-  if @folder is some(found) and identity(found.stat()) != identity(current) { fail Replaced {} }
+  if @folder is some(found) and identity(found.stat()) != identity(current) { fail Lost.replaced }
 }
 
 // It may be a link to elsewhere in OUT. An open folder follows no links, so that's done here, once.
@@ -57,10 +65,10 @@ fn make_subfolder(folder: io.Folder, subfolder: Subfolder, out: Path) -> Place {
   }
 
   target = io.real_path(subfolder.path_in(out))
-  if identity(io.stat(out)) != identity(folder.stat()) { fail Replaced {} }
+  if identity(io.stat(out)) != identity(folder.stat()) { fail Lost.replaced }
   top = io.real_path(out)
   if target == top { return Place { name: "" } }
-  Place { name: target.strip_prefix("{top}/") else fail Replaced {} }
+  Place { name: target.strip_prefix("{top}/") else fail Lost.replaced }
 }
 
 // Two names are for the same file or folder just if they have the same identity.

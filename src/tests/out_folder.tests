@@ -101,7 +101,8 @@ test "a run that has lost its OUT leaves alone the results of a second run there
       move("old", "out")
       expect_whole_valley()
     } else {
-      expect exit_code == 1 and first.stderr().contains("was removed")
+      expect exit_code == 1
+        and first.stderr().contains("drain: OUT, or a part of it, was removed or changed: ")
     }
   })
 }
@@ -147,7 +148,8 @@ test "a run that began with no OUT leaves alone a folder that takes its place" {
     Peers.delay_ms = 0
     expect run_with_pipes([pump]).exit_code == 0
     second_results = files_in_out()
-    expect first.wait_for_exit(1m) == 1 and first.stderr().starts_with("drain: OUT")
+    expect first.wait_for_exit(1m) == 1
+      and first.stderr() == "drain: OUT was removed, moved or repointed, or another run filled it\n"
     expect files_in_out() == second_results
   })
 }
