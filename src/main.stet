@@ -7,11 +7,11 @@ import system
 import web
 import ./catalog { BeyondMap, Catalog }
 import ./design { Design }
-import ./drain { Run }
 import ./drain_file { BadLine }
 import ./min_volume { MinVolume }
 import ./out_folder { Destination, InUse, Lost, OutFolder }
 import ./overwrite_guard
+import ./run { Run }
 import ./store { Canceled, Location, Store, Unavailable }
 import ./survey { Survey }
 import ./workspace { Workspace }
@@ -64,7 +64,7 @@ fn read_design(file: Path?, survey: Survey) -> Design {
   Design.of(survey.layout(), drain_file.read_drains(io.read(path), survey))
 }
 
-fn run() -> u8 {
+fn run_command_line() -> u8 {
   // Without the catalog, OUT isn't created or changed.
   claim before OutFolder.open(_) { Catalog.fetch returned _ }
 
@@ -89,7 +89,7 @@ fn run() -> u8 {
     min_volume: options.min_volume,
     workspace: Workspace { out: OutFolder.open(destination) },
     jobs: options.jobs,
-  }.finish() catch io.Error(e) {
+  }.execute() catch io.Error(e) {
     if Lost.from_error(e) is some(lost) { fail lost }
     fail e
   }
@@ -101,7 +101,7 @@ fn run() -> u8 {
 fn main() -> u8 {
   // A failed attempt is only worth a message if it's the last one.
   with Http = client.new_pool(quiet: true) {
-    run() catch failure {
+    run_command_line() catch failure {
       match failure {
         cli.Error(e) => cli.report(e)
         Unavailable(e) => report_failure("can't read the store's {e.reason}")

@@ -35,7 +35,7 @@ type Arrival = kept | arrived | missing(reason: Text)
 // What stays in memory after a tile's revisit.
 data Revisit { arrival: Arrival, totals: Totals, border: Border, at_ends: List<(Point, Cell)> }
 
-pub fn Run.finish(self) -> Report {
+pub fn Run.execute(self) -> Report {
   // Files are only changed through an open folder. A path could lead to another one by now.
   claim never uses files except [files.read, io.Folder.save, io.Folder.save_with, io.Folder.remove]
 
