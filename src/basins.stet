@@ -5,21 +5,22 @@ import ./shore { Shore }
 // Water passes to this basin once it reaches `level`.
 data Link { basin: u32, level: Level }
 
-// `outlets` has the level at which each basin spills straight off the map.
-pub type Basins { outlets: List<Level>, links: List<List<Link>> } where outlets.size == links.size
+// `escapes` has the level at which each basin's water leaves the map directly, whether over the
+// map's edge or by an outlet.
+pub type Basins { escapes: List<Level>, links: List<List<Link>> } where escapes.size == links.size
 
 pub fn Basins.new(count: Size) -> Basins {
   claim every levels: List<Level> { result.can_hold(levels) == (levels.size == count) }
 
-  Basins { outlets: List.filled(count, above_all), links: List.filled(count, List<Link>()) }
+  Basins { escapes: List.filled(count, above_all), links: List.filled(count, List<Link>()) }
 }
 
-pub fn Basins.add_outlet(edit self, basin: u32, level: Level) {
+pub fn Basins.add_escape(edit self, basin: u32, level: Level) {
   claim every levels: List<Level> {
     @can_hold(levels) == ((old self).can_hold(levels) and level_at(levels, basin) <= level)
   }
 
-  @outlets[basin] = min(@outlets[basin], level)
+  @escapes[basin] = min(@escapes[basin], level)
 }
 
 pub fn Basins.connect(edit self, a: u32, b: u32, level: Level) {
@@ -36,8 +37,8 @@ pub fn Basins.connect(edit self, a: u32, b: u32, level: Level) {
 pub spec fn Basins.can_hold(self, levels: [Level]) -> Bool {
   opaque
 
-  levels.size == @outlets.size and every basin in 0..levels.size {
-    levels[basin] <= @outlets[basin] and are_drained(@links[basin], levels[basin], levels)
+  levels.size == @escapes.size and every basin in 0..levels.size {
+    levels[basin] <= @escapes[basin] and are_drained(@links[basin], levels[basin], levels)
   }
 }
 
@@ -56,7 +57,7 @@ pub fn Basins.overflow_levels(self) -> List<Level> {
     if @can_hold(other) { is_under(other, result) }
   }
 
-  var levels = copy @outlets, shore = Shore.of(@outlets)
+  var levels = copy @escapes, shore = Shore.of(@escapes)
   loop {
     invariant every each, level in levels {
       shore.has(each, level) or are_drained(@links[each], level, levels)
@@ -65,7 +66,7 @@ pub fn Basins.overflow_levels(self) -> List<Level> {
     lowest = shore.take_lowest() else return levels
     if lowest.level != levels[lowest.place] { continue }  // A lower way out has been found since.
     for done, link in @links[lowest.place] {
-      invariant is_under(levels, @outlets) and levels[lowest.place] == lowest.level
+      invariant is_under(levels, @escapes) and levels[lowest.place] == lowest.level
       invariant every other: List<Level> {
         if @can_hold(other) { is_under(other, levels) }
       }
@@ -86,8 +87,8 @@ pub fn Basins.overflow_levels(self) -> List<Level> {
 
 test "a basin overflows at the highest pass on its lowest way out" {
   var basins = Basins.new(4)
-  basins.add_outlet(0, 1)
-  basins.add_outlet(2, 9)
+  basins.add_escape(0, 1)
+  basins.add_escape(2, 9)
   basins.connect(0, 1, 6)
   basins.connect(2, 1, 3)
   expect basins.overflow_levels() == [1, 6, 6, above_all]

@@ -159,7 +159,7 @@ fn Network.add_contact(
 
   near = @summaries[tile].assuming(@guess).exits[contact.index]
   from = @first_basins[tile] + (near.basin else return)
-  place = contact.neighbor else return basins.add_outlet(from, near.height)
+  place = contact.neighbor else return basins.add_escape(from, near.height)
   if place.tile < tile { return }  // That tile has added this contact already.
 
   far = @summaries[place.tile].assuming(@guess).exits[place.index]
@@ -187,7 +187,7 @@ fn Network.add_drain(self, edit basins: Basins, drain: Drain) {
 
   (from, near_height) = @basin_at(drain.from) else return
   sill = max(drain.level, near_height)
-  far_end = drain.to else return basins.add_outlet(from, sill)
+  far_end = drain.to else return basins.add_escape(from, sill)
   (to, far_height) = @basin_at(far_end) else return
   basins.connect(from, to, max(sill, far_height))
 }

@@ -16,6 +16,9 @@ pub data ExitCell { height: Level, basin: u32? }
 pub data Spill { from: u32, to: u32, level: Level }
 
 pub data Drainage { basin_count: u32, exits: List<ExitCell>, spills: List<Spill> }
+
+// Before there were drains, a tile's only exits were on its rim, and this field had that name. A
+// saved field is found by its name, so changing it would lose every summary that users have kept.
 pub Drainage is Bytes { exits as "rim" }
 
 // The level at an exit, if the tile's basins have these levels.
