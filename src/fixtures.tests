@@ -5,7 +5,7 @@ import ./grid { Height, Level, Point, Shape, below_all }
 import ./ground { Ground }
 import ./join
 import ./layout { Layout, Tile }
-import ./model { Extent, Pipe, Recipe }
+import ./model { Extent, Pipe, PipeCount, Recipe }
 import ./summary { Summary }
 import ./water { Water }
 
@@ -17,6 +17,17 @@ pub fn Tiling.layout(self, recipe: Recipe) -> Layout {
     columns: recipe.columns,
     tile_shape: Shape { rows: @rows, columns: @columns },
   }
+}
+
+// Generated recipes lean toward the small. This is the largest, with room for nested hollows.
+pub fn large_recipe(seed: u16) -> Recipe { Recipe { rows: 12, columns: 12, relief: 20, seed } }
+
+// A different large map for each division.
+pub fn Tiling.large_recipe(self) -> Recipe { large_recipe(u16(@rows * 12 + @columns)) }
+
+// Each rule has to hold for both of these.
+pub fn without_and_with_drains(recipe: Recipe, count: PipeCount = 12) -> List<List<Pipe>> {
+  [[], recipe.pipes(count)]
 }
 
 // A tile's part of a whole map, in reading order.
@@ -64,6 +75,12 @@ pub fn with_losses(
   }
 
   known
+}
+
+// What the ground could really be: the survey, with random heights in its gaps.
+pub fn true_ground(survey: [List<Int?>], seed: u16) -> List<List<Int>> {
+  var rng = random.new(seed)
+  survey.map(line => line.map(height => height else (rng.below(80) - 30)))
 }
 
 pub fn drain_of(pipe: Pipe) -> Drain {

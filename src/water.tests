@@ -1,5 +1,4 @@
-import random
-import ./fixtures { Losses, Tiling }
+import ./fixtures { Losses, Tiling, large_recipe, without_and_with_drains }
 import ./grid { Shape }
 import ./landscapes { Landscape }
 import ./layout { Layout }
@@ -19,34 +18,38 @@ fn tiled_depths(survey: [List<Int?>], tile_shape: Shape, pipes: [Pipe] = []) -> 
   depths
 }
 
-test "the depths are the whole map's, however it's divided" (recipe: Recipe, tiling: Tiling) {
+test "the depths are the whole map's, however it's divided" (
+  recipe: Recipe,
+  tiling: Tiling,
+  count: PipeCount,
+) {
   survey = fixtures.survey(recipe, tiling, :nothing)
-  depths = tiled_depths(survey, tiling.layout(recipe).tile_shape)
-  expect depths == model.depths(survey)
-  expect depths.flatten().all(depth => depth is not none)
+  for pipes in without_and_with_drains(recipe, count) {
+    depths = tiled_depths(survey, tiling.layout(recipe).tile_shape, pipes)
+    expect depths == model.depths(survey, pipes)
+    expect depths.flatten().all(depth => depth is not none)
+  }
 }
 
 test "just the depths that unknown ground can change are uncertain" (
   recipe: Recipe,
   tiling: Tiling,
   losses: Losses,
+  count: PipeCount,
 ) {
-  survey = fixtures.survey(recipe, tiling, losses)
-  expect tiled_depths(survey, tiling.layout(recipe).tile_shape) == model.depths(survey)
+  (survey, shape) = (fixtures.survey(recipe, tiling, losses), tiling.layout(recipe).tile_shape)
+  for pipes in without_and_with_drains(recipe, count) {
+    expect tiled_depths(survey, shape, pipes) == model.depths(survey, pipes)
+  }
 }
 
-// Generated maps lean toward the small, so this tries the largest with every size of tile.
 test "a large map gives the model's depths in every division" {
   tiling = Tiling { rows: each(1..=12), columns: each(1..=12) }
-  recipe = Recipe {
-    rows: 12,
-    columns: 12,
-    relief: 20,
-    seed: u16(tiling.rows * 12 + tiling.columns),
-  }
-
+  recipe = tiling.large_recipe()
   survey = fixtures.survey(recipe, tiling, each(Losses.all))
-  expect tiled_depths(survey, tiling.layout(recipe).tile_shape) == model.depths(survey)
+  pipes = each(without_and_with_drains(recipe))
+  expect tiled_depths(survey, tiling.layout(recipe).tile_shape, pipes)
+    == model.depths(survey, pipes)
 }
 
 test "a landscape has the model's depths, however it's divided" {
@@ -61,19 +64,22 @@ test "a landscape has the model's depths, however it's divided" {
   for layout in landscapes.layouts() { expect tiled_depths(survey, layout.tile_shape) == expected }
 }
 
-test "a certain depth is right whatever the unknown ground holds" (
-  recipe: Recipe,
+test "a certain depth is right whatever the unknown ground holds, even through a culvert" (
+  any_recipe: Recipe,
   tiling: Tiling,
   losses: Losses,
   seed: u16,
 ) {
-  survey = fixtures.survey(recipe, tiling, losses)
-  var rng = random.new(seed)
-  truth = survey.map(line => line.map(height => height else (rng.below(80) - 30)))
-  levels = model.water_levels(truth)
-  for row, line in tiled_depths(survey, tiling.layout(recipe).tile_shape) {
-    for column, depth in line {
-      expect depth is none or depth == levels[row][column] - truth[row][column]
+  for recipe in [any_recipe, large_recipe(seed)] {
+    survey = fixtures.survey(recipe, tiling, losses)
+    truth = fixtures.true_ground(survey, seed)
+    for pipes in without_and_with_drains(recipe) {
+      levels = model.water_levels(truth, pipes)
+      for row, line in tiled_depths(survey, tiling.layout(recipe).tile_shape, pipes) {
+        for column, depth in line {
+          expect depth is none or depth == levels[row][column] - truth[row][column]
+        }
+      }
     }
   }
 }
@@ -95,8 +101,6 @@ test "a missing tile in the middle of a lake can't change the lake's level" {
   expect tiled_depths(lake, Shape { rows: 1, columns: 1 })[2] == [0, 6, none, 5, 0]
 }
 
-// ## Drains
-
 test "the water at an end holds back the rest, like that on the rim" {
   ground = Ground {
     shape: Shape { rows: 3, columns: 5 },
@@ -108,53 +112,16 @@ test "the water at an end holds back the rest, like that on the rim" {
   expect water.lowest[6..9] == [4, 4, 3] and water.highest[6..9] == [6, 6, 6]
 }
 
-test "with drains, the depths are the whole map's, however it's divided" (
-  recipe: Recipe,
-  tiling: Tiling,
-  losses: Losses,
-  count: PipeCount,
-) {
-  (survey, pipes) = (fixtures.survey(recipe, tiling, losses), recipe.pipes(count))
-  expect tiled_depths(survey, tiling.layout(recipe).tile_shape, pipes)
-    == model.depths(survey, pipes)
-}
-
-test "a large map with drains gives the model's depths in every division" {
-  tiling = Tiling { rows: each(1..=12), columns: each(1..=12) }
-  seed = u16(tiling.rows * 12 + tiling.columns)
-  recipe = Recipe { rows: 12, columns: 12, relief: 20, seed }
-  (survey, pipes) = (fixtures.survey(recipe, tiling, each(Losses.all)), recipe.pipes(12))
-  expect tiled_depths(survey, tiling.layout(recipe).tile_shape, pipes)
-    == model.depths(survey, pipes)
-}
-
 test "adding a drain never deepens the water, and their order makes no difference" (
   tiling: Tiling,
   seed: u16,
 ) {
-  recipe = Recipe { rows: 12, columns: 12, relief: 20, seed }
+  recipe = large_recipe(seed)
   (survey, pipes) = (fixtures.survey(recipe, tiling, :nothing), recipe.pipes(8))
   shape = tiling.layout(recipe).tile_shape
   depths = tiled_depths(survey, shape, pipes).flatten()
   expect tiled_depths(survey, shape, pipes.reversed()).flatten() == depths
   for cell, before in tiled_depths(survey, shape, pipes[1..]).flatten() {
     expect (depths[cell], before) is (some(with_drain), some(without)) and with_drain <= without
-  }
-}
-
-test "a certain depth is right whatever the unknown ground holds, even through a culvert" (
-  tiling: Tiling,
-  losses: Losses,
-  seed: u16,
-) {
-  recipe = Recipe { rows: 12, columns: 12, relief: 20, seed }
-  (survey, pipes) = (fixtures.survey(recipe, tiling, losses), recipe.pipes(12))
-  var rng = random.new(seed)
-  truth = survey.map(line => line.map(height => height else (rng.below(80) - 30)))
-  levels = model.water_levels(truth, pipes)
-  for row, line in tiled_depths(survey, tiling.layout(recipe).tile_shape, pipes) {
-    for column, depth in line {
-      expect depth is none or depth == levels[row][column] - truth[row][column]
-    }
   }
 }
