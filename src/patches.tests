@@ -1,5 +1,4 @@
-import random
-import ./fixtures { Losses, Tiling }
+import ./fixtures { Losses, Tiling, large_recipe, without_and_with_drains }
 import ./grid { Level, Point, above_all, below_all }
 import ./landscapes { Landscape }
 import ./model { Pipe, Recipe }
@@ -60,29 +59,28 @@ fn model_regions(
   })
 }
 
+fn expect_model_regions(recipe: Recipe, tiling: Tiling, losses: Losses) {
+  (survey, layout) = (fixtures.survey(recipe, tiling, losses), tiling.layout(recipe))
+  for pipes in without_and_with_drains(recipe) {
+    for kind in Kind.all {
+      expect tiled_regions(kind, survey, layout, pipes)
+        == model_regions(kind, survey, layout, pipes)
+    }
+  }
+}
+
 test "the regions are the whole map's, however it's divided" (
-  kind: Kind,
-  recipe: Recipe,
+  any_recipe: Recipe,
   tiling: Tiling,
   losses: Losses,
+  seed: u16,
 ) {
-  (survey, layout) = (fixtures.survey(recipe, tiling, losses), tiling.layout(recipe))
-  expect tiled_regions(kind, survey, layout) == model_regions(kind, survey, layout)
+  for recipe in [any_recipe, large_recipe(seed)] { expect_model_regions(recipe, tiling, losses) }
 }
 
 test "a large map gives the model's regions" {
   tiling = Tiling { rows: each(1, 2, 5, 12), columns: each(1, 3, 7, 12) }
-  recipe = Recipe {
-    rows: 12,
-    columns: 12,
-    relief: 20,
-    seed: u16(tiling.rows * 12 + tiling.columns),
-  }
-
-  (survey, layout) = (fixtures.survey(recipe, tiling, each(Losses.all)), tiling.layout(recipe))
-  for kind in Kind.all {
-    expect tiled_regions(kind, survey, layout) == model_regions(kind, survey, layout)
-  }
+  expect_model_regions(tiling.large_recipe(), tiling, each(Losses.all))
 }
 
 test "a landscape has the model's ponds, however it's divided" {
@@ -104,34 +102,15 @@ test "a certain pond is the same whatever the unknown ground holds" (
   losses: Losses,
   seed: u16,
 ) {
-  recipe = Recipe { rows: 12, columns: 12, relief: 20, seed }
+  recipe = large_recipe(seed)
   (survey, layout) = (fixtures.survey(recipe, tiling, losses), tiling.layout(recipe))
-  var rng = random.new(seed)
-  truth = survey.map(line => line.map(height => some(height else (rng.below(80) - 30))))
-  true_ponds = tiled_regions(:pond, truth, layout)
-  for pond in tiled_regions(:pond, survey, layout) {
-    expect true_ponds.has(pond) or not pond.is_certain()
-  }
-
-  expect true_ponds.all(pond => pond.is_certain())
-}
-
-test "with drains, the regions are the model's, and a certain pond is the true one" (
-  tiling: Tiling,
-  losses: Losses,
-  seed: u16,
-) {
-  recipe = Recipe { rows: 12, columns: 12, relief: 20, seed }
-  (survey, layout) = (fixtures.survey(recipe, tiling, losses), tiling.layout(recipe))
-  pipes = recipe.pipes(12)
-  for kind in Kind.all {
-    expect tiled_regions(kind, survey, layout, pipes) == model_regions(kind, survey, layout, pipes)
-  }
-
-  var rng = random.new(seed)
-  truth = survey.map(line => line.map(height => some(height else (rng.below(80) - 30))))
-  true_ponds = model_regions(:pond, truth, layout, pipes)
-  for pond in tiled_regions(:pond, survey, layout, pipes) {
-    expect true_ponds.has(pond) or not pond.is_certain()
+  truth = fixtures.true_ground(survey, seed).map(line => line.map(height => some(height)))
+  for pipes in without_and_with_drains(recipe) {
+    true_ponds = model_regions(:pond, truth, layout, pipes)
+    expect tiled_regions(:pond, truth, layout, pipes) == true_ponds
+    expect true_ponds.all(pond => pond.is_certain())
+    for pond in tiled_regions(:pond, survey, layout, pipes) {
+      expect true_ponds.has(pond) or not pond.is_certain()
+    }
   }
 }
