@@ -1,25 +1,14 @@
 #!/usr/bin/env python3
 """Checks that a file of absurd size is only a failed attempt, and doesn't fill memory."""
-import hashlib
 import http.server
 import json
 import os
-import pathlib
-import subprocess
-import sys
-import threading
 import time
 
-MB = 1 << 20
-ABSURD_SIZE, MAX_PEAK = 400 * MB, 150 * MB
+from helpers import MB, measure, pit_files, serve, write_store
 
-tile = b"ncols 3\nnrows 3\nxllcorner 0\nyllcorner 0\ncellsize 1\n9 9 9\n9 1 9\n9 9 9\n"
-survey = dict(rows=3, columns=3, tile_rows=3, tile_columns=3, cell_size=1, west=0, north=3)
-FILES = {
-    "map.json": json.dumps(survey).encode(),
-    "SHA256SUMS": f"{hashlib.sha256(tile).hexdigest()}  r0c0.asc\n".encode(),
-    "r0c0.asc": tile,
-}
+ABSURD_SIZE, MAX_PEAK = 400 * MB, 150 * MB
+FILES = pit_files()
 
 
 class Server(http.server.BaseHTTPRequestHandler):
@@ -43,27 +32,16 @@ class Server(http.server.BaseHTTPRequestHandler):
         except ConnectionError:
             pass
 
-    def log_message(self, *_):
-        pass
-
 
 def run(title, location, exit_code):
     """Checks the exit code and the peak memory of a first run, and returns what it printed."""
-    with open("printed", "w") as printed:
-        command = [os.environ["PROGRAM"], location, title, "--attempts", "2"]
-        child = subprocess.Popen(command, stdout=printed, stderr=printed)
-        _, status, usage = os.wait4(child.pid, 0)
-    output = pathlib.Path("printed").read_text()
-    assert os.waitstatus_to_exitcode(status) == exit_code, f"{title}: {output}"
-
-    peak_bytes = usage.ru_maxrss if sys.platform == "darwin" else usage.ru_maxrss * 1024
-    assert peak_bytes < MAX_PEAK, f"{title}: {peak_bytes // MB} MB at the peak"
-    return output
+    result = measure(location, title, "--attempts", "2")
+    assert result.exit_code == exit_code, f"{title}: {result.printed}"
+    assert result.peak_bytes < MAX_PEAK, f"{title}: {result.peak_bytes // MB} MB at the peak"
+    return result.printed
 
 
-server = http.server.ThreadingHTTPServer(("127.0.0.1", 0), Server)
-threading.Thread(target=server.serve_forever, daemon=True).start()
-url = f"http://127.0.0.1:{server.server_port}"
+url = serve(Server)
 
 for name in FILES:
     for status in (200, 500):
@@ -72,22 +50,20 @@ for name in FILES:
             assert "Water: 8 m3\n" in run(f"{name} {status} {length}", url, 0)
             assert not Server.faults
 
-for name, length in zip(FILES, (None, 10**15, ABSURD_SIZE)):
+for name, length in [("map.json", None), ("SHA256SUMS", 10**15), ("r0c0.asc", ABSURD_SIZE)]:
     Server.faults = {name: (503, length)}
     start = time.monotonic()
     assert "Water: 8 m3\n" in run(f"{name} is busy", url, 0)
     assert time.monotonic() - start >= 2, f"{name}: Retry-After was ignored"
 
 for name in FILES:
-    store = pathlib.Path(f"store with a huge {name}")
-    store.mkdir()
-    for each, contents in FILES.items():
-        (store / each).write_bytes(contents)
-    os.truncate(store / name, ABSURD_SIZE)
+    store = f"store with a huge {name}"
+    write_store(store, FILES.items())
+    os.truncate(f"{store}/{name}", ABSURD_SIZE)
     assert "it's too large" in run(f"huge {name}", store, 3 if name == "r0c0.asc" else 1)
 
 # SHA256SUMS may take 1 GB for a million tiles, but an error page in its place may not.
-FILES["map.json"] = json.dumps(dict(survey, rows=3000, columns=3000)).encode()
+FILES["map.json"] = json.dumps(dict(json.loads(FILES["map.json"]), rows=3000, columns=3000)).encode()
 FILES["SHA256SUMS"] = b"damaged"
 for length in (None, ABSURD_SIZE, 10**15):
     Server.faults = {"SHA256SUMS": (500, length)}

@@ -1,22 +1,15 @@
 #!/usr/bin/env python3
 """Removes, moves or repoints OUT while the built program waits for a file, and starts it afresh."""
-import hashlib
 import http.server
 import itertools
-import json
-import os
 import pathlib
 import shutil
 import subprocess
 import threading
 
-tile = b"ncols 3\nnrows 3\nxllcorner 0\nyllcorner 0\ncellsize 1\n9 9 9\n9 1 9\n9 9 9\n"
-survey = dict(rows=3, columns=3, tile_rows=3, tile_columns=3, cell_size=1, west=0, north=3)
-FILES = {
-    "map.json": json.dumps(survey).encode(),
-    "SHA256SUMS": f"{hashlib.sha256(tile).hexdigest()}  r0c0.asc\n".encode(),
-    "r0c0.asc": tile,
-}
+from helpers import PROGRAM, pit_files, run, serve
+
+FILES = pit_files()
 
 
 class Server(http.server.BaseHTTPRequestHandler):
@@ -36,16 +29,12 @@ class Server(http.server.BaseHTTPRequestHandler):
         self.end_headers()
         self.wfile.write(FILES[name])
 
-    def log_message(self, *_):
-        pass
-
 
 def files_in(folder):
     return {path: path.read_bytes() for path in folder.rglob("*") if path.is_file()}
 
 
-server = http.server.ThreadingHTTPServer(("127.0.0.1", 0), Server)
-threading.Thread(target=server.serve_forever, daemon=True).start()
+url = serve(Server)
 pathlib.Path("pump.csv").write_text("name,kind,x,y,to_x,to_y,level_m\nPump,outlet,1.5,1.5,,,3\n")
 
 for upheaval, stalled_file in itertools.product(["removed", "moved", "repointed"], FILES):
@@ -57,7 +46,7 @@ for upheaval, stalled_file in itertools.product(["removed", "moved", "repointed"
     else:
         out.mkdir()
 
-    command = [os.environ["PROGRAM"], f"http://127.0.0.1:{server.server_port}", out]
+    command = [PROGRAM, url, out]
     Server.stalled_file = stalled_file
     with subprocess.Popen(command, stdout=subprocess.PIPE, stderr=subprocess.PIPE, text=True) as first:
         assert Server.has_stalled.acquire(timeout=60)
@@ -69,7 +58,7 @@ for upheaval, stalled_file in itertools.product(["removed", "moved", "repointed"
             out.unlink()
             out.symlink_to("new")
 
-        subprocess.run(command + ["--drains", "pump.csv"], capture_output=True, timeout=60, check=True)
+        run(url, out, "--drains", "pump.csv", timeout=60, check=True)
         second_results = files_in(out)
         Server.may_go_on.release()
         printed, message = first.communicate(timeout=60)
