@@ -133,6 +133,11 @@ test "a header may be in capitals, and give the center of a cell" {
   expect heights_in(text) == [100, 200, 300, 400]
 }
 
+test "a header's lines may come in another order" {
+  header = "ncols 2\nnrows 2\ncellsize 2\nxllcorner 100\nyllcorner -20.5\n"
+  expect heights_in("{header}1 2 3 4") == [100, 200, 300, 400]
+}
+
 test "the values may be divided into lines in any way" {
   expect heights_in(usual_header + each("1 2\n3 4\n", "1\n2\n3\n4\n")) == [100, 200, 300, 400]
 }

@@ -3,19 +3,19 @@
 depths in two divisions are compared with a flood of the whole map."""
 import collections
 import csv
-import hashlib
 import heapq
 import http.server
-import json
 import math
-import os
 import pathlib
 import random
 import subprocess
 import threading
 from decimal import Decimal
 
-ROWS, COLUMNS = 400, 500
+from helpers import PROGRAM, run, serve, store_files, tiles
+
+SIZE = ROWS, COLUMNS = 400, 500
+BLOCKS, STRIPS = (128, 96), (37, 301)  # two sizes of tile
 rng = random.Random(1)
 HEIGHTS = [
     [int(1000 + 300 * math.sin(r / 17) * math.cos(c / 23)) + rng.randrange(40) for c in range(COLUMNS)]
@@ -41,26 +41,8 @@ def whole_map_depths():
     return depths
 
 
-def tiles(rows, columns):
-    for top in range(0, ROWS, rows):
-        for left in range(0, COLUMNS, columns):
-            yield f"r{top // rows}c{left // columns}.asc", top, left
-
-
-def store_files(rows, columns):
-    files = {}
-    for name, top, left in tiles(rows, columns):
-        lines = [line[left : left + columns] for line in HEIGHTS[top : top + rows]]
-        text = f"ncols {len(lines[0])}\nnrows {len(lines)}\ncellsize 1\n"
-        text += f"xllcorner {left}\nyllcorner {-top - len(lines)}\n"
-        text += "".join(" ".join(f"{cm / 100:.2f}" for cm in line) + "\n" for line in lines)
-        files[name] = text.encode()
-
-    checksums = [f"{hashlib.sha256(body).hexdigest()}  {name}\n" for name, body in files.items()]
-    files["SHA256SUMS"] = "".join(checksums).encode()
-    survey = dict(rows=ROWS, columns=COLUMNS, tile_rows=rows, tile_columns=columns)
-    files["map.json"] = json.dumps(dict(survey, cell_size=1, west=0, north=0)).encode()
-    return files
+def heights(rows, columns):
+    return "".join(" ".join(f"{HEIGHTS[r][c] / 100:.2f}" for c in columns) + "\n" for r in rows)
 
 
 class FlakyStore(http.server.BaseHTTPRequestHandler):
@@ -85,14 +67,11 @@ class FlakyStore(http.server.BaseHTTPRequestHandler):
         self.end_headers()
         self.wfile.write({1: b"", 2: self.files[name][:-2]}.get(attempt, self.files[name]))
 
-    def log_message(self, *_):
-        pass
 
-
-def read_depths(out, rows, columns):
+def read_depths(out, tile_size):
     return {
-        (top + r, left + c): int(word)
-        for name, top, left in tiles(rows, columns)
+        (rows.start + r, columns.start + c): int(word)
+        for name, rows, columns in tiles(SIZE, tile_size)
         for r, line in enumerate(pathlib.Path(out, "depths", name).read_text().splitlines()[6:])
         for c, word in enumerate(line.split())
     }
@@ -103,28 +82,26 @@ def read_ponds(out):
         return sorted(csv.DictReader(file), key=lambda pond: (pond["row"], pond["column"]))
 
 
-server = http.server.ThreadingHTTPServer(("127.0.0.1", 0), FlakyStore)
-threading.Thread(target=server.serve_forever, daemon=True).start()
-command = [os.environ["PROGRAM"], f"http://127.0.0.1:{server.server_port}/survey/"]
+url = f"{serve(FlakyStore)}/survey/"
 expected = whole_map_depths()
 
 # With one job, the first two tiles are summarized before the third is asked for.
-FlakyStore.files = store_files(128, 96)
+FlakyStore.files = dict(store_files(SIZE, BLOCKS, heights))
 FlakyStore.stalled_tile = "r0c2.asc"
-with subprocess.Popen(command + ["a", "--jobs", "1"]) as first_run:
+with subprocess.Popen([PROGRAM, url, "a", "--jobs", "1"]) as first_run:
     has_stalled = FlakyStore.has_stalled.wait(120)
     first_run.kill()
 assert has_stalled
 FlakyStore.stalled_tile = None
 FlakyStore.may_go_on.set()
 
-resumed = subprocess.run(command + ["a"], capture_output=True, text=True, timeout=120, check=True)
+resumed = run(url, "a", timeout=120, check=True)
 assert resumed.stderr == "Summaries: 2 kept, 22 new\n", resumed.stderr
 assert FlakyStore.requests["r0c0.asc"] == 3, "a finished tile was fetched again"
-assert read_depths("a", 128, 96) == expected
+assert read_depths("a", BLOCKS) == expected
 
-FlakyStore.files = store_files(37, 301)
-subprocess.run(command + ["b"], capture_output=True, timeout=120, check=True)
-assert read_depths("b", 37, 301) == expected
+FlakyStore.files = dict(store_files(SIZE, STRIPS, heights))
+run(url, "b", timeout=120, check=True)
+assert read_depths("b", STRIPS) == expected
 assert read_ponds("a") == read_ponds("b")
 assert sum(Decimal(pond["volume_m3"]) for pond in read_ponds("a")) * 100 == sum(expected.values())

@@ -1,34 +1,21 @@
 #!/usr/bin/env python3
 """Checks that on 16 million cells, a chain of 10,000 drains at most doubles the built program's
 time and memory. The time is the processor's, which other work on the machine disturbs least."""
-import hashlib
-import json
-import os
 import pathlib
 import random
-import subprocess
+
+from helpers import measure, store_files, write_store
 
 SIZE, DRAINS = 4000, 10_000
 PITS_ACROSS = SIZE // 20
 
 
-def write_store(store, side):
+def pitted_plain(rows, columns):
     """The map is a plain with a pit of 1 m3 in every square of 20 by 20 cells."""
-    body = "".join(
-        " ".join("1" if r % 20 == 2 and c % 20 == 2 else "2" for c in range(side)) + "\n"
-        for r in range(20)
-    ).encode()
-    store.mkdir()
-    checksums = ""
-    for row in range(SIZE // side):
-        for column in range(SIZE // side):
-            place = f"xllcorner {column * side}\nyllcorner {-(row + 1) * side}\n"
-            tile = f"ncols {side}\nnrows {side}\n{place}cellsize 1\n".encode() + body * (side // 20)
-            (store / f"r{row}c{column}.asc").write_bytes(tile)
-            checksums += f"{hashlib.sha256(tile).hexdigest()}  r{row}c{column}.asc\n"
-    (store / "SHA256SUMS").write_text(checksums)
-    survey = dict(rows=SIZE, columns=SIZE, tile_rows=side, tile_columns=side)
-    (store / "map.json").write_text(json.dumps(dict(survey, cell_size=1, west=0, north=0)))
+    band = "".join(
+        " ".join("1" if r == 2 and c % 20 == 2 else "2" for c in columns) + "\n" for r in range(20)
+    )
+    return band * (len(rows) // 20)
 
 
 def write_chain():
@@ -44,10 +31,9 @@ def write_chain():
 
 def run(store, out, *options):
     """Returns the report, the seconds and the peak memory."""
-    child = subprocess.Popen([os.environ["PROGRAM"], store, out, *options], stdout=subprocess.DEVNULL)
-    _, status, usage = os.wait4(child.pid, 0)
-    assert os.waitstatus_to_exitcode(status) == 0
-    return pathlib.Path(out, "report.txt").read_text(), usage.ru_utime, usage.ru_maxrss
+    result = measure(store, out, *options)
+    assert result.exit_code == 0, result.printed
+    return pathlib.Path(out, "report.txt").read_text(), result.processor_seconds, result.peak_bytes
 
 
 def compare(store, name):
@@ -66,8 +52,8 @@ def compare(store, name):
 
 write_chain()
 for side in [200, SIZE]:
-    store = pathlib.Path(f"tiles{side}")
-    write_store(store, side)
+    store = f"tiles{side}"
+    write_store(store, store_files((SIZE, SIZE), (side, side), pitted_plain))
 
     plain_time, time = compare(store, side)
     if time > 2 * plain_time:

@@ -1,14 +1,11 @@
 #!/usr/bin/env python3
 """Checks that the built program needs less memory than the map's heights would take: on a first
 run, on a resumed one, with --min-volume, and from a server that lacks tiles or holds one back."""
-import hashlib
 import http.server
-import json
-import os
 import pathlib
-import subprocess
-import sys
 import threading
+
+from helpers import MB, measure, serve, store_files, write_store
 
 SIDE, ACROSS = 500, 12
 SIZE = SIDE * ACROSS
@@ -19,33 +16,17 @@ body = "".join(
     for r in range(SIDE)
 )
 
-store = pathlib.Path("tiles")
-store.mkdir()
-checksums = ""
-for row in range(ACROSS):
-    for column in range(ACROSS):
-        place = f"xllcorner {column * SIDE}\nyllcorner {-(row + 1) * SIDE}\n"
-        tile = f"ncols {SIDE}\nnrows {SIDE}\n{place}cellsize 1\n{body}".encode()
-        (store / f"r{row}c{column}.asc").write_bytes(tile)
-        checksums += f"{hashlib.sha256(tile).hexdigest()}  r{row}c{column}.asc\n"
-(store / "SHA256SUMS").write_text(checksums)
-survey = dict(rows=SIZE, columns=SIZE, tile_rows=SIDE, tile_columns=SIDE)
-(store / "map.json").write_text(json.dumps(dict(survey, cell_size=1, west=0, north=0)))
+write_store("tiles", store_files((SIZE, SIZE), (SIDE, SIDE), lambda *_: body))
 
 
 def run(title, location, out, exit_code, summaries, *options):
     """Checks one run's peak memory, and returns its report."""
-    command = [os.environ["PROGRAM"], location, out, "--jobs", "4", "--attempts", "1", *options]
-    with open("printed", "w") as printed:
-        child = subprocess.Popen(command + ["--timeout", "5m"], stdout=printed, stderr=printed)
-        _, status, usage = os.wait4(child.pid, 0)
-    output = pathlib.Path("printed").read_text()
-    assert os.waitstatus_to_exitcode(status) == exit_code, output
-    assert f"Summaries: {summaries}\n" in output, output
+    result = measure(location, out, "--jobs", "4", "--attempts", "1", "--timeout", "5m", *options)
+    assert result.exit_code == exit_code, result.printed
+    assert f"Summaries: {summaries}\n" in result.printed, result.printed
 
-    peak_bytes = usage.ru_maxrss if sys.platform == "darwin" else usage.ru_maxrss * 1024
-    print(f"{title}: {peak_bytes >> 20} MB at the peak")
-    assert peak_bytes < 4 * SIZE * SIZE
+    print(f"{title}: {result.peak_bytes // MB} MB at the peak")
+    assert result.peak_bytes < 4 * SIZE * SIZE
     return pathlib.Path(out, "report.txt").read_text()
 
 
@@ -66,9 +47,6 @@ class Server(http.server.SimpleHTTPRequestHandler):
         else:
             super().do_GET()
 
-    def log_message(self, *_):
-        pass
-
 
 whole_report = run("first run", "tiles", "a", 0, "0 kept, 144 new")
 pits = (SIZE // 5) ** 2
@@ -81,9 +59,7 @@ assert pathlib.Path("a", "ponds.csv").read_text().count("\n") == 1
 
 assert run("every summary kept", "tiles", "a", 0, "144 kept, 0 new") == whole_report
 
-server = http.server.ThreadingHTTPServer(("127.0.0.1", 0), Server)
-threading.Thread(target=server.serve_forever, daemon=True).start()
-url = f"http://127.0.0.1:{server.server_port}/tiles/"
+url = f"{serve(Server)}/tiles/"
 
 Server.absent = {f"r{r}c{c}.asc" for r in range(ACROSS) for c in range(ACROSS) if (r + c) % 2}
 assert "(72 missing)" in run("half the tiles missing", url, "b", 3, "0 kept, 72 new")
