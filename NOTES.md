@@ -4,7 +4,7 @@
 1. Water stands as high as it can without leaving by the map's edge or an outlet, and no higher. So adding a drain never deepens it.
 2. With all tiles present, I get the same depths, ponds, volumes and drain states however the map is divided, whatever the order of the drains, and whatever was run before.
 3. A depth that's given as a number is right whatever the missing tiles hold. Any other depth is marked uncertain. Nothing that unknown ground could change, even through a culvert, is given as certain, or left out as too small.
-4. Each pond is listed once, or else counted once as too small, with all its water, so the two kinds add up exactly to the `Ponds` and `Water` lines. `--min-volume` judges the whole pond, by an exact comparison. It only takes lines out of ponds.csv, and adds one to the report, which never says "at least".
+4. Each pond is listed once, or else counted once as too small, with all its water, so the two kinds add up exactly to the `Ponds` and `Water` lines. `--min-volume` judges the whole pond, by an exact comparison. It only takes lines out of ponds.csv, and adds one to the report. That line never says "at least", since its ponds are all certain.
 5. A tile that arrives damaged is never taken for ground.
 6. Resuming keeps finished summaries, and gives the same answer as a run that was never interrupted. Changing the options or the drains fetches no kept tile again, and only remakes the summary of a tile if drains now end on other cells of it.
 7. Only a few tiles are in memory at a time.
