@@ -101,7 +101,7 @@ Survey noise makes a great many tiny ponds. `--min-volume M3` leaves out of pond
 **A survey that's ringed by NODATA is uncertain everywhere,** until you give its sea a height or its river an outlet. NODATA is unknown ground, just like a missing tile, so it could be holding back any depth of water.
 
 - A map may have at most 1,000,000 tiles.
-- Memory holds `--jobs` tiles, and data on the edges and the drains of the rest. On four cores, 256 tiles of a million cells each (1.7 GB) took 55 seconds and 200 MB, and a million tiles of one cell each took 11 to 14 minutes and about 840 MB. On 16 million cells, a chain of 10,000 drains took about a tenth more time, and up to about a third more memory.
+- Memory holds `--jobs` tiles, and data on the edges and the drains of the rest. On four cores, 256 tiles of a million cells each (1.7 GB) took 55 seconds and 200 MB, and a million tiles of one cell each took 7 to 14 minutes and about 840 MB. On 16 million cells, a chain of 10,000 drains took about a tenth more time, and up to about a third more memory.
 - Heights and levels are rounded to the nearest centimeter, with halves away from zero. That's exact for up to 15 significant digits. With more, a number may be read as its neighbor, so 1.0049999999999999 is taken for 1.005, and becomes 1.01.
 - The NODATA mark is the header's `NODATA_value`, or -9999 if it has none. When the header names another mark, -9999 is ground.
 - M3 is from 0 to 1000000000, in digits with at most three after a point.
